@@ -1,0 +1,94 @@
+// The file of snippets. Each begins with a heading, and runs until the next:
+//
+//     === trigger What it's for
+//     Dear {name},
+import unicode
+import ./letter_case { has_word_char }
+import ./template { Mistake, Template }
+
+const heading_mark = "==="
+
+pub data Snippet { trigger: Text, description: Text, template: Template }
+
+pub type Library { pub readonly snippets: Map<Text, Snippet> = Map() }
+
+pub type Problem = stray_text | bad_trigger | trigger_taken(Text) | in_template(Mistake)
+
+pub data BadLine { number: Int, problem: Problem }
+
+pub fn Problem.message(self) -> Text {
+  match self {
+    :stray_text => "expected \"{heading_mark} trigger\", or a note that begins with #"
+    :bad_trigger => "a trigger is one word, with a letter or a digit in it"
+    :trigger_taken(trigger) => "there's already a snippet called \"{trigger}\""
+    :in_template(mistake) => mistake.message()
+  }
+}
+
+pub fn BadLine.message(self) -> Text { "line {@number}: {@problem.message()}" }
+
+pub fn Library.new() -> Library { Library {} }
+
+pub fn Library.read(source: Str) -> Library {
+  lines = source.trim_prefix("\u{feff}").lines()
+  var library = Library {}, at = next_heading(lines, 0)
+  if lines[..at].find_where(line => not line.is_blank() and not line.starts_with("#"))
+      is some(stray) {
+    fail BadLine { number: stray + 1, problem: :stray_text }
+  }
+
+  while at < lines.size {
+    heading = unicode.trim(lines[at].trim_prefix(heading_mark))
+    (trigger, description) = unicode.split_prefix_where(heading, char => not char.is_space())
+    if library.objection_to(trigger) is some(problem) { fail BadLine { number: at + 1, problem } }
+
+    end = next_heading(lines, at + 1)
+    template = read_body(lines, at + 1, end)
+    library.snippets[trigger] = Snippet {
+      trigger,
+      description: unicode.trim(description),
+      template,
+    }
+
+    at = end
+  }
+
+  library
+}
+
+// Returns the reason why a new snippet can't have this trigger, if there is one.
+fn Library.objection_to(self, trigger: Str) -> Problem? {
+  is_one_word = trigger.chars.all(char => not char.is_space() and not char.is_unsafe_to_print())
+  if not is_one_word or not has_word_char(trigger) { return :bad_trigger }
+  if @snippets.has(trigger) { return :trigger_taken(trigger) }
+  none
+}
+
+// A longer run of equals signs is an ordinary line, as people underline with those.
+fn is_heading(line: Str) -> Bool {
+  line.strip_prefix(heading_mark) is some(rest) and not rest.starts_with("=")
+}
+
+fn next_heading(lines: [Str], from: Size) -> Size {
+  if lines[from..].find_where(line => is_heading(line)) is some(at) {
+    from + at
+  } else {
+    lines.size
+  }
+}
+
+// Reads lines[from..to], without the blank lines at either end.
+fn read_body(lines: [Str], from: Size, to: Size) -> Template {
+  var template = Template.new(), first = from, end = to
+  while first < end and lines[first].is_blank() { first += 1 }
+  while first < end and lines[end - 1].is_blank() { end -= 1 }
+
+  for at in first..end {
+    if at > first { template.add_text("\n") }
+    template.read_line(lines[at]) catch mistake {
+      fail BadLine { number: at + 1, problem: :in_template(mistake) }
+    }
+  }
+
+  template
+}
