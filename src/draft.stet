@@ -1,0 +1,102 @@
+// The message that's being written.
+//
+// A blank's text is stored once, and the message holds only references to it. So its copies can't
+// disagree, and there's nothing to bring up to date after an edit or an undo. A blank holds pieces
+// just as the message does, which is how one snippet opens inside another.
+import ./letter_case { LetterCase }
+import ./template { Prompt }
+
+// A position in `Draft.blanks`.
+pub type BlankId = Size
+
+// The message itself is stored as the first blank.
+pub const body: BlankId = 0
+
+pub type Content = char(Char) | blank(BlankId, LetterCase)
+
+pub data Piece { content: Content }
+
+pub data Blank { prompt: Prompt, pieces: List<Piece> }
+
+// A gap between two pieces, as the way to it from the body. [4] is before the body's fifth piece,
+// and [4, 0] is at the start of the blank that this piece shows. Places sort in reading order.
+pub type Place = List<Size>
+
+// Replaces a run of one blank's pieces. Every edit is one of these.
+pub data Splice { blank: BlankId, start: Size, end: Size, pieces: List<Piece> }
+
+// Blanks are never removed, since an undo may bring their copies back.
+pub type Draft { pub readonly blanks: List<Blank> }
+  claim @blanks.size > 0
+  // Every copy is of a blank that exists, and no blank is ever inside itself.
+  claim every id, blank in @blanks { are_newer(blank.pieces, id, @blanks.size) }
+
+fn are_newer(pieces: [Piece], id: BlankId, blank_count: Size) -> Bool {
+  pieces.all(piece => if piece.content is :blank(inner, _) {
+    id < inner < blank_count
+  } else {
+    true
+  })
+}
+
+pub fn pieces_of(text: Str) -> List<Piece> {
+  claim every piece in result { piece.content is :char(_) }
+
+  text.char_list().map(char => Piece { content: :char(char) })
+}
+
+pub fn Draft.new(text: Str) -> Draft {
+  prompt = Prompt { name: "", is_required: false, values: [] }
+  Draft { blanks: [Blank { prompt, pieces: pieces_of(text) }] }
+}
+
+// Makes a blank that holds its default. It isn't in the message until a splice puts a copy there.
+pub fn Draft.add_blank(edit self, take prompt: Prompt) -> BlankId {
+  pieces = pieces_of(prompt.values.first() else "")
+  @blanks.push(Blank { prompt, pieces })
+  @blanks.size - 1
+}
+
+pub fn Draft.can_apply(self, splice: Splice) -> Bool {
+  splice.blank < @blanks.size
+    and splice.start <= splice.end <= @blanks[splice.blank].pieces.size
+    and are_newer(splice.pieces, splice.blank, @blanks.size)
+}
+
+// Returns the splice that undoes this one.
+pub fn Draft.apply(edit self, take splice: Splice) -> Splice {
+  require @can_apply(splice)
+
+  Splice { blank, start, end, pieces } = take splice
+  removed = copy @blanks[blank].pieces[start..end]
+  new_end = start + pieces.size
+  @blanks[blank].pieces.replace_range(start, end, pieces)
+  Splice { blank, start, end: new_end, pieces: removed }
+}
+
+// Returns the blank that a piece of another is a copy of.
+pub fn Draft.blank_at(self, outer: BlankId, index: Size) -> BlankId {
+  :blank(inner, _) = @blanks[outer].pieces[index].content else panic("that piece isn't a blank")
+  inner
+}
+
+// Returns the innermost blank that a place is in.
+pub fn Draft.blank_around(self, place: [Size]) -> BlankId {
+  var id = body
+  for index in place[..place.size - 1] { id = @blank_at(id, index) }
+  id
+}
+
+pub fn Draft.text(self) -> Text { @text_of(@blanks[body].pieces) }
+
+pub fn Draft.text_of(self, pieces: [Piece]) -> Text {
+  var text = ""
+  for piece in pieces {
+    match piece.content {
+      :char(char) => text.push_char(char)
+      :blank(id, letter_case) => text.add(letter_case.apply(@text_of(@blanks[id].pieces)))
+    }
+  }
+
+  text
+}
