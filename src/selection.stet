@@ -1,0 +1,48 @@
+// The cursor, and the pieces that it has selected.
+import ./draft { Place }
+
+// With nothing selected, the anchor is at the cursor.
+pub data Selection { anchor: Place, cursor: Place }
+
+// A run of pieces in the copy of a blank that `path` leads to, or in the body if that's empty.
+pub data Span { path: List<Size>, start: Size, end: Size }
+
+pub fn Selection.at(place: Place) -> Selection { Selection { anchor: place, cursor: place } }
+
+pub fn Selection.is_empty(self) -> Bool { @anchor == @cursor }
+
+// A selection that crosses the edge of a blank takes in that whole copy. So deleting it can't
+// change the blank's other copies, which the user may not be looking at.
+pub fn Selection.span(self) -> Span {
+  (low, high) = if @anchor <= @cursor { (@anchor, @cursor) } else { (@cursor, @anchor) }
+  depth = shared_depth(low, high)
+  ends_inside = high.size > depth + 1
+  Span {
+    path: low[..depth],
+    start: low[depth],
+    end: high[depth] + (if ends_inside { 1 } else { 0 }),
+  }
+}
+
+// Returns the number of copies that both places are inside.
+pub fn shared_depth(a: [Size], b: [Size]) -> Size {
+  var depth = 0
+  while depth < min(a.size, b.size) - 1 and a[depth] == b[depth] { depth += 1 }
+  depth
+}
+
+pub fn Span.first_place(self) -> Place { @path + [@start] }
+
+pub fn Span.last_place(self) -> Place { @path + [@end] }
+
+pub fn Span.selected(self) -> Selection {
+  Selection { anchor: @first_place(), cursor: @last_place() }
+}
+
+expect Selection { anchor: [2, 4], cursor: [2, 1] }.span() == Span { path: [2], start: 1, end: 4 }
+expect Selection { anchor: [2, 4], cursor: [5] }.span() == Span { path: [], start: 2, end: 5 }
+
+expect Selection { anchor: [2, 1, 0], cursor: [2, 3, 0] }.span()
+  == Span { path: [2], start: 1, end: 4 }
+
+expect Selection { anchor: [2], cursor: [2, 0] }.span() == Span { path: [], start: 2, end: 3 }
