@@ -1,0 +1,31 @@
+// The questions that appear over the message.
+import extra/term_ui as ui
+import ./app { App, Files }
+
+pub fn show(edit app: App, files: Files) {
+  match app.dialog {
+    none => {}
+    some(:unsaved_changes) => unsaved_changes(edit app, files)
+  }
+}
+
+fn dialog(edit app: App, title: Str, children: fn(edit App)) {
+  ui.dialog(title, title, width: :fixed(64), () => {
+    ui.column(gap: 1, padding: (1, 0), () => children(edit app))
+
+    // Ctrl-C is taken too, or it would end the program with the message unsaved.
+    if ui.is_pressed(:escape) or ui.is_pressed(:char('c'), mods: :ctrl) { app.dialog = none }
+  })
+}
+
+// The answers are buttons and not letters, so that someone who types on can't discard their work.
+fn unsaved_changes(edit app: App, files: Files) {
+  dialog(edit app, "Save before quitting?", (edit current) => {
+    ui.text("The message has changed since it was last saved.")
+    ui.row(gap: 1, () => {
+      if ui.button("save", "Save") { current.save(files, :quit) }
+      if ui.button("discard", "Discard") { current.quit_without_saving() }
+      if ui.button("cancel", "Cancel") { current.dialog = none }
+    })
+  })
+}

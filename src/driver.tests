@@ -1,0 +1,47 @@
+// Runs the view with no terminal, for the tests of what keys do.
+import io
+import extra/term_ui as ui
+import extra/tui { Frame }
+import ./app { App, Files }
+import ./view
+
+pub const up = "\x1b[A"
+pub const down = "\x1b[B"
+pub const right = "\x1b[C"
+pub const left = "\x1b[D"
+pub const home = "\x1b[H"
+pub const shift_left = "\x1b[1;2D"
+pub const ctrl_home = "\x1b[1;5H"
+pub const escape = "\x1b"
+pub const backspace = "\x7f"
+pub const select_all = "\x01"
+pub const quit = "\x11"
+pub const save = "\x13"
+pub const redo = "\x19"
+pub const undo = "\x1a"
+
+pub data Driver { app: App, session: ui.Session }
+
+pub fn Driver.new(text: Str = "", size: (Int, Int) = (80, 16)) -> Driver {
+  Driver { app: App.new("reply.txt", text), session: ui.Session.new(size) }
+}
+
+pub fn Driver.frame(edit self) -> Frame {
+  files = Files { message: "reply.txt" }
+  @session.render((edit provider) => with ui.View = edit provider { view.show(edit @app, files) })
+}
+
+pub fn Driver.press(edit self, keys: Str) {
+  @session.send_keys(keys)
+  _ = @frame()
+}
+
+pub fn Driver.shows(edit self, text: Str) -> Bool { @frame().text().contains(text) }
+
+pub fn Driver.text(self) -> Text { @app.editor.draft.text() }
+
+pub fn Driver.selected(self) -> Text { @app.editor.draft.text_of(@app.editor.selected_pieces()) }
+
+pub fn saved_message() -> Text? {
+  io.read_text("reply.txt") catch io.Error { reason: :missing, .. } { return none }
+}

@@ -1,0 +1,44 @@
+// What each key does while no dialog is open.
+import extra/tui { Event, Key }
+import ./app { App, Files }
+import ./editor { Motion, Page }
+
+table motion_for(key: Key, has_ctrl: Bool) -> Motion? {
+  :left      | false => :left
+  :left      | true  => :word_left
+  :right     | false => :right
+  :right     | true  => :word_right
+  :up        | _     => :up
+  :down      | _     => :down
+  :page_up   | _     => :page_up
+  :page_down | _     => :page_down
+  :home      | false => :row_start
+  :home      | true  => :top
+  :end       | false => :row_end
+  :end       | true  => :bottom
+  _          | _     => none
+}
+
+// Returns false for an event that means nothing here.
+pub fn handle(edit app: App, event: Event, files: Files, page: Page) -> Bool {
+  app.notice = none
+  match event {
+    :key(:char(char), :plain) => app.editor.type_char(char)
+    :key(:enter, _) | :key(:char('j'), :ctrl) => app.editor.type_char('\n')
+    :key(:backspace, _) | :key(:char('h'), :ctrl) => app.editor.erase(false, page)
+    :key(:delete, _) => app.editor.erase(true, page)
+    :paste(text) => app.editor.insert(text.replace("\r\n", "\n").replace("\r", "\n"))
+    :key(:char('a'), :ctrl) => app.editor.select_all()
+    :key(:char('z'), :ctrl) => app.editor.undo()
+    :key(:char('y'), :ctrl) => app.editor.redo()
+    :key(:char('s'), :ctrl) => app.save(files, :stay)
+    :key(:char('q' | 'c'), :ctrl) => app.quit()
+    :key(key, mods) => {
+      motion = motion_for(key, mods.has_ctrl) else return false
+      app.editor.move(motion, mods.has_shift, page)
+    }
+    else => return false
+  }
+
+  true
+}
