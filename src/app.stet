@@ -1,9 +1,10 @@
 // The program's state around the editor, and the commands that use files.
 import ./draft { Place }
 import ./editor { Editor }
+import ./library { Library }
 import ./message_file { LineEnding }
 
-pub data Files { message: Path }
+pub data Files { message: Path, snippets: Path }
 
 pub type AfterSave = stay | quit
 
@@ -14,6 +15,7 @@ pub type Notice = success(Text) | problem(Text)
 pub type App {
   pub readonly file_name: Text,
   pub editor: Editor,
+  pub readonly library: Frozen<Library>,
   pub top: Place = [0],  // How far the message is scrolled.
   pub dialog: Dialog? = none,
   pub notice: Notice? = none,  // It's shown until the next key.
@@ -22,8 +24,13 @@ pub type App {
   saved_edit_count: Int = 0,
 }
 
-pub fn App.new(file_name: Str, text: Str, line_ending: LineEnding = :lf) -> App {
-  App { file_name, editor: Editor.new(text), line_ending }
+pub fn App.new(
+  file_name: Str,
+  text: Str,
+  take library: Library,
+  line_ending: LineEnding = :lf,
+) -> App {
+  App { file_name, editor: Editor.new(text), library: Frozen.of(library), line_ending }
 }
 
 pub fn App.is_modified(self) -> Bool { @editor.edit_count != @saved_edit_count }

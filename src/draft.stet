@@ -4,7 +4,7 @@
 // disagree, and there's nothing to bring up to date after an edit or an undo. A blank holds pieces
 // just as the message does, which is how one snippet opens inside another.
 import ./letter_case { LetterCase }
-import ./template { Prompt }
+import ./template { Prompt, Template }
 
 // A position in `Draft.blanks`.
 pub type BlankId = Size
@@ -55,6 +55,23 @@ pub fn Draft.add_blank(edit self, take prompt: Prompt) -> BlankId {
   pieces = pieces_of(prompt.values.first() else "")
   @blanks.push(Blank { prompt, pieces })
   @blanks.size - 1
+}
+
+// Makes a template's blanks, and returns the pieces of a passage that shows them.
+pub fn Draft.add_passage(edit self, template: Template) -> List<Piece> {
+  var ids = Map<Text, BlankId>(), pieces = List<Piece>()
+  for name, prompt in template.prompts() { ids[name] = @add_blank(prompt) }
+  for part in template.parts {
+    match part {
+      :text(text) => pieces.append(pieces_of(text))
+      :mention(mention) => {
+        id = ids.get(mention.name) else panic("each mention has a prompt")
+        pieces.push(Piece { content: :blank(id, mention.letter_case) })
+      }
+    }
+  }
+
+  pieces
 }
 
 pub fn Draft.can_apply(self, splice: Splice) -> Bool {

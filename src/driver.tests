@@ -3,6 +3,7 @@ import io
 import extra/term_ui as ui
 import extra/tui { Frame }
 import ./app { App, Files }
+import ./library { Library }
 import ./view
 
 pub const up = "\x1b[A"
@@ -20,14 +21,29 @@ pub const save = "\x13"
 pub const redo = "\x19"
 pub const undo = "\x1a"
 
+pub const snippets = `
+  === hi A greeting
+  Dear {name:title}, about {topic=your order}: {name:upper} {ps?}Bye
+  === ord
+  order {number} of {date}
+  === ty
+  thank you
+  === pair
+  {one}{two}
+  === mc
+  Mc{rest} {same=ty}
+  === by
+  by {means=post|e-mail|phone} ({means:upper})
+  `
+
 pub data Driver { app: App, session: ui.Session }
 
 pub fn Driver.new(text: Str = "", size: (Int, Int) = (80, 16)) -> Driver {
-  Driver { app: App.new("reply.txt", text), session: ui.Session.new(size) }
+  Driver { app: App.new("reply.txt", text, Library.read(snippets)), session: ui.Session.new(size) }
 }
 
 pub fn Driver.frame(edit self) -> Frame {
-  files = Files { message: "reply.txt" }
+  files = Files { message: "reply.txt", snippets: "snippets.txt" }
   @session.render((edit provider) => with ui.View = edit provider { view.show(edit @app, files) })
 }
 

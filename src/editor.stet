@@ -1,7 +1,10 @@
 // Typing, deleting, moving and undoing.
 import ./draft { Blank, Draft, Piece, Place, Splice, body, pieces_of }
 import ./layout { Layout }
+import ./library { Library, Snippet }
 import ./selection { Selection, Span }
+import ./template { Template }
+import ./trigger
 
 pub type Motion =
   | left
@@ -114,6 +117,52 @@ pub fn Editor.type_char(edit self, char: Char) {
   @last_action = :typed
 }
 
+// Returns the snippet whose trigger has just been typed. A trigger that was pasted, was a blank's
+// default or came back by undo is an ordinary word.
+pub fn Editor.triggered(self, library: Library) -> read Snippet? {
+  from library
+
+  if @last_action is not :typed | :erased { return none }
+  trigger.snippet_at(library, @draft, @selection.cursor)
+}
+
+// Types a space or a line break, and expands the trigger that it ends, if there is one. Those are
+// two steps, so that an undo leaves the plain word and lets the user type on.
+pub fn Editor.end_word(edit self, char: Char, library: Library) {
+  snippet = @triggered(library) else return @type_char(char)
+  @type_char(char)
+
+  // With no blank to go to, the user is still in the middle of a sentence.
+  var template = copy snippet.template
+  if template.prompts().is_empty() { template.add_text("{char}") }
+  @expand(@span_before(snippet.trigger.char_count() + 1), template)
+}
+
+pub fn Editor.tab(edit self, library: Library) {
+  if @triggered(library) is some(snippet) {
+    @expand(@span_before(snippet.trigger.char_count()), snippet.template)
+  }
+}
+
+fn Editor.span_before(self, size: Size) -> Span {
+  span = @selection.span()
+  Span { ..span, start: span.start - size }
+}
+
+// Puts a passage in place of the span, and selects its first blank.
+fn Editor.expand(edit self, span: Span, template: Template) {
+  pieces = @draft.add_passage(template)
+  at = pieces.find_where(piece => piece.content is :blank(_, _)) else return @replace(span, pieces)
+  :blank(id, _) = pieces[at].content else panic("it was found as a blank")
+  first_blank = Span {
+    path: span.path + [span.start + at],
+    start: 0,
+    end: @draft.blanks[id].pieces.size,
+  }
+
+  @replace(span, pieces, first_blank.selected())
+}
+
 // Deletes the selection, or else the grapheme on one side of the cursor. From inside a blank it
 // stops at the edge. From outside it selects the blank first, since that may hold a lot.
 pub fn Editor.erase(edit self, is_forward: Bool, page: Page) {
@@ -131,9 +180,9 @@ pub fn Editor.erase(edit self, is_forward: Bool, page: Page) {
   @last_action = :erased
 }
 
-// Makes an edit that can be undone, and leaves the cursor after the new pieces.
-fn Editor.replace(edit self, span: Span, take pieces: List<Piece>) {
-  after = Selection.at(span.path + [span.start + pieces.size])
+// Makes an edit that can be undone. By default the cursor ends up after the new pieces.
+fn Editor.replace(edit self, span: Span, take pieces: List<Piece>, selection: Selection? = none) {
+  after = selection else Selection.at(span.path + [span.start + pieces.size])
   blank = @draft.blank_around(span.first_place())
   splice = Splice { blank, start: span.start, end: span.end, pieces }
   undo = @perform(Step { splice, before: @selection, after })

@@ -23,8 +23,10 @@ table motion_for(key: Key, has_ctrl: Bool) -> Motion? {
 pub fn handle(edit app: App, event: Event, files: Files, page: Page) -> Bool {
   app.notice = none
   match event {
+    :key(:char(' '), _) => app.editor.end_word(' ', app.library)
     :key(:char(char), :plain) => app.editor.type_char(char)
-    :key(:enter, _) | :key(:char('j'), :ctrl) => app.editor.type_char('\n')
+    :key(:enter, _) | :key(:char('j'), :ctrl) => app.editor.end_word('\n', app.library)
+    :key(:tab, :plain) => app.editor.tab(app.library)
     :key(:backspace, _) | :key(:char('h'), :ctrl) => app.editor.erase(false, page)
     :key(:delete, _) => app.editor.erase(true, page)
     :paste(text) => app.editor.insert(text.replace("\r\n", "\n").replace("\r", "\n"))

@@ -2,6 +2,7 @@
 //
 //     === trigger What it's for
 //     Dear {name},
+import io
 import unicode
 import ./letter_case { has_word_char }
 import ./template { Mistake, Template }
@@ -27,7 +28,10 @@ pub fn Problem.message(self) -> Text {
 
 pub fn BadLine.message(self) -> Text { "line {@number}: {@problem.message()}" }
 
-pub fn Library.new() -> Library { Library {} }
+// A missing file has no snippets yet.
+pub fn Library.load(path: Path) -> Library {
+  Library.read(io.read_text(path) catch io.Error { reason: :missing, .. } { "" })
+}
 
 pub fn Library.read(source: Str) -> Library {
   lines = source.trim_prefix("\u{feff}").lines()

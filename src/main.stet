@@ -1,19 +1,24 @@
-// reply MESSAGE
+// reply MESSAGE [--snippets FILE]
 //
 // Edits a message on the terminal, with snippets that have linked blanks.
 import cli
 import io
 import screen_io { ScreenIo }
+import system
 import terminal
 import extra/term_ui as ui
 import ./app { App, Files }
+import ./library { BadLine, Library }
 import ./message_file
 import ./view
 
 // Edits the text in MESSAGE, which needn't exist yet.
-data Options { message: cli.File }
+data Options {
+  message: cli.File,
+  snippets: cli.File?,  // the file of snippets, if it isn't snippets.txt
+}
 
-Options is cli.Cli { message as "MESSAGE" }
+Options is cli.Cli { message as "MESSAGE", snippets as "--snippets" }
 
 // How long the program has to finish after a signal such as SIGTERM.
 const time_to_stop = 5s
@@ -34,12 +39,25 @@ fn run_on_screen(edit app: App, files: Files) -> ui.Ending {
 
 fn main() -> u8 {
   options = cli.read<Options>("reply") catch e { return cli.report(e) }
-  files = Files { message: options.message.path() }
+  files = Files {
+    message: options.message.path(),
+    snippets: if options.snippets is some(file) { file.path() } else { "snippets.txt" },
+  }
+
+  library = Library.load(files.snippets) catch e {
+    reason: LogLine = match e {
+      BadLine(line) => system.unquoted_line(line.message())
+      io.Error(error) => "{error}"
+    }
+
+    return io.report(1, "reply: can't read the snippets: {reason}")
+  }
+
   (text, line_ending) = message_file.load(files.message) catch e {
     return io.report(1, "reply: can't read the message: {e}")
   }
 
-  var app = App.new(options.message.text(), text, line_ending)
+  var app = App.new(options.message.text(), text, library, line_ending)
   ending = run_on_screen(edit app, files) catch e {
     return io.report(1, "reply: can't use the terminal: {e}")
   }

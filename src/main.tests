@@ -45,3 +45,17 @@ test "it says so if there's no terminal" {
   Terminal.attached = false
   expect main() == 1 and has_logged("can't use the terminal")
 }
+
+test "snippets come from the file that's named" {
+  run_as_written()
+  Env.arguments = ["reply.txt", "--snippets", "mine.txt"]
+  io.save("mine.txt", "=== ty\nThank you")
+  Stdin.after(1s, "ty\t{save}{quit}")
+  expect main() == 0 and saved_message() == "Thank you"
+}
+
+test "a mistake in the snippets is reported with its line" {
+  run_as_written()
+  io.save("snippets.txt", "=== hi\nDear \{name")
+  expect main() == 1 and has_logged("can't read the snippets: line 2: a \{ isn't closed")
+}

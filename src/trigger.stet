@@ -4,6 +4,8 @@ import ./letter_case { is_word_char }
 import ./library { Library, Snippet }
 
 pub fn snippet_at(library: Library, draft: Draft, cursor: Place) -> read Snippet? {
+  from library
+
   (before, after) = chars_around(draft, cursor)
   start = try trigger_start(before, after, library)
 

@@ -33,8 +33,16 @@ fn status_line(app: App) {
   match app.notice {
     some(:success(text)) => ui.label(" {text}", style: Style { color: :green })
     some(:problem(text)) => ui.text(" {text}", style: Style { color: :red, bold: true })
-    none => ui.label(" ")
+    none => ui.label(" {hint(app)}")
   }
+}
+
+fn hint(app: App) -> Text {
+  if app.editor.triggered(app.library) is some(snippet) {
+    return "Tab or Space expands \"{snippet.trigger}\"  {snippet.description}"
+  }
+
+  ""
 }
 
 fn shortcut_line() {
