@@ -14,7 +14,9 @@ pub const body: BlankId = 0
 
 pub type Content = char(Char) | blank(BlankId, LetterCase)
 
-pub data Piece { content: Content }
+// `passage` marks the pieces that one snippet made, by the id of its first blank. It's none for
+// what the user typed, and for a snippet with no blanks.
+pub data Piece { content: Content, passage: BlankId? = none }
 
 pub data Blank { prompt: Prompt, pieces: List<Piece> }
 
@@ -71,6 +73,8 @@ pub fn Draft.add_passage(edit self, template: Template) -> List<Piece> {
     }
   }
 
+  passage = ids.values().first()
+  for edit piece in pieces { piece.passage = passage }
   pieces
 }
 

@@ -13,6 +13,7 @@ pub const left = "\x1b[D"
 pub const home = "\x1b[H"
 pub const shift_left = "\x1b[1;2D"
 pub const ctrl_home = "\x1b[1;5H"
+pub const shift_tab = "\x1b[Z"
 pub const escape = "\x1b"
 pub const backspace = "\x7f"
 pub const select_all = "\x01"
@@ -40,6 +41,13 @@ pub data Driver { app: App, session: ui.Session }
 
 pub fn Driver.new(text: Str = "", size: (Int, Int) = (80, 16)) -> Driver {
   Driver { app: App.new("reply.txt", text, Library.read(snippets)), session: ui.Session.new(size) }
+}
+
+// Returns a driver for a new message, into which these keys have been typed.
+pub fn after(keys: Str) -> Driver {
+  var driver = Driver.new()
+  driver.press(keys)
+  driver
 }
 
 pub fn Driver.frame(edit self) -> Frame {

@@ -3,6 +3,7 @@ import ./draft { Blank, Draft, Piece, Place, Splice, body, pieces_of }
 import ./layout { Layout }
 import ./library { Library, Snippet }
 import ./selection { Selection, Span }
+import ./stops
 import ./template { Template }
 import ./trigger
 
@@ -59,9 +60,7 @@ pub fn Editor.select(edit self, take selection: Selection) {
   @last_action = :other
 }
 
-pub fn Editor.select_all(edit self) {
-  @select(Span { path: [], start: 0, end: @draft.blanks[body].pieces.size }.selected())
-}
+pub fn Editor.select_all(edit self) { @select(Span.of_blank(@draft, body, []).selected()) }
 
 pub fn Editor.move(edit self, motion: Motion, is_selecting: Bool, page: Page) {
   layout = @layout(page)
@@ -138,10 +137,17 @@ pub fn Editor.end_word(edit self, char: Char, library: Library) {
   @expand(@span_before(snippet.trigger.char_count() + 1), template)
 }
 
+// Expands the trigger that has just been typed, or else goes to the next stop.
 pub fn Editor.tab(edit self, library: Library) {
   if @triggered(library) is some(snippet) {
     @expand(@span_before(snippet.trigger.char_count()), snippet.template)
+  } else if stops.next(@draft, @selection.cursor) is some(stop) {
+    @select(stop.selected())
   }
+}
+
+pub fn Editor.tab_back(edit self) {
+  if stops.previous(@draft, @selection.cursor) is some(stop) { @select(stop.selected()) }
 }
 
 fn Editor.span_before(self, size: Size) -> Span {
@@ -154,12 +160,7 @@ fn Editor.expand(edit self, span: Span, template: Template) {
   pieces = @draft.add_passage(template)
   at = pieces.find_where(piece => piece.content is :blank(_, _)) else return @replace(span, pieces)
   :blank(id, _) = pieces[at].content else panic("it was found as a blank")
-  first_blank = Span {
-    path: span.path + [span.start + at],
-    start: 0,
-    end: @draft.blanks[id].pieces.size,
-  }
-
+  first_blank = Span.of_blank(@draft, id, span.path + [span.start + at])
   @replace(span, pieces, first_blank.selected())
 }
 

@@ -27,6 +27,7 @@ pub fn handle(edit app: App, event: Event, files: Files, page: Page) -> Bool {
     :key(:char(char), :plain) => app.editor.type_char(char)
     :key(:enter, _) | :key(:char('j'), :ctrl) => app.editor.end_word('\n', app.library)
     :key(:tab, :plain) => app.editor.tab(app.library)
+    :key(:tab, :shift) => app.editor.tab_back()
     :key(:backspace, _) | :key(:char('h'), :ctrl) => app.editor.erase(false, page)
     :key(:delete, _) => app.editor.erase(true, page)
     :paste(text) => app.editor.insert(text.replace("\r\n", "\n").replace("\r", "\n"))

@@ -1,13 +1,7 @@
 import system { FakeDisk }
-import ./driver { Driver, backspace, left, redo, right, shift_left, undo }
+import ./driver { after, backspace, left, redo, right, shift_left, undo }
 
 with Fs, Disk = FakeDisk.new()
-
-fn after(keys: Str) -> Driver {
-  var driver = Driver.new()
-  driver.press(keys)
-  driver
-}
 
 test "a trigger expands in place, and its copies fill together" {
   var driver = after("(){left}hi")

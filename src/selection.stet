@@ -1,5 +1,5 @@
 // The cursor, and the pieces that it has selected.
-import ./draft { Place }
+import ./draft { BlankId, Draft, Place }
 
 // With nothing selected, the anchor is at the cursor.
 pub data Selection { anchor: Place, cursor: Place }
@@ -29,6 +29,11 @@ pub fn shared_depth(a: [Size], b: [Size]) -> Size {
   var depth = 0
   while depth < min(a.size, b.size) - 1 and a[depth] == b[depth] { depth += 1 }
   depth
+}
+
+// Returns all that's inside the copy at `path`, which shows this blank.
+pub fn Span.of_blank(draft: Draft, id: BlankId, path: [Size]) -> Span {
+  Span { path, start: 0, end: draft.blanks[id].pieces.size }
 }
 
 pub fn Span.first_place(self) -> Place { @path + [@start] }

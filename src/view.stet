@@ -7,7 +7,7 @@ import ./editor { Page }
 import ./keys
 import ./sheet
 
-const shortcuts = [("^S", "save"), ("^Z", "undo"), ("^Q", "quit")]
+const shortcuts = [("Tab", "next blank"), ("^S", "save"), ("^Z", "undo"), ("^Q", "quit")]
 
 // This runs several times for each key, so the message may change only inside a handler.
 pub fn show(edit app: App, files: Files) {
@@ -42,7 +42,9 @@ fn hint(app: App) -> Text {
     return "Tab or Space expands \"{snippet.trigger}\"  {snippet.description}"
   }
 
-  ""
+  prompt = app.editor.current_blank().prompt
+  if prompt.name.is_empty() { return "" }
+  "Filling in {prompt.name} ({if prompt.is_required { "required" } else { "optional" }})"
 }
 
 fn shortcut_line() {
