@@ -2,6 +2,7 @@
 import extra/tui { Event, Key }
 import ./app { App, Files }
 import ./editor { Motion, Page }
+import ./selection { Selection }
 
 table motion_for(key: Key, has_ctrl: Bool) -> Motion? {
   :left      | false => :left
@@ -22,7 +23,12 @@ table motion_for(key: Key, has_ctrl: Bool) -> Motion? {
 // Returns false for an event that means nothing here.
 pub fn handle(edit app: App, event: Event, files: Files, page: Page) -> Bool {
   app.notice = none
+  is_choosing = not app.editor.choices().is_empty()
   match event {
+    :key(:up, :plain) if is_choosing => app.editor.choose(false)
+    :key(:down, :plain) if is_choosing => app.editor.choose(true)
+    :key(:enter, _) if is_choosing => app.editor.tab(app.library)
+    :key(:escape, _) => app.editor.select(Selection.at(app.editor.selection.cursor))
     :key(:char(' '), _) => app.editor.end_word(' ', app.library)
     :key(:char(char), :plain) => app.editor.type_char(char)
     :key(:enter, _) | :key(:char('j'), :ctrl) => app.editor.end_word('\n', app.library)

@@ -1,5 +1,7 @@
 import system { FakeDisk }
-import ./driver { after, backspace, left, redo, right, shift_left, undo }
+import ./driver {
+  after, backspace, down, escape, left, redo, right, shift_left, shift_tab, undo, up,
+}
 
 with Fs, Disk = FakeDisk.new()
 
@@ -61,4 +63,31 @@ test "a selection that leaves a blank takes the whole copy" {
 
 test "typing in a later copy changes them all" {
   expect after("by\t{right.repeat(5)}air ").text() == "by air post (AIR POST)"
+}
+
+test "the arrows go round a blank's choices, and its copies follow" {
+  var driver = after("by\t{down}")
+  expect driver.text() == "by e-mail (E-MAIL)"
+    and driver.shows("▸ e-mail")
+    and driver.shows("phone")
+  driver.press("{up}{up}")
+  expect driver.text() == "by phone (PHONE)"
+  driver.press(undo)
+  expect driver.text() == "by post (POST)"
+}
+
+test "Enter takes a choice, and Esc puts the list away" {
+  expect after("by\t{down}\r.").text() == "by e-mail (E-MAIL)."
+  var driver = after("by\t{escape}")
+  driver.press("card")
+  expect driver.text() == "by postcard (POSTCARD)" and not driver.shows("phone")
+}
+
+test "a choice can be typed over, and chosen again" {
+  expect after("by\tfax\t{shift_tab}{down}").text() == "by post (POST)"
+}
+
+test "choices open upward at the bottom of the screen" {
+  var driver = after("{"\r".repeat(20)}by\t")
+  expect driver.shows("▸ post") and driver.shows("phone") and driver.shows("by ‹post›")
 }

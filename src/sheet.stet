@@ -1,4 +1,5 @@
 // Draws the message.
+import unicode
 import extra/tui { Frame, Style }
 import ./draft { Place, body }
 import ./editor { Editor, Page }
@@ -25,6 +26,26 @@ pub fn draw(edit frame: Frame, editor: Editor, edit top: Place) {
   }
 
   frame.cursor = (cursor.column, cursor.row - top_row)
+  draw_choices(edit frame, editor, layout.cell_at(first).column, cursor.row - top_row)
+}
+
+// Lists the choices below the cursor's row, or above it if they fit better there.
+fn draw_choices(edit frame: Frame, editor: Editor, column: Size, cursor_row: Int) {
+  labels = editor.choices().map(choice => if choice.is_empty() { "(nothing)" } else { copy choice })
+  width = labels.map(label => unicode.display_width(label)).max() else return
+
+  rows_below = frame.rows - cursor_row - 1
+  is_below = rows_below >= min(labels.size, cursor_row)
+  count = min(labels.size, if is_below { rows_below } else { cursor_row })
+  first_choice = max((editor.chosen() else 0) - count + 1, 0)
+  left = max(min(column - 2, frame.columns - width - 3), 0)
+  top = if is_below { cursor_row + 1 } else { cursor_row - count }
+  for row in 0..count {
+    is_chosen = editor.chosen() == first_choice + row
+    label = unicode.pad_end(labels[first_choice + row], width)
+    style = Style { color: :white, background: :blue, bold: is_chosen }
+    frame.put(left, top + row, "{if is_chosen { "▸" } else { " " }} {label} ", style)
+  }
 }
 
 fn first_row(layout: Layout, previous: Size, cursor_row: Size, height: Size) -> Size {

@@ -95,10 +95,17 @@ fn read_mention(source: Str) -> Mention {
   }
 
   word = case_word?.trim() else "as_typed"
+
+  // A repeated choice would stop the arrow keys from getting past it.
+  var distinct_values = List<Text>()
+  if values is some(list) {
+    for value in list.split('|') { distinct_values.push_unique(value) }
+  }
+
   Mention {
     name,
     is_optional: marked_name.trim().ends_with("?"),
     letter_case: LetterCase.from_name(word) else fail Mistake.bad_case(word),
-    values: if values is some(list) { list.split('|').map(value => copy value) } else { [] },
+    values: distinct_values,
   }
 }

@@ -40,3 +40,7 @@ test "mistakes are refused" {
 test "no line causes a panic" (line: Text) {
   _ = read(line) catch _ {}
 }
+
+test "a repeated choice is listed once" {
+  expect read(`{a=x|x||y|x}`).prompts().get("a")?.values == ["x", "", "y"]
+}

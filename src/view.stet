@@ -44,6 +44,10 @@ fn hint(app: App) -> Text {
 
   prompt = app.editor.current_blank().prompt
   if prompt.name.is_empty() { return "" }
+  if not app.editor.choices().is_empty() {
+    return "Choose {prompt.name} with ↑ and ↓, or type your own"
+  }
+
   "Filling in {prompt.name} ({if prompt.is_required { "required" } else { "optional" }})"
 }
 
