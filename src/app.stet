@@ -1,14 +1,16 @@
 // The program's state around the editor, and the commands that use files.
-import ./draft { Place }
+import ./draft { Place, body }
 import ./editor { Editor }
 import ./library { Library }
 import ./message_file { LineEnding }
+import ./required { empty_blanks, is_complete }
+import ./selection { Span }
 
 pub data Files { message: Path, snippets: Path }
 
 pub type AfterSave = stay | quit
 
-pub type Dialog = unsaved_changes
+pub type Dialog = unsaved_changes | empty_blanks(AfterSave)
 
 pub type Notice = success(Text) | problem(Text)
 
@@ -35,7 +37,21 @@ pub fn App.new(
 
 pub fn App.is_modified(self) -> Bool { @editor.edit_count != @saved_edit_count }
 
+// Saves the message, or else warns of its empty blanks. A save from that warning goes through.
 pub fn App.save(edit self, files: Files, after: AfterSave) {
+  spec may_save = is_complete(old @editor.draft, body) or (old @dialog) is some(:empty_blanks(_))
+  claim if may_save {
+    message_file.save called
+  } else {
+    message_file.save never called and @dialog == :empty_blanks(after)
+  }
+
+  is_warned = @dialog is some(:empty_blanks(_))
+  if not is_warned and not empty_blanks(@editor.draft).is_empty() {
+    @dialog = :empty_blanks(after)
+    return
+  }
+
   @dialog = none
   message_file.save(files.message, @editor.draft.text(), @line_ending) catch e {
     @notice = :problem("Not saved: {e}")
@@ -45,6 +61,12 @@ pub fn App.save(edit self, files: Files, after: AfterSave) {
   @saved_edit_count = @editor.edit_count
   @notice = :success("Saved.")
   @has_quit = after is :quit
+}
+
+pub fn App.go_to_empty_blank(edit self) {
+  @dialog = none
+  first = empty_blanks(@editor.draft).first() else return
+  @editor.select(Span.of_blank(@editor.draft, first.id, first.path).selected())
 }
 
 pub fn App.quit(edit self) {

@@ -5,6 +5,7 @@ import ./app { App, Files }
 import ./dialogs
 import ./editor { Page }
 import ./keys
+import ./required
 import ./sheet
 
 const shortcuts = [("Tab", "next blank"), ("^S", "save"), ("^Z", "undo"), ("^Q", "quit")]
@@ -33,7 +34,13 @@ fn status_line(app: App) {
   match app.notice {
     some(:success(text)) => ui.label(" {text}", style: Style { color: :green })
     some(:problem(text)) => ui.text(" {text}", style: Style { color: :red, bold: true })
-    none => ui.label(" {hint(app)}")
+    none => ui.row(gap: 2, padding: (1, 0), () => {
+      ui.label(hint(app), width: :fill)
+      count = required.empty_blanks(app.editor.draft).size
+      if count > 0 {
+        ui.label("{count.with_noun("blank", "blanks")} to fill", style: Style { color: :yellow })
+      }
+    })
   }
 }
 

@@ -1,0 +1,86 @@
+// Finds the required blanks that are still empty.
+import ./draft { BlankId, Draft, body }
+
+// `path` leads to the blank's first copy.
+pub data EmptyBlank { id: BlankId, path: List<Size> }
+
+// Every required blank that shows in `outer`, at any depth, has more than spaces in it.
+pub spec fn is_complete(draft: Draft, outer: BlankId) -> Bool {
+  require outer < draft.blanks.size
+  decreases draft.blanks.size - outer
+
+  every piece in draft.blanks[outer].pieces {
+    if piece.content is :blank(id, _) { not is_missing(draft, id) and is_complete(draft, id) }
+  }
+}
+
+spec fn is_missing(draft: Draft, id: BlankId) -> Bool {
+  require id < draft.blanks.size
+
+  draft.blanks[id].prompt.is_required and not has_ink(draft, id)
+}
+
+spec fn has_ink(draft: Draft, id: BlankId) -> Bool {
+  require id < draft.blanks.size
+  decreases draft.blanks.size - id
+
+  any piece in draft.blanks[id].pieces {
+    match piece.content {
+      :char(char) => not char.is_space()
+      :blank(inner, _) => has_ink(draft, inner)
+    }
+  }
+}
+
+// Returns them in reading order.
+pub fn empty_blanks(draft: Draft) -> List<EmptyBlank> {
+  claim result.is_empty() == is_complete(draft, body)
+
+  empty_blanks_in(draft, body, [])
+}
+
+fn empty_blanks_in(draft: Draft, outer: BlankId, path: [Size]) -> List<EmptyBlank> {
+  require outer < draft.blanks.size
+  claim result.is_empty() == is_complete(draft, outer)
+
+  var found = List<EmptyBlank>(), seen = Set<BlankId>()
+  for index, piece in draft.blanks[outer].pieces {
+    invariant every earlier in draft.blanks[outer].pieces[..index] {
+      if earlier.content is :blank(id, _) { seen.has(id) }
+    }
+
+    invariant if found.is_empty() {
+      every id in seen {
+        id < draft.blanks.size and not is_missing(draft, id) and is_complete(draft, id)
+      }
+    } else {
+      not is_complete(draft, outer)
+    }
+
+    :blank(id, _) = piece.content else continue
+    if seen.has(id) { continue }
+    seen.add(id)
+
+    if draft.blanks[id].prompt.is_required and not is_filled(draft, id) {
+      found.push(EmptyBlank { id, path: path + [index] })
+    }
+
+    found.append(empty_blanks_in(draft, id, path + [index]))
+  }
+
+  found
+}
+
+fn is_filled(draft: Draft, id: BlankId) -> Bool {
+  require id < draft.blanks.size
+  claim result == has_ink(draft, id)
+
+  for piece in draft.blanks[id].pieces {
+    match piece.content {
+      :char(char) => if not char.is_space() { return true }
+      :blank(inner, _) => if is_filled(draft, inner) { return true }
+    }
+  }
+
+  false
+}
