@@ -1,16 +1,34 @@
 // The program's state around the editor, and the commands that use files.
+import io
 import ./draft { Place, body }
 import ./editor { Editor }
-import ./library { Library }
+import ./library { BadLine, Library, Problem, add_to_file }
 import ./message_file { LineEnding }
 import ./required { empty_blanks, is_complete }
 import ./selection { Span }
+import ./template { Template }
 
 pub data Files { message: Path, snippets: Path }
 
+// If so, saving the message would wipe out a snippet that had been added to the file.
+fn Files.are_the_same(self) -> Bool {
+  @message.display() == @snippets.display() or io.is_same_file(@message, @snippets)
+}
+
+type SameFile {}
+
 pub type AfterSave = stay | quit
 
-pub type Dialog = unsaved_changes | empty_blanks(AfterSave)
+// The form that makes a snippet from the selection.
+pub data NewSnippet {
+  template: Template,
+  trigger: Text = "",
+  description: Text = "",
+  are_braces_blanks: Bool = false,
+  problem: Text? = none,
+}
+
+pub type Dialog = unsaved_changes | empty_blanks(AfterSave) | new_snippet(NewSnippet)
 
 pub type Notice = success(Text) | problem(Text)
 
@@ -67,6 +85,44 @@ pub fn App.go_to_empty_blank(edit self) {
   @dialog = none
   first = empty_blanks(@editor.draft).first() else return
   @editor.select(Span.of_blank(@editor.draft, first.id, first.path).selected())
+}
+
+pub fn App.start_snippet(edit self) {
+  if @editor.selection.is_empty() {
+    @notice = :problem("Select some text first, with Shift and the arrows.")
+    return
+  }
+
+  template = @editor.draft.template_of(@editor.selected_pieces())
+  @dialog = :new_snippet(NewSnippet { template })
+}
+
+// If the snippet can't be added, the form stays open and says why.
+pub fn App.add_snippet(edit self, files: Files, form: NewSnippet) {
+  trigger = form.trigger.trim()
+  library = {
+    if files.are_the_same() { fail SameFile {} }
+    add_to_file(
+      files.snippets,
+      trigger,
+      form.description,
+      form.template.source(form.are_braces_blanks),
+    )
+  } catch e {
+    reason = match e {
+      SameFile(_) => "this message is the file of snippets itself"
+      Problem(problem) => problem.message()
+      BadLine(line) => "the file of snippets has a mistake on {line.message()}"
+      io.Error(error) => "{error}"
+    }
+
+    @dialog = :new_snippet(NewSnippet { ..form, problem: "Not added: {reason}" })
+    return
+  }
+
+  @library = Frozen.of(library)
+  @dialog = none
+  @notice = :success("Added the snippet \"{trigger}\".")
 }
 
 pub fn App.quit(edit self) {

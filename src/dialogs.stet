@@ -1,7 +1,7 @@
 // The questions that appear over the message.
 import extra/term_ui as ui
 import extra/tui { Style }
-import ./app { AfterSave, App, Files }
+import ./app { AfterSave, App, Files, NewSnippet }
 import ./required
 
 pub fn show(edit app: App, files: Files) {
@@ -9,6 +9,7 @@ pub fn show(edit app: App, files: Files) {
     none => {}
     some(:unsaved_changes) => unsaved_changes(edit app, files)
     some(:empty_blanks(after)) => empty_blanks(edit app, files, after)
+    some(:new_snippet(form)) => snippet_form(edit app, files, form)
   }
 }
 
@@ -43,4 +44,34 @@ fn empty_blanks(edit app: App, files: Files, after: AfterSave) {
       if ui.button("save", "Save anyway") { current.save(files, after) }
     })
   })
+}
+
+fn snippet_form(edit app: App, files: Files, take form: NewSnippet) {
+  dialog(edit app, "New snippet from the selection", (edit current) => {
+    var is_submitted = false
+    ui.column(() => {
+      if field("Trigger", edit form.trigger, "one word") { is_submitted = true }
+      if field("Description", edit form.description, "optional") { is_submitted = true }
+    })
+
+    if form.template.has_plain_braces() {
+      ui.checkbox("braces", `Turn {braces} into blanks`, edit form.are_braces_blanks)
+    }
+
+    if form.problem is some(problem) { ui.text(problem, style: Style { color: :red }) }
+    ui.label("Enter adds it, and Esc cancels.", style: Style { dim: true })
+    current.dialog = :new_snippet(form)
+    if is_submitted or ui.is_pressed(:enter) { current.add_snippet(files, form) }
+  })
+}
+
+// Returns true when Enter is pressed in it.
+fn field(title: Str, edit value: Text, placeholder: Str) -> Bool {
+  var is_submitted = false
+  ui.row(() => {
+    ui.label(title, width: :fixed(13))
+    is_submitted = ui.text_input(title, edit value, placeholder: placeholder)
+  })
+
+  is_submitted
 }

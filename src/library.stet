@@ -60,6 +60,46 @@ pub fn Library.read(source: Str) -> Library {
   library
 }
 
+// Adds a snippet at the end of the file, and returns all that the file then holds. It reads the
+// file afresh, since colleagues may share it.
+pub fn add_to_file(path: Path, trigger: Str, description: Str, body: Str) -> Library {
+  io.update(path, contents => {
+    source = (contents else "".bytes).utf8() else fail io.error(path, :not_utf8)
+    with_snippet(source, trigger, description, body).into_bytes()
+  })
+
+  Library.load(path)
+}
+
+fn with_snippet(source: Str, trigger: Str, description: Str, body: Str) -> Text {
+  if Library.read(source).objection_to(trigger) is some(problem) { fail problem }
+  lines = body_lines(body)
+  _ = read_body(lines.map(line => line[..]), 0, lines.size) catch bad_line { fail bad_line.problem }
+
+  line_break = if source.contains("\r\n") { "\r\n" } else { "\n" }
+  var updated = copy source
+  if not source.is_empty() {
+    updated.add(line_break.repeat(if source.ends_with("\n") { 1 } else { 2 }))
+  }
+
+  heading = "{heading_mark} {trigger} {unicode.words(description).join(" ")}"
+  for line in [copy heading.trim_end()] + lines { updated.add("{line}{line_break}") }
+  updated
+}
+
+// Splits a snippet's text into lines that read back as they are. Empty braces shield a line that
+// would otherwise be trimmed or taken for a heading.
+fn body_lines(body: Str) -> List<Text> {
+  var lines = body.split('\n').map(line => copy line)
+  last = lines.size - 1
+  for at, edit line in lines {
+    if is_heading(line) or (line.is_blank() and (at == 0 or at == last)) { line.insert(0, `{}`) }
+    if line.ends_with("\r") { line.add(`{}`) }
+  }
+
+  lines
+}
+
 // Returns the reason why a new snippet can't have this trigger, if there is one.
 fn Library.objection_to(self, trigger: Str) -> Problem? {
   is_one_word = trigger.chars.all(char => not char.is_space() and not char.is_unsafe_to_print())

@@ -1,4 +1,8 @@
+import system { FakeDisk }
+import tasks
 import ./template { Mention }
+
+with Fs, Disk, FileInfo, FileControl = FakeDisk.new()
 
 fn plain(trigger: Str, description: Str, text: Str) -> Snippet {
   Snippet { trigger, description, template: Template { parts: [:text(text)] } }
@@ -29,4 +33,42 @@ test "a mistake is reported with its line" {
 
 test "no file causes a panic" (body: Text) {
   _ = Library.read("=== a\n{body}") catch _ {}
+}
+
+// Scraps of text that mean something in the file.
+table Scrap | text: Str {
+  open      | `{`
+  close     | `}`
+  equals    | "==="
+  line_feed | "\n"
+  carriage  | "\r"
+  space     | " "
+  word      | "a"
+}
+
+test "any text reads back as a new snippet, and the others are unchanged" (
+  scraps: List<Scrap>,
+  rest: Text,
+) {
+  text = scraps.map(scrap => scrap.text).join("") + each("", rest)
+  var template = Template.new()
+  template.add_text(text)
+  source = each("", "# A note", "=== a\nOne", "=== a\r\nOne\r\n")
+
+  updated = with_snippet(source, "new", "Two\nlines", template.source(false))
+  added = Snippet { trigger: "new", description: "Two lines", template }
+  expect updated.starts_with(source)
+  expect Library.read(updated).snippets.values() == Library.read(source).snippets.values() + [added]
+}
+
+test "a snippet that would spoil the file is refused" {
+  expect with_snippet("=== a", "a", "", "x") fails Problem.trigger_taken("a")
+  expect with_snippet("", each("", "a b", "a\nb"), "", "x") fails Problem.bad_trigger
+  expect with_snippet("", "a", "", `{x`) fails Problem.in_template(:unclosed)
+  expect with_snippet("stray", "a", "", "x") fails BadLine { number: 1, .. }
+}
+
+test "snippets that are added at the same time are all kept" {
+  _ = tasks.map(["a", "b", "c"], trigger => add_to_file("snippets.txt", trigger, "", "x"))
+  expect Library.load("snippets.txt").snippets.keys().sorted() == ["a", "b", "c"]
 }

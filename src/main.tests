@@ -3,10 +3,10 @@
 import sockets { FakeSignals }
 import system { FakeDisk, FakeEnv, FakeLog, FakeStdin, FakeStdout }
 import unix { FakeStderr, FakeTerminal }
-import ./driver { quit, save, saved_message }
+import ./driver { escape, new_snippet, quit, save, saved_message, select_all }
 
 with Env = FakeEnv { vars: Map(), arguments: ["reply.txt"] },
-  Fs, Disk = FakeDisk.new(),
+  Fs, Disk, FileInfo, FileControl = FakeDisk.new(),
   Log = FakeLog.new(),
   Signals = FakeSignals.new(),
   Stderr = FakeStderr.new(),
@@ -58,4 +58,13 @@ test "a mistake in the snippets is reported with its line" {
   run_as_written()
   io.save("snippets.txt", "=== hi\nDear \{name")
   expect main() == 1 and has_logged("can't read the snippets: line 2: a \{ isn't closed")
+}
+
+test "a snippet isn't added to the file that's being edited" {
+  run_as_written()
+  Env.arguments = ["snippets.txt"]
+  Stdin.after(1s, "x{select_all}{new_snippet}a\r")
+  Stdin.after(2s, escape)
+  Stdin.after(3s, "{quit}\t\r")
+  expect main() == 0 and Stdout.out.contains("Not added") and not io.exists("snippets.txt")
 }

@@ -109,3 +109,30 @@ fn read_mention(source: Str) -> Mention {
     values: distinct_values,
   }
 }
+
+// Returns the text that `read_line` reads as this template. With `are_braces_blanks`, braces in its
+// plain text are left as they are, so that they'll be read as blanks.
+pub fn Template.source(self, are_braces_blanks: Bool) -> Text {
+  var source = ""
+  for part in @parts {
+    source.add(match part {
+      :text(text) if are_braces_blanks => text
+      :text(text) => text.replace("\{", "\{\{").replace("}", "}}")
+      :mention(mention) => mention.source()
+    })
+  }
+
+  source
+}
+
+fn Mention.source(self) -> Text {
+  var inside = copy @name
+  if @is_optional { inside.add("?") }
+  if @letter_case is not :as_typed { inside.add(":{@letter_case.name}") }
+  if not @values.is_empty() { inside.add("={@values.join("|")}") }
+  "\{{inside}}"
+}
+
+pub fn Template.has_plain_braces(self) -> Bool {
+  @parts.any(part => part is :text(text) and text.has('{'))
+}

@@ -44,3 +44,8 @@ test "no line causes a panic" (line: Text) {
 test "a repeated choice is listed once" {
   expect read(`{a=x|x||y|x}`).prompts().get("a")?.values == ["x", "", "y"]
 }
+
+test "a template is written as it's read" {
+  line = `{{a}} {{{b?:upper=x|y}}} {b}`
+  expect read(line).source(false) == line
+}

@@ -8,7 +8,13 @@ import ./keys
 import ./required
 import ./sheet
 
-const shortcuts = [("Tab", "next blank"), ("^S", "save"), ("^Z", "undo"), ("^Q", "quit")]
+const shortcuts = [
+  ("Tab", "next blank"),
+  ("^N", "new snippet"),
+  ("^S", "save"),
+  ("^Z", "undo"),
+  ("^Q", "quit"),
+]
 
 // This runs several times for each key, so the message may change only inside a handler.
 pub fn show(edit app: App, files: Files) {

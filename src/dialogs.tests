@@ -1,0 +1,43 @@
+import io
+import system { FakeDisk }
+import ./driver { after, backspace, escape, new_snippet, select_all, shift_left }
+
+with Fs, Disk, FileInfo, FileControl = FakeDisk.new()
+
+test "a selection becomes a snippet that works at once" {
+  var driver = after("Hi\rAnn{shift_left.repeat(5)}{new_snippet}an\tHer name\r")
+  expect io.read_text("snippets.txt") == "=== an Her name\ni\nAnn\n"
+  expect driver.shows(`Added the snippet "an".`) and driver.text() == "Hi\nAnn"
+  driver.press("{select_all}an\t")
+  expect driver.text() == "i\nAnn"
+}
+
+test "filled blanks become text, and empty ones stay blanks" {
+  _ = after("hi\t{select_all}{new_snippet}hello\r")
+  expect io.read_text("snippets.txt").lines()[1]
+    == `Dear {name:title}, about your order: {name:upper} {ps?}Bye`
+}
+
+test "braces are plain text unless the user says that they're blanks" {
+  _ = after("\{x}{select_all}{new_snippet}plain\r{new_snippet}blank\t\t \r")
+  expect io.read_text("snippets.txt") == "=== plain\n\{\{x}}\n\n=== blank\n\{x}\n"
+}
+
+test "a trigger that's taken can be corrected" {
+  io.save("snippets.txt", "=== a\nOne\n")
+  var driver = after("Two{select_all}{new_snippet}a\r")
+  expect driver.shows("Not added: there's already a snippet")
+  driver.press("{backspace}b\r")
+  expect driver.app.library.snippets.keys() == ["a", "b"]
+}
+
+test "nothing is added without a selection, or after Esc" {
+  expect after(new_snippet).shows("Select some text first")
+  expect after("x{select_all}{new_snippet}a{escape}").app.dialog is none
+  expect not io.exists("snippets.txt")
+}
+
+test "a full disk is reported in the form" {
+  Fs.free_bytes = 0
+  expect after("x{select_all}{new_snippet}a\r").shows("Not added:")
+}
