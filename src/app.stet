@@ -28,7 +28,14 @@ pub data NewSnippet {
   problem: Text? = none,
 }
 
-pub type Dialog = unsaved_changes | empty_blanks(AfterSave) | new_snippet(NewSnippet)
+// The list from which a snippet can be inserted without its trigger.
+pub data Picker { query: Text = "", selected: Size = 0 }
+
+pub type Dialog =
+  | unsaved_changes
+  | empty_blanks(AfterSave)
+  | new_snippet(NewSnippet)
+  | picker(Picker)
 
 pub type Notice = success(Text) | problem(Text)
 

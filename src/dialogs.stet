@@ -1,7 +1,8 @@
 // The questions that appear over the message.
+import unicode
 import extra/term_ui as ui
 import extra/tui { Style }
-import ./app { AfterSave, App, Files, NewSnippet }
+import ./app { AfterSave, App, Files, NewSnippet, Picker }
 import ./required
 
 pub fn show(edit app: App, files: Files) {
@@ -10,6 +11,7 @@ pub fn show(edit app: App, files: Files) {
     some(:unsaved_changes) => unsaved_changes(edit app, files)
     some(:empty_blanks(after)) => empty_blanks(edit app, files, after)
     some(:new_snippet(form)) => snippet_form(edit app, files, form)
+    some(:picker(picker)) => snippet_list(edit app, picker)
   }
 }
 
@@ -74,4 +76,33 @@ fn field(title: Str, edit value: Text, placeholder: Str) -> Bool {
   })
 
   is_submitted
+}
+
+fn snippet_list(edit app: App, take picker: Picker) {
+  dialog(edit app, "Snippets", (edit current) => {
+    is_submitted = ui.text_input("search", edit picker.query, placeholder: "type to search")
+    if ui.has_changed("query", picker.query) { picker.selected = 0 }
+
+    found = current.library.search(picker.query)
+    picker.selected = ui.list(
+      "found",
+      found.size,
+      picker.selected,
+      takes_focus: false,
+      height: :fixed(7),
+      at => {
+        snippet = found[at]
+        ui.label("{unicode.pad_end(snippet.trigger, 12)} {snippet.description}")
+      },
+    )
+
+    current.dialog = :picker(picker)
+    snippet = found.get(picker.selected)
+      else return ui.label("None found. Ctrl-N makes one from a selection.")
+    ui.label(unicode.words(snippet.template.source(false)).join(" "), style: Style { dim: true })
+    if is_submitted {
+      current.editor.insert_snippet(snippet)
+      current.dialog = none
+    }
+  })
 }

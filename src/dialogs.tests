@@ -1,6 +1,8 @@
 import io
 import system { FakeDisk }
-import ./driver { after, backspace, escape, new_snippet, select_all, shift_left }
+import ./driver {
+  after, backspace, down, escape, list_snippets, new_snippet, select_all, shift_left,
+}
 
 with Fs, Disk, FileInfo, FileControl = FakeDisk.new()
 
@@ -40,4 +42,20 @@ test "nothing is added without a selection, or after Esc" {
 test "a full disk is reported in the form" {
   Fs.free_bytes = 0
   expect after("x{select_all}{new_snippet}a\r").shows("Not added:")
+}
+
+test "a snippet can be found by its description, and inserted" {
+  var driver = after("{list_snippets}{down}GREET")
+  expect driver.shows("A greeting") and not driver.shows("pair")
+  driver.press("\rann")
+  expect driver.text() == "Dear Ann, about your order: ANN Bye"
+}
+
+test "a snippet from the list opens inside a blank too" {
+  expect after("ord\t{list_snippets}{down}\r1\t2\t3").text() == "order order 1 of 2 of 3"
+}
+
+test "Enter does nothing if no snippet matches" {
+  var driver = after("{list_snippets}zzz\r")
+  expect driver.shows("None found.") and driver.text() == ""
 }

@@ -18,6 +18,7 @@ pub const escape = "\x1b"
 pub const backspace = "\x7f"
 pub const select_all = "\x01"
 pub const new_snippet = "\x0e"
+pub const list_snippets = "\x0f"
 pub const quit = "\x11"
 pub const save = "\x13"
 pub const redo = "\x19"

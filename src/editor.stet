@@ -180,6 +180,10 @@ pub fn Editor.choose(edit self, is_next: Bool) {
   @replace(span, pieces, Span { ..span, end: pieces.size }.selected())
 }
 
+pub fn Editor.insert_snippet(edit self, snippet: Snippet) {
+  @expand(@selection.span(), snippet.template)
+}
+
 fn Editor.span_before(self, size: Size) -> Span {
   span = @selection.span()
   Span { ..span, start: span.start - size }

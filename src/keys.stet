@@ -1,6 +1,6 @@
 // What each key does while no dialog is open.
 import extra/tui { Event, Key }
-import ./app { App, Files }
+import ./app { App, Files, Picker }
 import ./editor { Motion, Page }
 import ./selection { Selection }
 
@@ -40,6 +40,7 @@ pub fn handle(edit app: App, event: Event, files: Files, page: Page) -> Bool {
     :key(:char('a'), :ctrl) => app.editor.select_all()
     :key(:char('z'), :ctrl) => app.editor.undo()
     :key(:char('y'), :ctrl) => app.editor.redo()
+    :key(:char('o'), :ctrl) => app.dialog = :picker(Picker {})
     :key(:char('n'), :ctrl) => app.start_snippet()
     :key(:char('s'), :ctrl) => app.save(files, :stay)
     :key(:char('q' | 'c'), :ctrl) => app.quit()

@@ -60,6 +60,18 @@ pub fn Library.read(source: Str) -> Library {
   library
 }
 
+// Returns the snippets whose trigger or description has the words, with an exact trigger first.
+pub fn Library.search(self, query: Str) -> List<Snippet> {
+  words = unicode.words(query).map(word => unicode.lower(word))
+  var found = List<Snippet>()
+  for trigger, snippet in @snippets {
+    heading = unicode.lower("{trigger} {snippet.description}")
+    if words.all(word => heading.contains(word)) { found.push(snippet) }
+  }
+
+  found.sorted_by(snippet => snippet.trigger != query)
+}
+
 // Adds a snippet at the end of the file, and returns all that the file then holds. It reads the
 // file afresh, since colleagues may share it.
 pub fn add_to_file(path: Path, trigger: Str, description: Str, body: Str) -> Library {

@@ -10,6 +10,7 @@ import ./sheet
 
 const shortcuts = [
   ("Tab", "next blank"),
+  ("^O", "snippets"),
   ("^N", "new snippet"),
   ("^S", "save"),
   ("^Z", "undo"),
