@@ -47,6 +47,7 @@ pub type App {
   pub dialog: Dialog? = none,
   pub notice: Notice? = none,  // It's shown until the next key.
   pub readonly has_quit: Bool = false,
+  clipboard: Text = "",
   line_ending: LineEnding,
   saved_edit_count: Int = 0,
 }
@@ -92,6 +93,21 @@ pub fn App.go_to_empty_blank(edit self) {
   @dialog = none
   first = empty_blanks(@editor.draft).first() else return
   @editor.select(Span.of_blank(@editor.draft, first.id, first.path).selected())
+}
+
+pub fn App.copy_selection(edit self) {
+  if @editor.selection.is_empty() { return }
+  @clipboard = @editor.selected_text()
+  @notice = :success("Copied. Ctrl-V pastes it.")
+}
+
+pub fn App.cut_selection(edit self) {
+  @copy_selection()
+  @editor.insert("")
+}
+
+pub fn App.paste(edit self) {
+  if not @clipboard.is_empty() { @editor.insert(@clipboard) }
 }
 
 pub fn App.start_snippet(edit self) {

@@ -66,7 +66,7 @@ pub fn Driver.shows(edit self, text: Str) -> Bool { @frame().text().contains(tex
 
 pub fn Driver.text(self) -> Text { @app.editor.draft.text() }
 
-pub fn Driver.selected(self) -> Text { @app.editor.draft.text_of(@app.editor.selected_pieces()) }
+pub fn Driver.selected(self) -> Text { @app.editor.selected_text() }
 
 pub fn saved_message() -> Text? {
   io.read_text("reply.txt") catch io.Error { reason: :missing, .. } { return none }

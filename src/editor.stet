@@ -55,6 +55,8 @@ pub fn Editor.selected_pieces(self) -> [Piece] {
   @current_blank().pieces[span.start..span.end]
 }
 
+pub fn Editor.selected_text(self) -> Text { @draft.text_of(@selected_pieces()) }
+
 pub fn Editor.select(edit self, take selection: Selection) {
   @selection = selection
   @last_action = :other
@@ -165,7 +167,7 @@ pub fn Editor.choices(self) -> [Text] {
 
 // Returns which choice the current blank holds, or none if the user has typed something else.
 pub fn Editor.chosen(self) -> Size? {
-  text = @draft.text_of(@selected_pieces())
+  text = @selected_text()
   @choices().find_where(choice => choice == text)
 }
 

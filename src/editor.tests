@@ -35,7 +35,7 @@ test "undo brings back what was typed over, and selects it" {
   editor.select_all()
   editor.type_text("newer")
   editor.undo()
-  expect editor.draft.text_of(editor.selected_pieces()) == "old"
+  expect editor.selected_text() == "old"
 }
 
 test "erasing takes a whole grapheme, and nothing at either end" {

@@ -91,3 +91,8 @@ test "choices open upward at the bottom of the screen" {
   var driver = after("{"\r".repeat(20)}by\t")
   expect driver.shows("▸ post") and driver.shows("phone") and driver.shows("by ‹post›")
 }
+
+test "Ctrl-X, Ctrl-C and Ctrl-V move plain text" {
+  expect after("ab{shift_left}\x18{left}\x16\x18\x16").text() == "bba"
+  expect after("by\t\x03\t \x16{shift_tab}{down}").text() == "by e-mail (E-MAIL) post"
+}
