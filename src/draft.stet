@@ -84,9 +84,27 @@ pub fn Draft.can_apply(self, splice: Splice) -> Bool {
     and are_newer(splice.pieces, splice.blank, @blanks.size)
 }
 
+// The splice, and nothing else, turns one list of blanks into the other.
+spec fn is_spliced(before: [Blank], splice: Splice, after: [Blank]) -> Bool {
+  after.size == before.size and every id, blank in before {
+    after[id].prompt == blank.prompt
+      and if id == splice.blank {
+        splice.start <= splice.end <= blank.pieces.size
+          and after[id].pieces
+            == blank.pieces[..splice.start] + splice.pieces + blank.pieces[splice.end..]
+      } else {
+        after[id].pieces == blank.pieces
+      }
+  }
+}
+
 // Returns the splice that undoes this one.
 pub fn Draft.apply(edit self, take splice: Splice) -> Splice {
   require @can_apply(splice)
+  claim is_spliced(old @blanks, old splice, @blanks)
+
+  // Applying the result is allowed, and puts every blank back exactly.
+  claim @can_apply(result) and is_spliced(@blanks, result, old @blanks)
 
   Splice { blank, start, end, pieces } = take splice
   removed = copy @blanks[blank].pieces[start..end]

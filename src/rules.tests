@@ -1,0 +1,162 @@
+// Checks the rules in NOTES.md on generated runs of keys.
+import system { FakeDisk }
+import extra/tui
+import ./app { App, Files }
+import ./driver { snippets }
+import ./editor { Page }
+import ./keys
+import ./layout { Cell, Layout }
+import ./library { Library }
+
+with Fs, Disk = FakeDisk.new()
+
+fn App.press(edit self, bytes: Str) {
+  var parser = tui.InputParser.new(100)
+  parser.push(bytes)
+  while parser.next() is some(event) {
+    files = Files { message: "reply.txt", snippets: "snippets.txt" }
+    _ = keys.handle(edit self, event, files, Page { columns: 12, rows: 3 })
+  }
+}
+
+table Stroke  | bytes: Str {
+  letter      | "x"
+  accent      | "\u{301}"
+  space       | " "
+  enter       | "\r"
+  hi          | "hi\t"
+  ord         | "ord "
+  pair        | "pair\t"
+  by_post     | "by\r"
+  tab         | "\t"
+  shift_tab   | "\x1b[Z"
+  backspace   | "\x7f"
+  delete      | "\x1b[3~"
+  left        | "\x1b[D"
+  right       | "\x1b[C"
+  up          | "\x1b[A"
+  down        | "\x1b[B"
+  end         | "\x1b[F"
+  word_left   | "\x1b[1;5D"
+  word_right  | "\x1b[1;5C"
+  shift_left  | "\x1b[1;2D"
+  shift_right | "\x1b[1;2C"
+  shift_up    | "\x1b[1;2A"
+  cut         | "\x18"
+  paste       | "\x16"
+  undo        | "\x1a"
+  redo        | "\x19"
+}
+
+fn visible_text(cells: [Cell]) -> Text {
+  cells.filter(cell => cell.role is :text).map(cell => copy cell.text).join("")
+}
+
+// Reads the copies off the screen's cells, from each opening mark to its closing one.
+fn expect_agreement(app: App) {
+  cells = Layout.new(app.editor.draft, [0], 1000, 80).cells
+  var openings = List<Size>(), texts = Map<Size, Text>()
+  for at, cell in cells {
+    if cell.role is :opening { openings.push(at) }
+    if cell.role is :closing | :empty {
+      text = visible_text(cells[(openings.pop() else panic("it wasn't opened"))..at]).lower_ascii()
+      first_text = copy texts.get_or_insert(cell.blank, text)
+      expect text == first_text
+    }
+  }
+
+  expect visible_text(cells) == app.editor.draft.text()
+}
+
+test "copies agree after every key, and undo and redo retrace the edits" (strokes: List<Stroke>) {
+  set_time_limit(120s)
+  var app = App.new("reply.txt", "", Library.read(snippets))
+  app.press("hi\t")
+  for stroke in strokes {
+    app.press(stroke.bytes)
+    expect_agreement(app)
+  }
+
+  var later_texts = List<Text>()
+  loop {
+    (text, edit_count) = (app.editor.draft.text(), app.editor.edit_count)
+    app.press(Stroke.undo.bytes)
+    if app.editor.edit_count == edit_count { break }
+    expect_agreement(app)
+    later_texts.push(text)
+  }
+
+  expect app.editor.draft.blanks[0].pieces.is_empty()
+  for text in reverse later_texts {
+    app.press(Stroke.redo.bytes)
+    expect app.editor.draft.text() == text
+  }
+}
+
+// A plain model of filling in snippets: a stack of the open ones, each with its blanks' texts.
+table Form | source: Str                    | pattern: Str    | defaults: [Str] {
+  one      | `({a})`                        | "(0)"           | [""]
+  two      | `{a=p} / {b} / {a:upper}`      | "0 / 1 / ^"     | ["p", ""]
+  three    | `{a} / {b=q|r} / {a} / {c?=s}` | "0 / 1 / 0 / 2" | ["", "q", "s"]
+}
+
+type OpenForm { form: Form, texts: List<Text>, current: Size = 0, is_selected: Bool = true }
+type Model { finished: Text = "", stack: List<OpenForm> = [] }
+type Action = write | tab | open(Form)
+
+fn OpenForm.text(self) -> Text {
+  @form.pattern
+    .replace("0", @texts[0])
+    .replace("^", @texts[0].upper_ascii())
+    .replace("1", @texts.get(1) else "")
+    .replace("2", @texts.get(2) else "")
+}
+
+fn Model.write(edit self, text: Str) {
+  edit top = @stack.last() else return @finished.add(text)
+  if top.is_selected { top.texts[top.current].clear() }
+  top.texts[top.current].add(text)
+  top.is_selected = false
+}
+
+fn Model.close(edit self) {
+  if @stack.pop() is some(top) { @write(top.text()) }
+}
+
+fn Model.tab(edit self) {
+  while @stack.last() is some(top) and top.current == top.texts.size - 1 { @close() }
+  if edit @stack.last() is some(top) { (top.current, top.is_selected) = (top.current + 1, true) }
+}
+
+fn Model.text(take self) -> Text {
+  while not @stack.is_empty() { @close() }
+  @finished
+}
+
+// Each snippet may double the text around it, so a run is kept short.
+type Actions = List<Action> where it.size <= 16
+
+test "nested snippets fill in as a stack of forms would" (actions: Actions) {
+  set_time_limit(120s)
+  library = Library.read(Form.all.map(form => "=== {form.name}\n{form.source}").join("\n"))
+  var app = App.new("reply.txt", "", library), model = Model {}
+  for action in actions {
+    match action {
+      :write => {
+        app.press("x")
+        model.write("x")
+      }
+      :tab => {
+        app.press("\t")
+        model.tab()
+      }
+      :open(form) => {
+        app.press(" {form.name}\t")
+        model.write(" ")
+        model.stack.push(OpenForm { form, texts: form.defaults.map(text => copy text) })
+      }
+    }
+
+    expect app.editor.draft.text() == model.text()
+  }
+}
