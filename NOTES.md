@@ -15,3 +15,27 @@
 5. Undo puts back exactly what was there.
 6. The saved message is the text that I see, with no marks of its blanks.
 7. Any selection can become a snippet that gives that text back, and adding one harms no other.
+
+## Other rules that a user would notice
+- A word is everything between spaces, even across the edge of a blank. So `(sig)` holds a trigger,
+  and `re-sig` and `sig's` don't. Triggers match in case, and the longest wins.
+- Only a trigger that has just been typed or corrected expands, and not a pasted one or a default.
+- The Space or Enter that expands a snippet is kept only if the snippet has no blanks.
+- An inner snippet with no blanks leaves the cursor in the outer blank, to type on.
+- Blanks stay linked until the editor closes. A message that's opened again is plain text.
+- Typing in any copy changes them all. Erasing a whole copy from outside leaves the others.
+- Backspace and Delete stop at a blank's edge from inside, and select the blank first from outside.
+- A selection that crosses the edge of a blank takes in that whole copy.
+- Tab never types a tab, and does nothing when there's no blank or passage end ahead.
+- A required blank that holds only spaces or line breaks is empty. One that was erased isn't missed.
+- `title` and `capital` lower nothing, so "McDonald" stays as it is.
+- Undo takes back a word at a time. It doesn't take a new snippet out of the file.
+- In a new snippet, filled blanks become plain text, and empty ones stay blanks without their
+  choices. Typed braces are plain text, unless the box to turn them into blanks is ticked.
+- A new snippet can't reuse a trigger, or be added while the file of snippets is the open message.
+- The file of snippets is read at the start, and again when one is added. A mistake in it stops the
+  program from starting, and names the line. A missing file has no snippets.
+- A message is UTF-8, keeps CR LF endings if it had only those, and gets no added final line break.
+- Saving replaces the message's file, even if another program has changed it meanwhile.
+- With nothing selected, Ctrl-C is Ctrl-Q, which asks about unsaved changes. After a signal, unsaved
+  text is printed on standard error, and the file is left alone.

@@ -242,6 +242,8 @@ pub fn Editor.redo(edit self) {
 // Returns the step that reverses this one.
 fn Editor.perform(edit self, take step: Step) -> Step {
   Step { splice, before, after } = take step
+
+  // allow(slow-guard): the check only loops over the pieces that are being inserted.
   reverse_splice = @draft.apply(splice)
   @select(after)
   @edit_count += 1

@@ -1,3 +1,4 @@
+import sim
 import system { FakeDisk }
 import tasks
 import ./template { Mention }
@@ -71,4 +72,15 @@ test "a snippet that would spoil the file is refused" {
 test "snippets that are added at the same time are all kept" {
   _ = tasks.map(["a", "b", "c"], trigger => add_to_file("snippets.txt", trigger, "", "x"))
   expect Library.load("snippets.txt").snippets.keys().sorted() == ["a", "b", "c"]
+}
+
+test "a crash or a failing disk never damages the file" {
+  old_source = "=== a\nOne\n"
+  Fs.files["snippets.txt"] = copy old_source.bytes
+  simulate(() => sim.with_crashes(() => {
+    _ = add_to_file("snippets.txt", "b", "", "Two") catch _ {}
+  }))
+
+  source = io.read_text("snippets.txt")
+  expect source == old_source or source == "{old_source}\n=== b\nTwo\n"
 }

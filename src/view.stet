@@ -52,6 +52,10 @@ fn status_line(app: App) {
 }
 
 fn hint(app: App) -> Text {
+  if app.library.snippets.is_empty() {
+    return "No snippets were found. Select some text and press Ctrl-N to make one."
+  }
+
   if app.editor.triggered(app.library) is some(snippet) {
     return "Tab or Space expands \"{snippet.trigger}\"  {snippet.description}"
   }

@@ -1,5 +1,6 @@
 import system { FakeDisk }
 import ./driver { Driver, ctrl_home, escape, quit, save, saved_message, shift_left, up }
+import ./library { Library }
 
 with Fs, Disk = FakeDisk.new()
 
@@ -58,4 +59,11 @@ test "a tiny screen still takes keys" {
   var driver = Driver.new(size: (each(1, 5), each(1, 5)))
   driver.press("ab\rc")
   expect driver.text() == "ab\nc"
+}
+
+test "it says so if there are no snippets, as when their file's name is mistyped" {
+  var driver = Driver.new()
+  expect not driver.shows("No snippets were found")
+  driver.app = App.new("reply.txt", "", Library.read(""))
+  expect driver.shows("No snippets were found")
 }
