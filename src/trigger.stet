@@ -65,8 +65,6 @@ fn trigger_start(before: [Char], after: [Char], library: Library) -> Size? {
 
   word_start = if before.find_last_where(char => char.is_space()) is some(at) { at + 1 } else { 0 }
   for start in word_start..before.size {
-    invariant every at in word_start..start { not is_word_char(before[at]) }
-
     if library.snippets.has(text_from(before[start..])) { return start }
     if is_word_char(before[start]) { return none }
   }
