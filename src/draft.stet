@@ -3,7 +3,7 @@
 // A blank's text is stored once, and the message holds only references to it. So its copies can't
 // disagree, and there's nothing to bring up to date after an edit or an undo. A blank holds pieces
 // just as the message does, which is how one snippet opens inside another.
-import ./letter_case { LetterCase }
+import ./letter_case { LetterCase, text_from }
 import ./template { Mention, Prompt, Template }
 
 // A position in `Draft.blanks`.
@@ -128,16 +128,18 @@ pub fn Draft.blank_around(self, place: [Size]) -> BlankId {
 
 pub fn Draft.text(self) -> Text { @text_of(@blanks[body].pieces) }
 
-pub fn Draft.text_of(self, pieces: [Piece]) -> Text {
-  var text = ""
+pub fn Draft.text_of(self, pieces: [Piece]) -> Text { text_from(@chars_of(pieces)) }
+
+fn Draft.chars_of(self, pieces: [Piece]) -> List<Char> {
+  var chars = List<Char>()
   for piece in pieces {
     match piece.content {
-      :char(char) => text.push_char(char)
-      :blank(id, letter_case) => text.add(letter_case.apply(@text_of(@blanks[id].pieces)))
+      :char(char) => chars.push(char)
+      :blank(id, letter_case) => chars.append(letter_case.apply(@chars_of(@blanks[id].pieces)))
     }
   }
 
-  text
+  chars
 }
 
 // Returns a template that expands to the same text. Blanks that are still empty stay blanks.

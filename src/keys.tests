@@ -1,7 +1,8 @@
 import system { FakeDisk }
 import ./driver {
-  after, backspace, down, escape, left, redo, right, shift_left, shift_tab, undo, up,
+  Driver, after, backspace, down, escape, left, redo, right, shift_left, shift_tab, undo, up,
 }
+import ./library { Library }
 
 with Fs, Disk = FakeDisk.new()
 
@@ -95,4 +96,15 @@ test "choices open upward at the bottom of the screen" {
 test "Ctrl-X, Ctrl-C and Ctrl-V move plain text" {
   expect after("ab{shift_left}\x18{left}\x16\x18\x16").text() == "bba"
   expect after("by\t\x03\t \x16{shift_tab}{down}").text() == "by e-mail (E-MAIL) post"
+}
+
+test "a copy in three cases at once is saved as it's shown" {
+  var driver = Driver.new()
+  driver.app = App.new(
+    "reply.txt",
+    "",
+    Library.read("=== u\n\{a:upper}\n=== l\n\{a:lower}\n=== t\n\{a:title}"),
+  )
+  driver.press("t\tl\tu\tß")
+  expect driver.text() == "Ss" and driver.shows("‹‹‹Ss›››")
 }

@@ -12,43 +12,56 @@ pub fn is_word_char(char: Char) -> Bool {
 
 pub fn has_word_char(text: Str) -> Bool { text.chars.any(char => is_word_char(char)) }
 
-pub fn LetterCase.apply(self, text: Str) -> Text {
-  if self is :as_typed { return text }
-  @apply_each(unicode.graphemes(text).map(grapheme => copy grapheme)).join("")
+pub fn text_from(chars: [Char]) -> Text {
+  var text = ""
+  for char in chars { text.push_char(char) }
+  text
 }
 
-// Converts a text that's split into graphemes, and keeps it split in the same places. The screen
-// needs that to put the cursor inside a copy, where "ß" may have become "SS".
-pub fn LetterCase.apply_each(self, graphemes: [Text]) -> List<Text> {
-  claim result.size == graphemes.size
+pub fn LetterCase.apply(self, chars: [Char]) -> List<Char> {
+  if self is :as_typed { return chars }
+  @forms(chars).flat_map(form => form)
+}
 
-  var converted = List<Text>(), is_in_word = false, has_seen_word = false
-  for at, grapheme in graphemes {
-    is_word_end = is_in_word and not (graphemes.get(at + 1) is some(next) and has_word_char(next))
-    converted.push(match self {
-      :upper => unicode.upper(grapheme)
-      :lower if grapheme == "Σ" and is_word_end => "ς"
-      :lower => unicode.lower(grapheme)
-      :title if not is_in_word => unicode.upper(grapheme)
-      :capital if not has_seen_word => unicode.upper(grapheme)
-      :as_typed | :title | :capital => grapheme
-    })
+// Converts a text that's in parts, and keeps it split in the same places. The screen needs that to
+// put the cursor inside a copy, where "ß" may have become "SS". Where the text is split makes no
+// difference to its case, so what's shown is what's saved.
+pub fn LetterCase.apply_each(self, parts: [Text]) -> List<Text> {
+  claim result.size == parts.size
 
-    is_apostrophe = grapheme == "'" or grapheme == "’"
-    is_in_word = has_word_char(grapheme) or (is_in_word and is_apostrophe)
-    has_seen_word = has_seen_word or is_in_word
+  if self is :as_typed { return parts }
+  forms = @forms(parts.flat_map(part => part.char_list()))
+  var converted = List<Text>(), start = 0
+  for part in parts {
+    end = start + part.char_count()
+    converted.push(text_from(forms[start..end].flat_map(form => form)))
+    start = end
   }
 
   converted
 }
 
-expect LetterCase.as_typed.apply("aB") == "aB"
-expect LetterCase.upper.apply("Große Straße 5") == "GROSSE STRASSE 5"
-expect LetterCase.lower.apply("ΟΔΟΣ ΣΟΦΙΑΣ, É") == "οδος σοφιας, é"
+// Returns what each character becomes.
+fn LetterCase.forms(self, chars: [Char]) -> List<List<Char>> {
+  var forms = List<List<Char>>(), is_in_word = false, has_seen_word = false
+  for at, char in chars {
+    is_word_end = is_in_word and not (chars.get(at + 1) is some(next) and is_word_char(next))
+    forms.push(match self {
+      :upper => raised(char)
+      :lower if char == 'Σ' and is_word_end => ['ς']
+      :lower => lowered(char)
+      :title if not is_in_word => raised(char)
+      :capital if not has_seen_word => raised(char)
+      :as_typed | :title | :capital => [char]
+    })
 
-expect LetterCase.title.apply("anne-marie mcDonald's 'élan' 2nd")
-  == "Anne-Marie McDonald's 'Élan' 2nd"
+    is_in_word = is_word_char(char) or (is_in_word and char is '\'' | '’')
+    has_seen_word = has_seen_word or is_in_word
+  }
 
-expect LetterCase.capital.apply("(late fee) for Ann") == "(Late fee) for Ann"
-expect each(LetterCase.all).apply("") == ""
-expect is_word_char(each('a', '7', 'é', '字', '\u{301}')) and not is_word_char(each(' ', '-', '('))
+  forms
+}
+
+fn raised(char: Char) -> List<Char> { unicode.upper("{char}").char_list() }
+
+fn lowered(char: Char) -> List<Char> { unicode.lower("{char}").char_list() }

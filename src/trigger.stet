@@ -1,6 +1,6 @@
 // Finds the trigger that ends at the cursor.
 import ./draft { Draft, Piece, Place, body }
-import ./letter_case { is_word_char }
+import ./letter_case { is_word_char, text_from }
 import ./library { Library, Snippet }
 
 pub fn snippet_at(library: Library, draft: Draft, cursor: Place) -> read Snippet? {
@@ -70,10 +70,4 @@ fn trigger_start(before: [Char], after: [Char], library: Library) -> Size? {
   }
 
   none
-}
-
-fn text_from(chars: [Char]) -> Text {
-  var text = ""
-  for char in chars { text.push_char(char) }
-  text
 }

@@ -1,0 +1,31 @@
+fn LetterCase.of(self, text: Str) -> Text { text_from(@apply(text.char_list())) }
+
+expect LetterCase.as_typed.of("aB") == "aB"
+expect LetterCase.upper.of("Große Straße 5") == "GROSSE STRASSE 5"
+expect LetterCase.lower.of("ΟΔΟΣ ΣΟΦΙΑΣ, É") == "οδος σοφιας, é"
+
+expect LetterCase.title.of("anne-marie mcDonald's 'élan' 2nd") == "Anne-Marie McDonald's 'Élan' 2nd"
+
+expect LetterCase.capital.of("(late fee) for Ann") == "(Late fee) for Ann"
+expect each(LetterCase.all).of("") == ""
+expect is_word_char(each('a', '7', 'é', '字', '\u{301}')) and not is_word_char(each(' ', '-', '('))
+
+table Scrap   | text: Str {
+  small       | "a"
+  sharp_s     | "ß"
+  two_letters | "SS"
+  sigma       | "Σ"
+  accent      | "\u{301}"
+  iota_below  | "\u{345}"
+  apostrophe  | "'"
+  space       | " "
+}
+
+test "a text gets the same case wherever it's split" (
+  scraps: List<Scrap>,
+  rest: List<Text>,
+  letter_case: LetterCase,
+) {
+  parts = scraps.map(scrap => copy scrap.text) + rest
+  expect letter_case.apply_each(parts).join("") == letter_case.of(parts.join(""))
+}
