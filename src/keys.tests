@@ -108,3 +108,10 @@ test "a copy in three cases at once is saved as it's shown" {
   driver.press("t\tl\tu\tß")
   expect driver.text() == "Ss" and driver.shows("‹‹‹Ss›››")
 }
+
+test "a longer trigger that begins outside a blank doesn't hide one that's typed in it" {
+  var driver = Driver.new()
+  driver.app = App.new("reply.txt", "", Library.read("=== a\n;\{a}\n=== sig\nAnn\n=== ;sig\nBob"))
+  driver.press("a\tsig\t")
+  expect driver.text() == ";Ann"
+}

@@ -7,14 +7,11 @@ pub fn snippet_at(library: Library, draft: Draft, cursor: Place) -> read Snippet
   from library
 
   (before, after) = chars_around(draft, cursor)
-  start = try trigger_start(before, after, library)
 
   // The whole trigger has to be in the same blank as the cursor.
   pieces = draft.blanks[draft.blank_around(cursor)].pieces[..cursor[cursor.size - 1]]
-  trigger_size = before.size - start
-  if trigger_size > pieces.size { return none }
-  if pieces.last_items(trigger_size).any(piece => piece.content is :blank(_, _)) { return none }
-
+  gap = pieces.find_last_where(piece => is_space(piece) or piece.content is :blank(_, _)) else -1
+  start = try trigger_start(before, after, pieces.size - gap - 1, library)
   library.snippets.get(text_from(before[start..]))
 }
 
@@ -40,7 +37,7 @@ fn is_space(piece: Piece) -> Bool { piece.content is :char(char) and char.is_spa
 
 // Returns where the longest trigger that ends `before` starts. Only punctuation may come between a
 // trigger and the spaces around it, so "(sig)" has one, and "re-sig" and "sig's" don't.
-fn trigger_start(before: [Char], after: [Char], library: Library) -> Size? {
+fn trigger_start(before: [Char], after: [Char], max_size: Size, library: Library) -> Size? {
   claim if result is some(start) { start < before.size }
 
   // Every other letter or digit has a space between it and the trigger.
@@ -65,7 +62,10 @@ fn trigger_start(before: [Char], after: [Char], library: Library) -> Size? {
 
   word_start = if before.find_last_where(char => char.is_space()) is some(at) { at + 1 } else { 0 }
   for start in word_start..before.size {
-    if library.snippets.has(text_from(before[start..])) { return start }
+    if before.size - start <= max_size and library.snippets.has(text_from(before[start..])) {
+      return start
+    }
+
     if is_word_char(before[start]) { return none }
   }
 
