@@ -1,0 +1,398 @@
+// A slow, plain editor, written from README.md and NOTES.md, for the real one to be compared with.
+//
+// It shares no code with it. The message is one flat list in which every copy is written out, an
+// edit is made in each copy, and undo keeps whole messages.
+import unicode
+
+pub type Case = as_typed | upper | lower | title | capital
+
+// What the opening mark of a copy knows. Linked copies have the same `link`.
+pub data Field {
+  link: Int,
+  name: Text,
+  letter_case: Case = :as_typed,
+  is_required: Bool = true,
+  values: List<Text> = [],
+}
+
+pub type Mark = letter(Char) | opening(Field) | closing
+
+// `passage` counts the snippets, and is 0 for what no snippet with blanks made.
+pub data Token { mark: Mark, passage: Int = 0 }
+
+// The anchor and the cursor count the tokens before them.
+pub data Sheet { tokens: List<Token> = [], anchor: Int = 0, cursor: Int = 0 }
+
+type LastKey = typed | erased | changed_row | other
+
+pub type Model {
+  pub readonly sheet: Sheet = Sheet {},
+  last_key: LastKey = :other,
+  passage_count: Int = 0,
+}
+
+pub fn Model.new() -> Model { Model {} }
+
+pub const snippets = `
+  === 1
+  ({a})
+  === 2
+  {a:title=pq} / {b:lower} {a:upper}.
+  === 3
+  {a:capital}{b=q|R} {a} m{c?}
+  === ;3
+  no blanks
+  `
+
+type Part = words(Text) | field(Field)
+
+// The same snippets, read by hand.
+fn parts_of(trigger: Str) -> List<Part>? {
+  a = Field { link: 0, name: "a" }
+  b = Field { link: 1, name: "b" }
+  match trigger {
+    "1" => [:words("("), :field(a), :words(")")]
+    "2" => [
+      :field(Field { ..a, letter_case: :title, values: ["pq"] }),
+      :words(" / "),
+      :field(Field { ..b, letter_case: :lower }),
+      :words(" "),
+      :field(Field { ..a, letter_case: :upper, values: ["pq"] }),
+      :words("."),
+    ]
+    "3" => [
+      :field(Field { ..a, letter_case: :capital }),
+      :field(Field { ..b, values: ["q", "R"] }),
+      :words(" "),
+      :field(a),
+      :words(" m"),
+      :field(Field { link: 2, name: "c", is_required: false }),
+    ]
+    ";3" => [:words("no blanks")]
+    else => none
+  }
+}
+
+const accent = '\u{301}'
+
+fn is_wordlike(char: Char) -> Bool { unicode.is_letter(char) or char.is_digit() or char == accent }
+
+fn letters(text: Str) -> List<Token> { text.char_list().map(char => Token { mark: :letter(char) }) }
+
+pub fn text_of(tokens: [Token]) -> Text {
+  tokens.map(token => if token.mark is :letter(char) { "{char}" } else { "" }).join("")
+}
+
+// Returns the opening marks of the copies that a position is inside, from the outermost.
+pub fn openings_around(tokens: [Token], position: Int) -> List<Int> {
+  var openings = List<Int>()
+  for at, token in tokens[..position] {
+    if token.mark is :opening(_) { openings.push(at) }
+    if token.mark is :closing { _ = openings.pop() }
+  }
+
+  openings
+}
+
+pub fn closing_of(tokens: [Token], opening: Int) -> Int {
+  var depth = 0
+  for at in opening..tokens.size {
+    if tokens[at].mark is :opening(_) { depth += 1 }
+    if tokens[at].mark is :closing { depth -= 1 }
+    if depth == 0 { return at }
+  }
+
+  panic("it wasn't closed")
+}
+
+pub fn field_at(tokens: [Token], opening: Int) -> Field {
+  :opening(field) = tokens[opening].mark else panic("no copy opens there")
+  field
+}
+
+// Returns the opening marks of a copy and of all that are linked to it.
+fn linked_to(tokens: [Token], opening: Int) -> List<Int> {
+  link = field_at(tokens, opening).link
+  var openings = List<Int>()
+  for at, token in tokens {
+    if token.mark is :opening(field) and field.link == link { openings.push(at) }
+  }
+
+  openings
+}
+
+// Returns the tokens with each letter in the case that it's shown in.
+pub fn in_shown_case(tokens: [Token]) -> List<Token> {
+  var shown = List<Token>(), openings = List<Int>()
+  for token in tokens {
+    if token.mark is :opening(_) { openings.push(shown.size) }
+    if token.mark is :closing {
+      opening = openings.pop() else panic("it wasn't opened")
+      inside = shown.split_off(opening + 1)
+      shown.append(recased(inside, field_at(shown, opening).letter_case))
+    }
+
+    shown.push(token)
+  }
+
+  shown
+}
+
+fn recased(tokens: [Token], letter_case: Case) -> List<Token> {
+  var shown = List<Token>(), before = List<Char>()
+  chars = text_of(tokens).char_list()
+  for token in tokens {
+    :letter(char) = token.mark else {
+      shown.push(token)
+      continue
+    }
+
+    follows_letter = before.last_where(other => other != '\'') is some(last) and is_wordlike(last)
+    precedes_letter = chars.get(before.size + 1) is some(next) and is_wordlike(next)
+    shown.append(letters(match letter_case {
+      :upper => unicode.upper("{char}")
+      :lower if char == 'Σ' and follows_letter and not precedes_letter => "ς"
+      :lower => unicode.lower("{char}")
+      :title if not follows_letter => unicode.upper("{char}")
+      :capital if not before.any(is_wordlike) => unicode.upper("{char}")
+      else => "{char}"
+    }))
+
+    before.push(char)
+  }
+
+  shown
+}
+
+pub fn Model.text(self) -> Text { text_of(in_shown_case(@sheet.tokens)) }
+
+// Returns the message with the marks and the names of empty blanks, as it's drawn.
+pub fn Model.screen(self) -> Text {
+  var screen = ""
+  tokens = in_shown_case(@sheet.tokens)
+  for at, token in tokens {
+    screen.add(match token.mark {
+      :letter(char) => "{char}"
+      :opening(field) if tokens[at + 1].mark is :closing =>
+        "‹{field.name}{if field.is_required { "…" } else { "?" }}"
+      :opening(_) => "‹"
+      :closing => "›"
+    })
+  }
+
+  screen
+}
+
+// Returns the selection, widened to take in each copy whose edge it crosses.
+pub fn Sheet.selected(self) -> (Int, Int) {
+  (low, high) = (min(@anchor, @cursor), max(@anchor, @cursor))
+  (around_low, around_high) = (openings_around(@tokens, low), openings_around(@tokens, high))
+  (
+    around_low.first_where(opening => not around_high.has(opening)) else low,
+    around_high
+        .first_where(opening => not around_low.has(opening))
+        .map(opening => closing_of(@tokens, opening) + 1)
+      else high,
+  )
+}
+
+pub fn Model.select(edit self, anchor: Int, cursor: Int, has_changed_row: Bool = false) {
+  (@sheet.anchor, @sheet.cursor) = (anchor, cursor)
+  @last_key = if has_changed_row { :changed_row } else { :other }
+}
+
+fn Model.select_inside(edit self, opening: Int) {
+  @select(opening + 1, closing_of(@sheet.tokens, opening))
+}
+
+// Makes the edit in each linked copy, and puts the cursor after it.
+fn Model.replace(edit self, low: Int, high: Int, tokens: [Token]) {
+  var shifts: List<Int> = [0]
+  if openings_around(@sheet.tokens, low).last() is some(opening) {
+    shifts = linked_to(@sheet.tokens, opening).map(other => other - opening)
+  }
+
+  for shift in reverse shifts {
+    @sheet.tokens.replace_range(low + shift, high + shift, tokens)
+  }
+
+  end = low + shifts.count(shift => shift < 0) * (tokens.size - (high - low)) + tokens.size
+  @select(end, end)
+}
+
+pub fn Model.insert(edit self, text: Str) {
+  (low, high) = @sheet.selected()
+  if low < high or not text.is_empty() { @replace(low, high, letters(text)) }
+}
+
+pub fn Model.type_char(edit self, char: Char) {
+  trigger = if char.is_space() { @trigger() } else { none }
+  @insert("{char}")
+  @last_key = :typed
+  if trigger is some(word) { @expand(word, "{char}") }
+}
+
+// Returns the longest trigger that has just been typed, with no other letter or digit in its word.
+fn Model.trigger(self) -> Text? {
+  if @last_key is not :typed | :erased { return none }
+  Sheet { tokens, cursor, .. } = @sheet
+  run_start = (tokens[..cursor].find_last_where(token => token.mark is not :letter(_)) else -1) + 1
+  for start in run_start..cursor {
+    trigger = text_of(tokens[start..cursor])
+    if parts_of(trigger) is none { continue }
+    word = unicode.words("{text_of(tokens[..start])}#{text_of(tokens[cursor..])}")
+        .first_where(each => each.has('#'))
+      else panic("it was marked")
+    if not word.chars.any(is_wordlike) { return trigger }
+  }
+
+  none
+}
+
+// `ending` is the space or the line break that has been typed after the trigger.
+fn Model.expand(edit self, trigger: Str, ending: Str) {
+  @passage_count += 1
+  var tokens = List<Token>()
+  for part in parts_of(trigger) else panic("it's a trigger") {
+    match part {
+      :words(text) => tokens.append(letters(text))
+      :field(field) => {
+        tokens.push(Token {
+          mark: :opening(Field { ..field, link: 10 * @passage_count + field.link }),
+        })
+
+        tokens.append(letters(field.values.first() else ""))
+        tokens.push(Token { mark: :closing })
+      }
+    }
+  }
+
+  start = @sheet.cursor - trigger.size - ending.size
+  first = tokens.find_where(token => token.mark is :opening(_))
+    else return @replace(start, @sheet.cursor, tokens + letters(ending))
+  @replace(start, @sheet.cursor, tokens.map(token => Token { ..token, passage: @passage_count }))
+  @select_inside(@sheet.cursor - tokens.size + first)
+}
+
+pub fn Model.tab(edit self) {
+  if @trigger() is some(trigger) { return @expand(trigger, "") }
+  here = @sheet.in_first_copy()
+  opening = @sheet.blank_stops().first_where(each => each >= here)
+  end = @sheet.passage_ends().filter(each => each > here).min()
+  if end is some(position) and position <= (opening else position) {
+    return @select(position, position)
+  }
+
+  if opening is some(position) { @go_to_blank(position) }
+}
+
+pub fn Model.tab_back(edit self) {
+  here = @sheet.in_first_copy()
+  if @sheet.blank_stops().last_where(each => closing_of(@sheet.tokens, each) < here)
+      is some(opening) {
+    @go_to_blank(opening)
+  }
+}
+
+// Returns where the cursor would be if it were in the first of its blank's copies.
+fn Sheet.in_first_copy(self) -> Int {
+  opening = openings_around(@tokens, @cursor).last() else return @cursor
+  @cursor - opening + linked_to(@tokens, opening)[0]
+}
+
+// Returns the opening mark of the first copy of each blank that has no blanks inside.
+fn Sheet.blank_stops(self) -> List<Int> {
+  var stops = List<Int>()
+  for at, token in @tokens {
+    if token.mark is not :opening(_) or linked_to(@tokens, at)[0] != at { continue }
+    if @tokens[at + 1..closing_of(@tokens, at)].all(each => each.mark is :letter(_)) {
+      stops.push(at)
+    }
+  }
+
+  stops
+}
+
+// Returns the end of each passage that's neither in a blank nor in the middle of another passage.
+fn Sheet.passage_ends(self) -> List<Int> {
+  var ends = List<Int>()
+  for at, token in @tokens {
+    if token.passage == 0 or @tokens[at + 1..].any(later => later.passage == token.passage) {
+      continue
+    }
+
+    is_inside_another = @tokens[at + 1..].any(
+      later => later.passage != 0 and @tokens[..at].any(earlier => earlier.passage == later.passage)
+    )
+    if not is_inside_another { ends.push(at + 1) }
+  }
+
+  ends
+}
+
+// Selects a blank, in the copy that the cursor is in if that shows it too.
+fn Model.go_to_blank(edit self, opening: Int) {
+  var shift = 0
+  for around in openings_around(@sheet.tokens, @sheet.cursor) {
+    first = linked_to(@sheet.tokens, around)[0]
+    if first <= opening < closing_of(@sheet.tokens, first) { shift = around - first }
+  }
+
+  @select_inside(opening + shift)
+}
+
+// Returns the choices of the blank that's wholly selected.
+pub fn Model.choices(self) -> List<Text> {
+  (low, high) = @sheet.selected()
+  if @last_key is :changed_row or low == 0 { return [] }
+  :opening(field) = @sheet.tokens[low - 1].mark else return []
+  if field.values.size > 1 and closing_of(@sheet.tokens, low - 1) == high {
+    field.values
+  } else {
+    []
+  }
+}
+
+pub fn Model.choose(edit self, is_next: Bool) {
+  (low, high) = @sheet.selected()
+  choices = if is_next { @choices() } else { @choices().reversed() }
+  held = text_of(in_shown_case(@sheet.tokens[low..high]))
+  choice = choices[((choices.find(held) else -1) + 1) % choices.size]
+  @insert(choice)
+  @select(@sheet.cursor - choice.size, @sheet.cursor)
+}
+
+// Returns the next position to one side of the cursor. An accent goes with the letter before it.
+fn Sheet.neighbor(self, is_forward: Bool) -> Int {
+  var at = @cursor
+  loop {
+    at += if is_forward { 1 } else { -1 }
+    if at <= 0 or at >= @tokens.size { return at.clamp(0, @tokens.size) }
+    is_joined =
+      @tokens[at].mark == :letter(accent) and @tokens[at - 1].mark is :letter(char) and char != '\n'
+    if not is_joined { return at }
+  }
+}
+
+pub fn Model.step(edit self, is_forward: Bool, is_selecting: Bool) {
+  if is_selecting { return @select(@sheet.anchor, @sheet.neighbor(is_forward)) }
+  (low, high) = @sheet.selected()
+  target = if low == high { @sheet.neighbor(is_forward) } else if is_forward { high } else { low }
+  @select(target, target)
+}
+
+pub fn Model.erase(edit self, is_forward: Bool) {
+  if @sheet.anchor == @sheet.cursor {
+    wider = Sheet { ..@sheet, anchor: @sheet.neighbor(is_forward) }
+    depth_change = openings_around(wider.tokens, wider.anchor).size
+      - openings_around(wider.tokens, wider.cursor).size
+    (low, high) = wider.selected()
+    if low == high or depth_change < 0 { return }
+    if depth_change > 0 { return @select(low, high) }
+    @replace(low, high, [])
+  } else {
+    @insert("")
+  }
+
+  @last_key = :erased
+}

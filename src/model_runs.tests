@@ -1,0 +1,127 @@
+// Presses generated keys in both the program and the plain model, and compares them after each.
+import system { FakeDisk }
+import extra/tui
+import ./app { App, Files }
+import ./draft { Place }
+import ./editor { Page }
+import ./keys
+import ./layout { Layout }
+import ./library { Library }
+import ./model { Model, Token, closing_of, snippets }
+
+with Fs, Disk, FileInfo, FileControl = FakeDisk.new()
+
+fn files() -> Files { Files { message: "reply.txt", snippets: "snippets.txt" } }
+
+// A trigger that comes with no space before it often lands inside a word.
+table Stroke     | bytes: Str {
+  word           | "xY"
+  sharp_s        | "ß"
+  sigma          | "Σ"
+  apostrophe     | "'"
+  semicolon      | ";"
+  accent         | "\u{301}"
+  space          | " "
+  enter          | "\r"
+  one            | "1\t"
+  two            | "2 "
+  three          | "3\r"
+  bare_three     | "3"
+  spaced_two     | " 2\t"
+  spaced_three   | " 3\t"
+  tab            | "\t"
+  two_tabs       | "\t\t"
+  shift_tab      | "\x1b[Z"
+  backspace      | "\x7f"
+  two_backspaces | "\x7f\x7f"
+  delete         | "\x1b[3~"
+  left           | "\x1b[D"
+  right          | "\x1b[C"
+  up             | "\x1b[A"
+  down           | "\x1b[B"
+  into_last_copy | "\x1b[1;5F\x1b[D\x1b[D"
+  word_left      | "\x1b[1;5D"
+  word_right     | "\x1b[1;5C"
+  shift_left     | "\x1b[1;2D"
+  shift_right    | "\x1b[1;2C"
+  shift_up       | "\x1b[1;2A"
+}
+
+type Run { app: App, model: Model = Model.new() }
+
+fn Run.new() -> Run {
+  Run { app: App.new("reply.txt", "", Library.read(snippets)) }
+}
+
+fn Run.press(edit self, bytes: Str) {
+  var parser = tui.InputParser.new(100)
+  parser.push(bytes)
+  while parser.next() is some(event) {
+    _ = keys.handle(edit @app, event, files(), Page { columns: 12, rows: 3 })
+    @press_in_model(event)
+    @compare()
+  }
+}
+
+fn Run.press_in_model(edit self, event: tui.Event) {
+  :key(key, mods) = event else panic("only keys are pressed")
+  is_choosing = not @model.choices().is_empty()
+  match key {
+    :up | :down if is_choosing and not mods.has_shift => @model.choose(key is :down)
+    :enter if is_choosing => @model.tab()
+    :enter => @model.type_char('\n')
+    :char(char) => @model.type_char(char)
+    :tab if mods.has_shift => @model.tab_back()
+    :tab => @model.tab()
+    :backspace | :delete => @model.erase(key is :delete)
+    :left | :right if not mods.has_ctrl => @model.step(key is :right, mods.has_shift)
+
+    // The model has no rows or words to move by, so it follows the program's cursor.
+    else => {
+      cursor = position_of(@app.editor.selection.cursor, @model.sheet.tokens)
+      anchor = if mods.has_shift { @model.sheet.anchor } else { cursor }
+      @model.select(anchor, cursor, has_changed_row: key is :up | :down)
+    }
+  }
+}
+
+// Returns the number of the model's tokens that come before a place.
+fn position_of(place: Place, tokens: [Token]) -> Int {
+  var at = -1
+  for index in place {
+    at += 1
+    for _ in 0..index { at = closing_of(tokens, at) + 1 }
+  }
+
+  at
+}
+
+fn Run.compare(self) {
+  editor = @app.editor
+  sheet = @model.sheet
+  expect editor.draft.text() == @model.text()
+  expect Layout.new(editor.draft, [0], 1000, 80).cells.map(cell => copy cell.text).join("")
+    == @model.screen()
+  expect position_of(editor.selection.anchor, sheet.tokens) == sheet.anchor
+  expect position_of(editor.selection.cursor, sheet.tokens) == sheet.cursor
+}
+
+// Each snippet may double the text around it, so a run stops once the message is this long.
+const max_tokens = 300
+
+type Strokes = List<Stroke> where it.size <= 60
+
+fn run_of(strokes: Strokes) -> Run {
+  var run = Run.new()
+  run.press("2\t")
+  for stroke in strokes {
+    if run.model.sheet.tokens.size <= max_tokens { run.press(stroke.bytes) }
+  }
+
+  run
+}
+
+test "each key does what it does in a plain model" (strokes: Strokes) {
+  set_time_limit(120s)
+  _ = run_of(strokes)
+}
