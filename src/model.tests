@@ -25,10 +25,16 @@ pub data Sheet { tokens: List<Token> = [], anchor: Int = 0, cursor: Int = 0 }
 
 type LastKey = typed | erased | changed_row | other
 
+// The message before a step of undo and after it.
+data Change { before: Sheet, after: Sheet }
+
 pub type Model {
   pub readonly sheet: Sheet = Sheet {},
   last_key: LastKey = :other,
   passage_count: Int = 0,
+  done: List<Change> = [],
+  undone: List<Change> = [],
+  clipboard: Text = "",
 }
 
 pub fn Model.new() -> Model { Model {} }
@@ -207,6 +213,7 @@ fn Model.select_inside(edit self, opening: Int) {
 
 // Makes the edit in each linked copy, and puts the cursor after it.
 fn Model.replace(edit self, low: Int, high: Int, tokens: [Token]) {
+  before = @sheet
   var shifts: List<Int> = [0]
   if openings_around(@sheet.tokens, low).last() is some(opening) {
     shifts = linked_to(@sheet.tokens, opening).map(other => other - opening)
@@ -218,6 +225,40 @@ fn Model.replace(edit self, low: Int, high: Int, tokens: [Token]) {
 
   end = low + shifts.count(shift => shift < 0) * (tokens.size - (high - low)) + tokens.size
   @select(end, end)
+  @done.push(Change { before, after: @sheet })
+  @undone.clear()
+}
+
+// Makes the selection part of the last edit, for redo to bring back.
+fn Model.keep_selection(edit self) { @done[@done.size - 1].after = @sheet }
+
+pub fn Model.can_undo(self) -> Bool { not @done.is_empty() }
+
+pub fn Model.can_redo(self) -> Bool { not @undone.is_empty() }
+
+pub fn Model.undo(edit self) {
+  change = @done.pop() else return
+  (@sheet, @last_key) = (change.before, :other)
+  @undone.push(change)
+}
+
+pub fn Model.redo(edit self) {
+  change = @undone.pop() else return
+  (@sheet, @last_key) = (change.after, :other)
+  @done.push(change)
+}
+
+pub fn Model.cut(edit self) {
+  (low, high) = @sheet.selected()
+  if low < high {
+    @clipboard = text_of(in_shown_case(@sheet.tokens[low..high]))
+  }
+
+  @insert("")
+}
+
+pub fn Model.paste(edit self) {
+  if not @clipboard.is_empty() { @insert(@clipboard) }
 }
 
 pub fn Model.insert(edit self, text: Str) {
@@ -227,7 +268,15 @@ pub fn Model.insert(edit self, text: Str) {
 
 pub fn Model.type_char(edit self, char: Char) {
   trigger = if char.is_space() { @trigger() } else { none }
+  is_in_word = @last_key is :typed
+    and @sheet.tokens[@sheet.cursor - 1].mark is :letter(last)
+    and not last.is_space()
   @insert("{char}")
+  if is_in_word {
+    _ = @done.pop()
+    @keep_selection()
+  }
+
   @last_key = :typed
   if trigger is some(word) { @expand(word, "{char}") }
 }
@@ -272,6 +321,7 @@ fn Model.expand(edit self, trigger: Str, ending: Str) {
     else return @replace(start, @sheet.cursor, tokens + letters(ending))
   @replace(start, @sheet.cursor, tokens.map(token => Token { ..token, passage: @passage_count }))
   @select_inside(@sheet.cursor - tokens.size + first)
+  @keep_selection()
 }
 
 pub fn Model.tab(edit self) {
@@ -360,6 +410,7 @@ pub fn Model.choose(edit self, is_next: Bool) {
   choice = choices[((choices.find(held) else -1) + 1) % choices.size]
   @insert(choice)
   @select(@sheet.cursor - choice.size, @sheet.cursor)
+  @keep_selection()
 }
 
 // Returns the next position to one side of the cursor. An accent goes with the letter before it.

@@ -45,6 +45,11 @@ table Stroke     | bytes: Str {
   shift_left     | "\x1b[1;2D"
   shift_right    | "\x1b[1;2C"
   shift_up       | "\x1b[1;2A"
+  cut            | "\x18"
+  paste          | "\x16"
+  undo           | "\x1a"
+  two_undos      | "\x1a\x1a"
+  redo           | "\x19"
 }
 
 type Run { app: App, model: Model = Model.new() }
@@ -70,6 +75,10 @@ fn Run.press_in_model(edit self, event: tui.Event) {
     :up | :down if is_choosing and not mods.has_shift => @model.choose(key is :down)
     :enter if is_choosing => @model.tab()
     :enter => @model.type_char('\n')
+    :char('x') if mods.has_ctrl => @model.cut()
+    :char('v') if mods.has_ctrl => @model.paste()
+    :char('z') if mods.has_ctrl => @model.undo()
+    :char('y') if mods.has_ctrl => @model.redo()
     :char(char) => @model.type_char(char)
     :tab if mods.has_shift => @model.tab_back()
     :tab => @model.tab()
@@ -121,7 +130,15 @@ fn run_of(strokes: Strokes) -> Run {
   run
 }
 
-test "each key does what it does in a plain model" (strokes: Strokes) {
+test "each key does what it does in a plain model, and so does each undo and redo" (
+  strokes: Strokes,
+) {
   set_time_limit(120s)
-  _ = run_of(strokes)
+  var run = run_of(strokes)
+
+  while run.model.can_undo() { run.press(Stroke.undo.bytes) }
+  run.press(Stroke.undo.bytes)
+  expect run.app.editor.draft.text() == ""
+  while run.model.can_redo() { run.press(Stroke.redo.bytes) }
+  run.press(Stroke.redo.bytes)
 }
