@@ -189,6 +189,13 @@ pub fn Model.screen(self) -> Text {
   screen
 }
 
+pub fn Model.has_empty_required_blank(self) -> Bool {
+  tokens = @sheet.tokens
+  any at, token in tokens {
+    token.mark is :opening(field) and field.is_required and text_of(tokens[at..closing_of(tokens, at)]).is_blank()
+  }
+}
+
 // Returns the selection, widened to take in each copy whose edge it crosses.
 pub fn Sheet.selected(self) -> (Int, Int) {
   (low, high) = (min(@anchor, @cursor), max(@anchor, @cursor))

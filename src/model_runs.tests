@@ -1,7 +1,10 @@
 // Presses generated keys in both the program and the plain model, and compares them after each.
 import system { FakeDisk }
+import unicode
+import extra/term_ui as ui
 import extra/tui
 import ./app { App, Files }
+import ./driver { Driver, ctrl_home, save, saved_message }
 import ./draft { Place }
 import ./editor { Page }
 import ./keys
@@ -141,4 +144,28 @@ test "each key does what it does in a plain model, and so does each undo and red
   expect run.app.editor.draft.text() == ""
   while run.model.can_redo() { run.press(Stroke.redo.bytes) }
   run.press(Stroke.redo.bytes)
+}
+
+// A terminal puts an accent on whatever is before it, so those are left out along with the spaces.
+fn ink(text: Str) -> Text {
+  unicode.words(text.replace("│", "").replace("\u{301}", "")).join("")
+}
+
+test "the message that's drawn is saved, after a warning if the model has an empty blank" (
+  strokes: Strokes,
+) {
+  set_time_limit(120s)
+  Run { app, model } = take run_of(strokes)
+  var driver = Driver { app, session: ui.Session.new((60, 80)) }
+  driver.press(ctrl_home)
+  expect ink(driver.frame().text()).contains("╮{ink(model.screen())}╰")
+
+  driver.press(save)
+  expect driver.shows("Required blanks are still empty") == model.has_empty_required_blank()
+  if model.has_empty_required_blank() {
+    expect saved_message() is none
+    driver.press("\t\r")
+  }
+
+  expect saved_message() == model.text()
 }
