@@ -192,7 +192,9 @@ pub fn Model.screen(self) -> Text {
 pub fn Model.has_empty_required_blank(self) -> Bool {
   tokens = @sheet.tokens
   any at, token in tokens {
-    token.mark is :opening(field) and field.is_required and text_of(tokens[at..closing_of(tokens, at)]).is_blank()
+    token.mark is :opening(field)
+      and field.is_required
+      and text_of(tokens[at..closing_of(tokens, at)]).is_blank()
   }
 }
 

@@ -156,7 +156,8 @@ test "the message that's drawn is saved, after a warning if the model has an emp
 ) {
   set_time_limit(120s)
   Run { app, model } = take run_of(strokes)
-  var driver = Driver { app, session: ui.Session.new((60, 80)) }
+  rows = model.screen().count("\n") + model.screen().size / 20 + 16  // It all fits on these.
+  var driver = Driver { app, session: ui.Session.new((60, rows)) }
   driver.press(ctrl_home)
   expect ink(driver.frame().text()).contains("╮{ink(model.screen())}╰")
 
