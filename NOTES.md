@@ -30,8 +30,9 @@
 - A required blank that holds only spaces or line breaks is empty. One that was erased isn't missed.
 - `title` and `capital` lower nothing, so "McDonald" stays as it is.
 - Undo takes back a word at a time. It doesn't take a new snippet out of the file.
-- In a new snippet, filled blanks become plain text, and empty ones stay blanks without their
-  choices. Typed braces are plain text, unless the box to turn them into blanks is ticked.
+- In a new snippet, filled blanks become plain text in the case that it's shown in. Empty ones stay
+  blanks without their choices, even inside a filled one. Two that only shared a name become `name`
+  and `name 2`. Typed braces are plain text, unless the box to turn them into blanks is ticked.
 - A new snippet can't reuse a trigger, or be added while the file of snippets is the open message.
 - The file of snippets is read at the start, and again when one is added. A mistake in it stops the
   program from starting, and names the line. A missing file has no snippets.

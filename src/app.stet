@@ -2,6 +2,7 @@
 import io
 import ./draft { Place, body }
 import ./editor { Editor }
+import ./excerpt
 import ./library { BadLine, Library, Problem, add_to_file }
 import ./message_file { LineEnding }
 import ./required { empty_blanks, is_complete }
@@ -116,7 +117,7 @@ pub fn App.start_snippet(edit self) {
     return
   }
 
-  template = @editor.draft.template_of(@editor.selected_pieces())
+  template = excerpt.template_of(@editor.draft, @editor.selection.span())
   @dialog = :new_snippet(NewSnippet { template })
 }
 

@@ -1,7 +1,7 @@
 import io
 import system { FakeDisk }
 import ./driver {
-  after, backspace, down, escape, list_snippets, new_snippet, select_all, shift_left,
+  after, backspace, down, escape, left, list_snippets, new_snippet, right, select_all, shift_left,
 }
 
 with Fs, Disk, FileInfo, FileControl = FakeDisk.new()
@@ -18,6 +18,27 @@ test "filled blanks become text, and empty ones stay blanks" {
   _ = after("hi\t{select_all}{new_snippet}hello\r")
   expect io.read_text("snippets.txt").lines()[1]
     == `Dear {name:title}, about your order: {name:upper} {ps?}Bye`
+}
+
+fn new_snippet_after(keys: Str) -> Text {
+  _ = after("{keys}{new_snippet}new\r")
+  io.read_text("snippets.txt").lines()[1]
+}
+
+test "blanks that only had the same name aren't linked in a new snippet" {
+  expect new_snippet_after("ord\t\t\t ord\t{select_all}")
+    == `order {number} of {date} order {number 2} of {date 2}`
+}
+
+test "an empty blank inside a filled one stays a blank, in the case that it was shown in" {
+  expect new_snippet_after("hi\tord\t7{select_all}")
+    == `Dear Order 7 Of {date:title}, about your order: ORDER 7 OF {date:upper} {ps?}Bye`
+}
+
+test "a selection inside a copy keeps the case that it's shown in" {
+  expect new_snippet_after("by\t{right.repeat(9)}{shift_left.repeat(2)}") == "ST"
+  io.remove("snippets.txt")
+  expect new_snippet_after("hi\tann lee{left}{shift_left.repeat(4)}") == "n Le"
 }
 
 test "braces are plain text unless the user says that they're blanks" {

@@ -4,7 +4,7 @@
 // disagree, and there's nothing to bring up to date after an edit or an undo. A blank holds pieces
 // just as the message does, which is how one snippet opens inside another.
 import ./letter_case { LetterCase, text_from }
-import ./template { Mention, Prompt, Template }
+import ./template { Prompt, Template }
 
 // A position in `Draft.blanks`.
 pub type BlankId = Size
@@ -140,21 +140,4 @@ fn Draft.chars_of(self, pieces: [Piece]) -> List<Char> {
   }
 
   chars
-}
-
-// Returns a template that expands to the same text. Blanks that are still empty stay blanks.
-pub fn Draft.template_of(self, pieces: [Piece]) -> Template {
-  var template = Template.new()
-  for piece in pieces {
-    text = @text_of([piece])
-    if text.is_empty() and piece.content is :blank(id, letter_case) {
-      prompt = @blanks[id].prompt
-      mention = Mention { name: prompt.name, is_optional: not prompt.is_required, letter_case }
-      template.parts.push(:mention(mention))
-    } else {
-      template.add_text(text)
-    }
-  }
-
-  template
 }

@@ -18,7 +18,7 @@ pub data Field {
 pub type Mark = letter(Char) | opening(Field) | closing
 
 // `passage` counts the snippets, and is 0 for what no snippet with blanks made.
-pub data Token { mark: Mark, passage: Int = 0 }
+pub data Token { mark: Mark, passage: Int = 0, is_selected: Bool = false }
 
 // The anchor and the cursor count the tokens before them.
 pub data Sheet { tokens: List<Token> = [], anchor: Int = 0, cursor: Int = 0 }
@@ -155,15 +155,16 @@ fn recased(tokens: [Token], letter_case: Case) -> List<Token> {
 
     follows_letter = before.last_where(other => other != '\'') is some(last) and is_wordlike(last)
     precedes_letter = chars.get(before.size + 1) is some(next) and is_wordlike(next)
-    shown.append(letters(match letter_case {
+    form = match letter_case {
       :upper => unicode.upper("{char}")
       :lower if char == 'Σ' and follows_letter and not precedes_letter => "ς"
       :lower => unicode.lower("{char}")
       :title if not follows_letter => unicode.upper("{char}")
       :capital if not before.any(is_wordlike) => unicode.upper("{char}")
       else => "{char}"
-    }))
+    }
 
+    shown.append(letters(form).map(letter => Token { ..token, mark: letter.mark }))
     before.push(char)
   }
 
@@ -209,6 +210,14 @@ pub fn Sheet.selected(self) -> (Int, Int) {
         .map(opening => closing_of(@tokens, opening) + 1)
       else high,
   )
+}
+
+// Returns the selected tokens, in the case that they're shown in.
+pub fn Sheet.highlighted(self) -> List<Token> {
+  (low, high) = @selected()
+  var tokens = copy @tokens
+  for edit token in tokens[low..high] { token.is_selected = true }
+  in_shown_case(tokens).filter(token => token.is_selected)
 }
 
 pub fn Model.select(edit self, anchor: Int, cursor: Int, has_changed_row: Bool = false) {

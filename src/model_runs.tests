@@ -1,16 +1,18 @@
 // Presses generated keys in both the program and the plain model, and compares them after each.
+import io
 import system { FakeDisk }
 import unicode
 import extra/term_ui as ui
 import extra/tui
-import ./app { App, Files }
+import ./app { App, Files, NewSnippet }
 import ./driver { Driver, ctrl_home, save, saved_message }
-import ./draft { Place }
+import ./draft { Place, body }
 import ./editor { Page }
 import ./keys
 import ./layout { Layout }
 import ./library { Library }
-import ./model { Model, Token, closing_of, snippets }
+import ./model { Model, Sheet, Token, closing_of, snippets }
+import ./selection { Selection }
 
 with Fs, Disk, FileInfo, FileControl = FakeDisk.new()
 
@@ -22,6 +24,7 @@ table Stroke     | bytes: Str {
   sharp_s        | "ß"
   sigma          | "Σ"
   apostrophe     | "'"
+  brace          | "\{"
   semicolon      | ";"
   accent         | "\u{301}"
   space          | " "
@@ -169,4 +172,55 @@ test "the message that's drawn is saved, after a warning if the model has an emp
   }
 
   expect saved_message() == model.text()
+}
+
+// A character, or a copy of an empty blank. Linked copies have the same number, counted from 0.
+type Shown = char(Char) | blank(number: Int, is_required: Bool)
+
+fn shown_in_model(tokens: [Token]) -> List<Shown> {
+  var shown = List<Shown>(), numbers = Map<Int, Int>()
+  for at, token in tokens {
+    if token.mark is :letter(char) { shown.push(:char(char)) }
+    if token.mark is :opening(field) and tokens[at + 1].mark is :closing {
+      shown.push(:blank(numbers.get_or_insert(field.link, numbers.size), field.is_required))
+    }
+  }
+
+  shown
+}
+
+test "any selection becomes a snippet with its text and its empty blanks" (
+  strokes: Strokes,
+  from: u8,
+  to: u8,
+) {
+  set_time_limit(120s)
+  io.save("snippets.txt", snippets)
+  Run { app: first_app, model } = take run_of(strokes)
+  var app = first_app
+  cells = Layout.new(app.editor.draft, [0], 1000, 80).cells
+  (anchor, cursor) = (cells[from % cells.size].place, cells[cells.size - 1 - to % cells.size].place)
+  if anchor == cursor { return }
+
+  app.editor.select(Selection { anchor, cursor })
+  app.start_snippet()
+  some(:new_snippet(form)) = app.dialog else panic("the form didn't open")
+  app.add_snippet(files(), NewSnippet { ..form, trigger: "new" })
+  library = Library.load("snippets.txt")
+  expect library.snippets.values()[..library.snippets.size - 1]
+    == Library.read(snippets).snippets.values()
+
+  var next_day = App.new("reply.txt", "", library)
+  for char in "new".chars { next_day.editor.type_char(char) }
+  next_day.editor.tab(next_day.library)
+  blanks = next_day.editor.draft.blanks
+  shown = blanks[body].pieces.map(piece => match piece.content {
+    :char(char) => Shown.char(char)
+    :blank(id, _) => :blank(id - 1, blanks[id].prompt.is_required)
+  })
+
+  tokens = model.sheet.tokens
+  sheet = Sheet { tokens, anchor: position_of(anchor, tokens), cursor: position_of(cursor, tokens) }
+  expect shown == shown_in_model(sheet.highlighted())
+  expect blanks[1..].all(blank => blank.pieces.is_empty())
 }
