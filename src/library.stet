@@ -90,8 +90,11 @@ fn with_snippet(source: Str, trigger: Str, description: Str, body: Str) -> Text 
 
   line_break = if source.contains("\r\n") { "\r\n" } else { "\n" }
   var updated = copy source
+
+  // A carriage return that ends the last snippet mustn't become part of a line break.
+  if source.ends_with("\r") { updated.add("\r\n") }
   if not source.is_empty() {
-    updated.add(line_break.repeat(if source.ends_with("\n") { 1 } else { 2 }))
+    updated.add(line_break.repeat(if updated.ends_with("\n") { 1 } else { 2 }))
   }
 
   heading = "{heading_mark} {trigger} {unicode.words(description).join(" ")}"

@@ -62,6 +62,29 @@ test "any text reads back as a new snippet, and the others are unchanged" (
   expect Library.read(updated).snippets.values() == Library.read(source).snippets.values() + [added]
 }
 
+test "adding a snippet to any file changes no other" (
+  scraps: List<Scrap>,
+  trigger: Text,
+  description: Text,
+) {
+  source = "=== a\n{scraps.map(scrap => scrap.text).join("")}"
+  before = Library.read(source) catch _ { return }
+  added = each("new", trigger)
+  updated = with_snippet(source, added, description, "x") catch _ {
+    expect added != "new"
+    return
+  }
+
+  after = Library.read(updated).snippets
+  expect after.keys() == before.snippets.keys() + [added]
+  expect after.values()[..after.size - 1] == before.snippets.values()
+}
+
+test "a carriage return at the end of the file stays in its snippet" {
+  expect Library.read(with_snippet("=== a\nOne\r", "b", "", "Two")).snippets.values()
+    == [plain("a", "", "One\r"), plain("b", "", "Two")]
+}
+
 test "a snippet that would spoil the file is refused" {
   expect with_snippet("=== a", "a", "", "x") fails Problem.trigger_taken("a")
   expect with_snippet("", each("", "a b", "a\nb"), "", "x") fails Problem.bad_trigger
