@@ -3,7 +3,7 @@
 // A blank's text is stored once, and the message holds only references to it. So its copies can't
 // disagree, and there's nothing to bring up to date after an edit or an undo. A blank holds pieces
 // just as the message does, which is how one snippet opens inside another.
-import ./letter_case { LetterCase, text_from }
+import ./letter_case { LetterCase, encoded, text_from }
 import ./template { Prompt, Template }
 
 // A position in `Draft.blanks`.
@@ -126,13 +126,44 @@ pub fn Draft.blank_around(self, place: [Size]) -> BlankId {
   id
 }
 
-pub fn Draft.text(self) -> Text { @text_of(@blanks[body].pieces) }
+// What some pieces of the blank `outer` show. Each copy shows all that its blank holds, in the
+// copy's own case. So linked copies agree in every draft, whatever edits and undos led to it.
+pub spec fn shown(blanks: [Blank], outer: Int, pieces: [Piece]) -> [Char] {
+  decreases (max(blanks.size - outer, 0), pieces.size)
+
+  last = pieces.last() else return []
+  shown(blanks, outer, pieces[..pieces.size - 1]) + match last.content {
+    :char(char) => [char]
+    :blank(id, letter_case) if outer < id < blanks.size =>
+      letter_case.shown(shown(blanks, id, blanks[id].pieces))
+    :blank(_, _) => []
+  }
+}
+
+pub spec fn message(blanks: [Blank]) -> [u8] {
+  first = blanks.first() else return []
+  encoded(shown(blanks, body, first.pieces))
+}
+
+pub fn Draft.text(self) -> Text {
+  claim result == message(@blanks)
+
+  @text_of(@blanks[body].pieces)
+}
 
 pub fn Draft.text_of(self, pieces: [Piece]) -> Text { text_from(@chars_of(pieces)) }
 
-fn Draft.chars_of(self, pieces: [Piece]) -> List<Char> {
+pub fn Draft.chars_of(self, pieces: [Piece]) -> List<Char> {
+  claim every outer in 0..@blanks.size {
+    if are_newer(pieces, outer, @blanks.size) { result == shown(@blanks, outer, pieces) }
+  }
+
   var chars = List<Char>()
-  for piece in pieces {
+  for at, piece in pieces {
+    invariant every outer in 0..@blanks.size {
+      if are_newer(pieces, outer, @blanks.size) { chars == shown(@blanks, outer, pieces[..at]) }
+    }
+
     match piece.content {
       :char(char) => chars.push(char)
       :blank(id, letter_case) => chars.append(letter_case.apply(@chars_of(@blanks[id].pieces)))

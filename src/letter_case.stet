@@ -12,15 +12,48 @@ pub fn is_word_char(char: Char) -> Bool {
 
 pub fn has_word_char(text: Str) -> Bool { text.chars.any(char => is_word_char(char)) }
 
+pub spec fn encoded(chars: [Char]) -> [u8] { chars.flat_map(char => "{char}") }
+
 pub fn text_from(chars: [Char]) -> Text {
+  claim result == encoded(chars)
+
   var text = ""
   for char in chars { text.push_char(char) }
   text
 }
 
-pub fn LetterCase.apply(self, chars: [Char]) -> List<Char> {
+// What a copy in this case shows of a blank's characters.
+pub spec fn LetterCase.shown(self, chars: [Char]) -> [Char] {
   if self is :as_typed { return chars }
-  @forms(chars).flat_map(form => form)
+  range_list(0, chars.size).flat_map(at => @form_at(chars, at))
+}
+
+spec fn LetterCase.form_at(self, chars: [Char], at: Int) -> [Char] {
+  char = chars.get(at) else return []
+  is_last_of_word =
+    ends_in_word(chars[..at]) and not (at + 1 < chars.size and is_word_char(chars[at + 1]))
+  match self {
+    :as_typed => [char]
+    :upper => raised(char)
+    :lower => if char == 'Σ' and is_last_of_word { ['ς'] } else { lowered(char) }
+    :title => if ends_in_word(chars[..at]) { [char] } else { raised(char) }
+    :capital => if chars[..at].any(is_word_char) { [char] } else { raised(char) }
+  }
+}
+
+// A word runs on through apostrophes.
+spec fn ends_in_word(chars: [Char]) -> Bool {
+  last = chars.last() else return false
+  is_word_char(last) or (last is '\'' | '’' and ends_in_word(chars[..chars.size - 1]))
+}
+
+pub fn LetterCase.apply(self, chars: [Char]) -> List<Char> {
+  claim result == @shown(chars)
+
+  if self is :as_typed { return chars }
+  forms = @forms(chars)
+  prove forms == range_list(0, chars.size).map(at => @form_at(chars, at))
+  forms.flat_map(form => form)
 }
 
 // Converts a text that's in parts, and keeps it split in the same places. The screen needs that to
@@ -43,8 +76,14 @@ pub fn LetterCase.apply_each(self, parts: [Text]) -> List<Text> {
 
 // Returns what each character becomes.
 fn LetterCase.forms(self, chars: [Char]) -> List<List<Char>> {
+  claim result.size == chars.size and every at, form in result { form == @form_at(chars, at) }
+
   var forms = List<List<Char>>(), is_in_word = false, has_seen_word = false
   for at, char in chars {
+    invariant is_in_word == ends_in_word(chars[..at])
+    invariant has_seen_word == chars[..at].any(is_word_char)
+    invariant forms.size == at and every done, form in forms { form == @form_at(chars, done) }
+
     is_word_end = is_in_word and not (chars.get(at + 1) is some(next) and is_word_char(next))
     forms.push(match self {
       :upper => raised(char)
