@@ -1,6 +1,6 @@
 // The program's state around the editor, and the commands that use files.
 import io
-import ./draft { Place, body }
+import ./draft { Place, body, message }
 import ./editor { Editor }
 import ./excerpt
 import ./library { BadLine, Library, Problem, add_to_file }
@@ -20,6 +20,9 @@ type SameFile {}
 
 pub type AfterSave = stay | quit
 
+// An open warning lets a save through, so only this module can make one.
+pub type Warning { pub readonly after: AfterSave }
+
 // The form that makes a snippet from the selection.
 pub data NewSnippet {
   template: Template,
@@ -32,11 +35,7 @@ pub data NewSnippet {
 // The list from which a snippet can be inserted without its trigger.
 pub data Picker { query: Text = "", selected: Size = 0 }
 
-pub type Dialog =
-  | unsaved_changes
-  | empty_blanks(AfterSave)
-  | new_snippet(NewSnippet)
-  | picker(Picker)
+pub type Dialog = unsaved_changes | empty_blanks(Warning) | new_snippet(NewSnippet) | picker(Picker)
 
 pub type Notice = success(Text) | problem(Text)
 
@@ -68,14 +67,30 @@ pub fn App.is_modified(self) -> Bool { @editor.edit_count != @saved_edit_count }
 pub fn App.save(edit self, files: Files, after: AfterSave) {
   spec may_save = is_complete(old @editor.draft, body) or (old @dialog) is some(:empty_blanks(_))
   claim if may_save {
-    message_file.save called
+    message_file.save called and @dialog is none
   } else {
-    message_file.save never called and @dialog == :empty_blanks(after)
+    message_file.save never called and @dialog == :empty_blanks(Warning { after })
+  }
+
+  // What's written is the message, and saving doesn't change it.
+  claim before message_file.save(path, text, line_ending) {
+    path == files.message
+      and text == message((old @editor.draft).blanks)
+      and line_ending == old @line_ending
+  }
+
+  claim identical(@editor, old @editor)
+
+  // Unless the write succeeded, the message doesn't count as saved, and the program doesn't quit.
+  claim if message_file.save returned _ {
+    not @is_modified() and @has_quit == (after is :quit)
+  } else {
+    @saved_edit_count == old @saved_edit_count and @has_quit == old @has_quit
   }
 
   is_warned = @dialog is some(:empty_blanks(_))
   if not is_warned and not empty_blanks(@editor.draft).is_empty() {
-    @dialog = :empty_blanks(after)
+    @dialog = :empty_blanks(Warning { after })
     return
   }
 

@@ -9,7 +9,7 @@ pub fn show(edit app: App, files: Files) {
   match app.dialog {
     none => {}
     some(:unsaved_changes) => unsaved_changes(edit app, files)
-    some(:empty_blanks(after)) => empty_blanks(edit app, files, after)
+    some(:empty_blanks(warning)) => empty_blanks(edit app, files, warning.after)
     some(:new_snippet(form)) => snippet_form(edit app, files, form)
     some(:picker(picker)) => snippet_list(edit app, picker)
   }

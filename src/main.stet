@@ -8,7 +8,7 @@ import system
 import terminal
 import extra/term_ui as ui
 import ./app { App, Files }
-import ./library { BadLine, Library }
+import ./library { BadLine, Library, add_to_file }
 import ./message_file
 import ./view
 
@@ -19,6 +19,11 @@ data Options {
 }
 
 Options is cli.Cli { message as "MESSAGE", snippets as "--snippets" }
+
+// The message is only written by the command that warns of empty blanks. The only other write is
+// of a new snippet.
+claim never uses message_file.save except [App.save]
+claim never uses files except [files.read, message_file.save, add_to_file]
 
 // How long the program has to finish after a signal such as SIGTERM.
 const time_to_stop = 5s

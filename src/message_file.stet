@@ -15,6 +15,12 @@ pub fn load(path: Path) -> (Text, LineEnding) {
 }
 
 pub fn save(path: Path, text: Str, line_ending: LineEnding) {
+  claim before io.save(to, bytes, _) {
+    to == path and bytes == if line_ending is :crlf { text.replace("\n", "\r\n") } else { text }
+  }
+
+  claim if succeeds { io.save returned _ }
+
   match line_ending {
     :lf => io.save(path, text)
     :crlf => io.save(path, text.replace("\n", "\r\n"))
