@@ -29,3 +29,13 @@ test "a text gets the same case wherever it's split" (
   parts = scraps.map(scrap => copy scrap.text) + rest
   expect letter_case.apply_each(parts).join("") == letter_case.of(parts.join(""))
 }
+
+// The search for a trigger reads the copies that the cursor is in as they were typed.
+test "no change of case joins two words or splits one" {
+  for code in 0..0x20000 {
+    char = Char.of(u32(code)) else continue
+    for form in raised(char) + lowered(char) {
+      expect is_word_char(form) == is_word_char(char) and form.is_space() == char.is_space()
+    }
+  }
+}

@@ -12,6 +12,7 @@ const heading_mark = "==="
 pub data Snippet { trigger: Text, description: Text, template: Template }
 
 pub type Library { pub readonly snippets: Map<Text, Snippet> = Map() }
+  claim every trigger, snippet in @snippets { snippet.trigger == trigger }
 
 pub type Problem = stray_text | bad_trigger | trigger_taken(Text) | in_template(Mistake)
 

@@ -1,71 +1,182 @@
 // Finds the trigger that ends at the cursor.
-import ./draft { Draft, Piece, Place, body }
-import ./letter_case { is_word_char, text_from }
+part proofs/trigger
+
+import ./draft { Blank, BlankId, Draft, Piece, Place, body, shown }
+import ./letter_case { encoded, is_word_char, text_from }
 import ./library { Library, Snippet }
 
-pub fn snippet_at(library: Library, draft: Draft, cursor: Place) -> read Snippet? {
-  from library
+// All that's shown on each side of a place, across the edges of blanks. `own` is the pieces before
+// it in its own blank.
+spec data Sides { before: List<Char>, after: List<Char>, own: List<Piece> }
 
-  (before, after) = chars_around(draft, cursor)
+// The copies that the place is inside are read as they were typed.
+spec fn sides_of(draft: Draft, outer: Int, place: [Size]) -> Sides {
+  decreases place.size
 
-  // The whole trigger has to be in the same blank as the cursor.
-  pieces = draft.blanks[draft.blank_around(cursor)].pieces[..cursor[cursor.size - 1]]
-  gap = pieces.find_last_where(piece => is_space(piece) or piece.content is :blank(_, _)) else -1
-  start = try trigger_start(before, after, pieces.size - gap - 1, library)
-  library.snippets.get(text_from(before[start..]))
-}
+  nothing = Sides { before: [], after: [], own: [] }
+  pieces = draft.blanks.get(outer)?.pieces else return nothing
+  index = place.first() else return nothing
+  if index > pieces.size { return nothing }
 
-// Returns what a reader sees on each side of a place, at least as far as the nearest spaces. A word
-// doesn't end at the edge of a blank.
-fn chars_around(draft: Draft, place: Place) -> (List<Char>, List<Char>) {
-  var before = "", after = "", id = body
-  for depth, index in place {
-    pieces = draft.blanks[id].pieces
-    is_innermost = depth == place.size - 1
-    left = pieces[..index]
-    right = if is_innermost { pieces[index..] } else { pieces[index + 1..] }
-    right_size = if right.find_where(is_space) is some(at) { at + 1 } else { right.size }
-    before.add(draft.text_of(left[(left.find_last_where(is_space) else 0)..]))
-    after = draft.text_of(right[..right_size]) + after
-    if not is_innermost { id = draft.blank_at(id, index) }
-  }
-
-  (before.char_list(), after.char_list())
-}
-
-fn is_space(piece: Piece) -> Bool { piece.content is :char(char) and char.is_space() }
-
-// Returns where the longest trigger that ends `before` starts. Only punctuation may come between a
-// trigger and the spaces around it, so "(sig)" has one, and "re-sig" and "sig's" don't.
-fn trigger_start(before: [Char], after: [Char], max_size: Size, library: Library) -> Size? {
-  claim if result is some(start) { start < before.size }
-
-  // Every other letter or digit has a space between it and the trigger.
-  claim if result is some(start) {
-    every at in 0..start {
-      if is_word_char(before[at]) {
-        any gap in at..start { before[gap].is_space() }
-      }
+  before = shown(draft.blanks, outer, pieces[..index])
+  if place.size == 1 {
+    return Sides {
+      before,
+      after: shown(draft.blanks, outer, pieces[index..]),
+      own: pieces[..index],
     }
   }
 
-  claim if result is not none {
-    every at in 0..after.size {
+  some(:blank(id, _)) = pieces.get(index)?.content else return nothing
+  inner = sides_of(draft, id, place[1..])
+  after = shown(draft.blanks, outer, pieces[index + 1..])
+  Sides { before: before + inner.before, after: inner.after + after, own: inner.own }
+}
+
+// Every other letter or digit has a space between it and the last `size` characters before the
+// place.
+spec fn stands_alone(before: [Char], size: Int, after: [Char]) -> Bool {
+  require 0 <= size <= before.size
+
+  (every at in 0..before.size - size {
+    if is_word_char(before[at]) {
+      any gap in at..before.size - size { before[gap].is_space() }
+    }
+  })
+    and every at in 0..after.size {
       if is_word_char(after[at]) {
         any gap in 0..=at { after[gap].is_space() }
       }
     }
+}
+
+spec fn has_trigger(library: Library, chars: [Char]) -> Bool {
+  opaque
+  any trigger, _ in library.snippets { trigger == encoded(chars) }
+}
+
+// The last `size` characters are a trigger that's all in the place's own blank, and stands alone.
+spec fn ends_trigger(library: Library, sides: Sides, size: Int) -> Bool {
+  0 < size <= sides.before.size
+    and size <= sides.own.size
+    and (every piece in sides.own[sides.own.size - size..] { is_in_word(piece) })
+    and has_trigger(library, sides.before[sides.before.size - size..])
+    and stands_alone(sides.before, size, sides.after)
+}
+
+// Only punctuation may come between a trigger and the spaces around it, so "(sig)" has one, and
+// "re-sig" and "sig's" don't.
+pub fn snippet_at(library: Library, draft: Draft, cursor: Place) -> read Snippet? {
+  from library
+
+  // It finds the longest trigger that stands alone, and no other.
+  spec sides = sides_of(draft, body, cursor)
+  claim if result is some(snippet) {
+    any size in 1..=sides.before.size {
+      ends_trigger(library, sides, size)
+        and snippet.trigger == encoded(sides.before[sides.before.size - size..])
+        and every longer in size + 1..=sides.before.size {
+          not ends_trigger(library, sides, longer)
+        }
+    }
+  } else {
+    every size in 1..=sides.before.size { not ends_trigger(library, sides, size) }
   }
 
+  nearby = chars_around(draft, body, cursor)
+  found = trigger_size(nearby, library)
+  prove every size in 1..=sides.before.size {
+    ends_trigger(library, sides, size) == is_trigger(library, nearby, size)
+  } by {
+    is_enough(library, nearby, sides, size)
+  }
+
+  size = try found
+  snippet_for(library, nearby.before[nearby.before.size - size..])
+}
+
+fn snippet_for(library: Library, chars: [Char]) -> read Snippet? {
+  from library
+  claim (result is not none) == has_trigger(library, chars)
+  claim if result is some(snippet) { snippet.trigger == encoded(chars) }
+
+  library.snippets.get(text_from(chars))
+}
+
+// What a reader sees on each side of a place, at least as far as the nearest spaces. The last
+// `own_size` characters before it are in its own blank, with no space among them.
+data Nearby { before: List<Char>, after: List<Char>, own_size: Size }
+
+// A word doesn't end at the edge of a blank.
+fn chars_around(draft: Draft, outer: BlankId, place: [Size]) -> Nearby {
+  claim is_near(result, sides_of(draft, outer, place))
+
+  index = place[0]
+  if place.size == 1 {
+    left = draft.blanks[outer].pieces[..index]
+    own_size = index - 1 - (left.find_last_where(piece => not is_in_word(piece)) else -1)
+    proof word_is_shown(draft, outer, left, own_size)
+    return Nearby {
+      before: chars_before(draft, outer, index),
+      after: chars_after(draft, outer, index),
+      own_size,
+    }
+  }
+
+  var nearby = chars_around(draft, draft.blank_at(outer, index), place[1..])
+  if not (nearby.before.first() is some(first) and first.is_space()) {
+    nearby.before = chars_before(draft, outer, index) + nearby.before
+  }
+
+  if not (nearby.after.last() is some(last) and last.is_space()) {
+    nearby.after.append(chars_after(draft, outer, index + 1))
+  }
+
+  nearby
+}
+
+fn chars_before(draft: Draft, id: BlankId, index: Size) -> List<Char> {
+  claim is_end_of(result, shown(draft.blanks, id, draft.blanks[id].pieces[..index]))
+
+  left = draft.blanks[id].pieces[..index]
+  start = left.find_last_where(is_space) else 0
+  proof {
+    shown_in_parts(draft.blanks, id, left, start)
+    if start < left.size { shown_in_parts(draft.blanks, id, left[start..], 1) }
+  }
+
+  draft.chars_of(left[start..])
+}
+
+fn chars_after(draft: Draft, id: BlankId, index: Size) -> List<Char> {
+  claim is_start_of(result, shown(draft.blanks, id, draft.blanks[id].pieces[index..]))
+
+  right = draft.blanks[id].pieces[index..]
+  end = if right.find_where(is_space) is some(at) { at + 1 } else { right.size }
+  proof shown_in_parts(draft.blanks, id, right, end)
+  draft.chars_of(right[..end])
+}
+
+fn is_space(piece: Piece) -> Bool { piece.content is :char(char) and char.is_space() }
+
+fn is_in_word(piece: Piece) -> Bool { piece.content is :char(char) and not char.is_space() }
+
+// Returns the size of the longest trigger that ends at the place.
+fn trigger_size(nearby: Nearby, library: Library) -> Size? {
+  proved require has_own_word(nearby)
+  claim if result is some(size) { is_trigger(library, nearby, size) }
+  claim every longer in (result else 0) + 1..=nearby.before.size {
+    not is_trigger(library, nearby, longer)
+  }
+
+  Nearby { before, after, own_size } = nearby
   word_end = after.find_where(char => char.is_space()) else after.size
   if after[..word_end].any(char => is_word_char(char)) { return none }
 
   word_start = if before.find_last_where(char => char.is_space()) is some(at) { at + 1 } else { 0 }
   for start in word_start..before.size {
-    if before.size - start <= max_size and library.snippets.has(text_from(before[start..])) {
-      return start
-    }
-
+    size = before.size - start
+    if size <= own_size and snippet_for(library, before[start..]) is not none { return size }
     if is_word_char(before[start]) { return none }
   }
 

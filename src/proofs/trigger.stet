@@ -1,0 +1,63 @@
+// Why the characters up to the nearest spaces are enough to find a trigger.
+part of trigger
+
+spec fn is_end_of(part: [Char], whole: [Char]) -> Bool {
+  part.size <= whole.size
+    and part == whole[whole.size - part.size..]
+    and (part.size == whole.size or (part.size > 0 and part[0].is_space()))
+}
+
+spec fn is_start_of(part: [Char], whole: [Char]) -> Bool {
+  part.size <= whole.size
+    and part == whole[..part.size]
+    and (part.size == whole.size or (part.size > 0 and part[part.size - 1].is_space()))
+}
+
+spec fn is_near(nearby: Nearby, sides: Sides) -> Bool {
+  is_end_of(nearby.before, sides.before)
+    and is_start_of(nearby.after, sides.after)
+    and nearby.own_size
+      == sides.own.size - 1 - (sides.own.find_last_where(piece => not is_in_word(piece)) else -1)
+    and has_own_word(nearby)
+}
+
+spec fn has_own_word(nearby: Nearby) -> Bool {
+  nearby.own_size <= nearby.before.size
+    and every at in nearby.before.size - nearby.own_size..nearby.before.size {
+      not nearby.before[at].is_space()
+    }
+}
+
+spec fn is_trigger(library: Library, nearby: Nearby, size: Int) -> Bool {
+  0 < size <= nearby.before.size
+    and size <= nearby.own_size
+    and has_trigger(library, nearby.before[nearby.before.size - size..])
+    and stands_alone(nearby.before, size, nearby.after)
+}
+
+proof fn shown_in_parts(blanks: [Blank], outer: Int, pieces: [Piece], at: Int) {
+  require 0 <= at <= pieces.size
+  claim shown(blanks, outer, pieces)
+    == shown(blanks, outer, pieces[..at]) + shown(blanks, outer, pieces[at..])
+
+  if at < pieces.size { shown_in_parts(blanks, outer, pieces[..pieces.size - 1], at) }
+}
+
+proof fn word_is_shown(draft: Draft, outer: Int, pieces: [Piece], size: Int) {
+  require 0 <= size <= pieces.size,
+    every at in pieces.size - size..pieces.size { is_in_word(pieces[at]) }
+
+  spec chars = shown(draft.blanks, outer, pieces)
+  claim size <= chars.size
+    and every at in chars.size - size..chars.size { not chars[at].is_space() }
+
+  if size > 0 {
+    word_is_shown(draft, outer, pieces[..pieces.size - 1], size - 1)
+  }
+}
+
+// What's past the nearest spaces makes no difference.
+proof fn is_enough(library: Library, nearby: Nearby, sides: Sides, size: Int) {
+  require is_near(nearby, sides)
+  claim ends_trigger(library, sides, size) == is_trigger(library, nearby, size)
+}
