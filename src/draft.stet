@@ -61,6 +61,8 @@ pub fn Draft.add_blank(edit self, take prompt: Prompt) -> BlankId {
 
 // Makes a template's blanks, and returns the pieces of a passage that shows them.
 pub fn Draft.add_passage(edit self, template: Template) -> List<Piece> {
+  claim (old @blanks).is_prefix_of(@blanks)
+
   var ids = Map<Text, BlankId>(), pieces = List<Piece>()
   for name, prompt in template.prompts() { ids[name] = @add_blank(prompt) }
   for part in template.parts {
@@ -85,7 +87,7 @@ pub fn Draft.can_apply(self, splice: Splice) -> Bool {
 }
 
 // The splice, and nothing else, turns one list of blanks into the other.
-spec fn is_spliced(before: [Blank], splice: Splice, after: [Blank]) -> Bool {
+pub spec fn is_spliced(before: [Blank], splice: Splice, after: [Blank]) -> Bool {
   after.size == before.size and every id, blank in before {
     after[id].prompt == blank.prompt
       and if id == splice.blank {

@@ -1,5 +1,7 @@
 // Typing, deleting, moving and undoing.
-import ./draft { Blank, Draft, Piece, Place, Splice, body, pieces_of }
+part proofs/editor
+
+import ./draft { Blank, Draft, Piece, Place, Splice, body, is_spliced, message, pieces_of, shown }
 import ./layout { Layout }
 import ./library { Library, Snippet }
 import ./selection { Selection, Span }
@@ -37,7 +39,33 @@ pub type Editor {
   undo_steps: List<Step> = [],
   redo_steps: List<Step> = [],
   last_action: LastAction = :other,
+
+  // The whole drafts that were there before each step of undo, and before each undo.
+  past: ProofOnly<List<Draft>> = proof_only([]),
+  future: ProofOnly<List<Draft>> = proof_only([]),
 }
+  claim leads_back(@draft, @undo_steps, @past) and leads_back(@draft, @redo_steps, @future)
+
+  // No edit loses an earlier draft.
+  claim every method except [undo, redo, join_last_steps] { (old @past).is_prefix_of(@past) }
+
+  // Any change can be undone by itself, to the draft as it was. But typing may join the step
+  // before.
+  claim every method except [undo, redo, join_last_steps, type_char, end_word] {
+    if @past.size > old @past.size {
+      is_back(old @draft, @past[old @past.size])
+    } else {
+      @draft == old @draft
+    }
+  }
+
+  // Every change is counted, which is how the program knows to ask before it quits.
+  claim every method {
+    @edit_count > old @edit_count or (@edit_count == old @edit_count and @draft == old @draft)
+  }
+
+// Blanks are never removed, so a draft that has come back may have more of them, which don't show.
+spec fn is_back(earlier: Draft, draft: Draft) -> Bool { earlier.blanks.is_prefix_of(draft.blanks) }
 
 pub fn Editor.new(text: Str) -> Editor { Editor { draft: Draft.new(text) } }
 
@@ -103,19 +131,34 @@ pub fn Editor.insert(edit self, text: Str) {
 
 // Undo takes back a word at a time, with the space that follows it.
 pub fn Editor.type_char(edit self, char: Char) {
+  claim @past == old @past + [old @draft] or (@past == old @past and (old @last_action) is :typed)
+
   span = @selection.span()
   continues_word = @last_action is :typed
     and @current_blank().pieces[span.start - 1].content is :char(previous)
     and not previous.is_space()
-  @insert("{char}")
-  if continues_word {
-    _ = @undo_steps.pop()
-    edit word = @undo_steps.last() else panic("typing made a step")
-    word.splice.end += 1
-    word.before = @selection
+  @replace(span, pieces_of("{char}"))
+  if continues_word { @join_last_steps() }
+  @last_action = :typed
+}
+
+// Makes the last edit part of the one before, if all that it did was add to that one's end.
+fn Editor.join_last_steps(edit self) {
+  claim @draft == old @draft
+  claim @past == old @past or (old @past.size >= 2 and @past == (old @past)[..old @past.size - 1])
+
+  count = @undo_steps.size
+  if count < 2 { return }
+  (word, letter) = (@undo_steps[count - 2].splice, @undo_steps[count - 1].splice)
+  if letter.blank != word.blank or letter.start != word.end or not letter.pieces.is_empty() {
+    return
   }
 
-  @last_action = :typed
+  end = letter.end
+  @undo_steps.truncate(count - 1)
+  @undo_steps[count - 2].splice.end = end
+  @undo_steps[count - 2].before = @selection
+  @past = proof_only(@past[..count - 1])
 }
 
 // Returns the snippet whose trigger has just been typed. A trigger that was pasted, was a blank's
@@ -130,6 +173,8 @@ pub fn Editor.triggered(self, library: Library) -> read Snippet? {
 // Types a space or a line break, and expands the trigger that it ends, if there is one. Those are
 // two steps, so that an undo leaves the plain word and lets the user type on.
 pub fn Editor.end_word(edit self, char: Char, library: Library) {
+  claim if @past.size == old @past.size { (old @last_action) is :typed }
+
   snippet = @triggered(library) else return @type_char(char)
   @type_char(char)
 
@@ -219,33 +264,64 @@ pub fn Editor.erase(edit self, is_forward: Bool, page: Page) {
 
 // Makes an edit that can be undone. By default the cursor ends up after the new pieces.
 fn Editor.replace(edit self, span: Span, take pieces: List<Piece>, selection: Selection? = none) {
+  claim @past == old @past + [old @draft] and @future.is_empty()
+
   after = selection else Selection.at(span.path + [span.start + pieces.size])
   blank = @draft.blank_around(span.first_place())
   splice = Splice { blank, start: span.start, end: span.end, pieces }
-  undo = @perform(Step { splice, before: @selection, after })
-  @undo_steps.push(undo)
+  (@past, @future) = (proof_only(@past + [@draft]), proof_only([]))
+  @undo_steps.push(perform(edit @draft, Step { splice, before: @selection, after }))
   @redo_steps.clear()
+  @finish_edit(after)
 }
 
 pub fn Editor.undo(edit self) {
+  claim if (old @past).last() is some(earlier) {
+    is_back(earlier, @draft)
+      and message(@draft.blanks) == message(earlier.blanks)
+      and @past + [earlier] == old @past
+      and @future == old @future + [old @draft]
+  } else {
+    @draft == old @draft and @past == old @past and @future == old @future
+  }
+
   step = @undo_steps.pop() else return
-  redo = @perform(step)
-  @redo_steps.push(redo)
+  after = step.after
+  spec earlier = @past[@past.size - 1]
+  (@past, @future) = (proof_only(@past[..@past.size - 1]), proof_only(@future + [@draft]))
+  @redo_steps.push(perform(edit @draft, step))
+  proof same_message(earlier, @draft)
+  @finish_edit(after)
 }
 
 pub fn Editor.redo(edit self) {
+  claim if (old @future).last() is some(later) {
+    is_back(later, @draft)
+      and message(@draft.blanks) == message(later.blanks)
+      and @future + [later] == old @future
+      and @past == old @past + [old @draft]
+  } else {
+    @draft == old @draft and @past == old @past and @future == old @future
+  }
+
   step = @redo_steps.pop() else return
-  undo = @perform(step)
-  @undo_steps.push(undo)
+  after = step.after
+  spec later = @future[@future.size - 1]
+  (@past, @future) = (proof_only(@past + [@draft]), proof_only(@future[..@future.size - 1]))
+  @undo_steps.push(perform(edit @draft, step))
+  proof same_message(later, @draft)
+  @finish_edit(after)
 }
 
 // Returns the step that reverses this one.
-fn Editor.perform(edit self, take step: Step) -> Step {
+fn perform(edit draft: Draft, take step: Step) -> Step {
   Step { splice, before, after } = take step
 
   // allow(slow-guard): the check only loops over the pieces that are being inserted.
-  reverse_splice = @draft.apply(splice)
-  @select(after)
+  Step { splice: draft.apply(splice), before: after, after: before }
+}
+
+fn Editor.finish_edit(edit self, take selection: Selection) {
+  @select(selection)
   @edit_count += 1
-  Step { splice: reverse_splice, before: after, after: before }
 }

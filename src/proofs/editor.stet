@@ -1,0 +1,37 @@
+// Why the steps of undo and redo lead back through the drafts that were there.
+part of editor
+
+// Taking the steps from the last to the first gives each of the drafts in turn.
+spec fn leads_back(draft: Draft, steps: [Step], drafts: [Draft]) -> Bool {
+  steps.size == drafts.size and every at, step in steps {
+    restores(if at + 1 < drafts.size { drafts[at + 1] } else { draft }, step.splice, drafts[at])
+  }
+}
+
+spec fn restores(later: Draft, splice: Splice, earlier: Draft) -> Bool {
+  splice.blank < earlier.blanks.size <= later.blanks.size
+    and is_spliced(later.blanks[..earlier.blanks.size], splice, earlier.blanks)
+}
+
+proof fn same_message(earlier: Draft, draft: Draft) {
+  require is_back(earlier, draft)
+  claim message(draft.blanks) == message(earlier.blanks)
+
+  same_shown(earlier, draft, body, earlier.blanks[body].pieces.size)
+}
+
+proof fn same_shown(earlier: Draft, draft: Draft, id: Int, count: Int) {
+  require is_back(earlier, draft), 0 <= id < earlier.blanks.size
+  require 0 <= count <= earlier.blanks[id].pieces.size
+  decreases (earlier.blanks.size - id, count)
+
+  spec pieces = earlier.blanks[id].pieces[..count]
+  claim shown(draft.blanks, id, pieces) == shown(earlier.blanks, id, pieces)
+
+  if count > 0 {
+    same_shown(earlier, draft, id, count - 1)
+    if pieces[count - 1].content is :blank(inner, _) {
+      same_shown(earlier, draft, inner, earlier.blanks[inner].pieces.size)
+    }
+  }
+}
