@@ -26,6 +26,8 @@ pub fn Selection.span(self) -> Span {
 
 // Returns the number of copies that both places are inside.
 pub fn shared_depth(a: [Size], b: [Size]) -> Size {
+  claim result == 0 or (result < min(a.size, b.size) and a[..result] == b[..result])
+
   var depth = 0
   while depth < min(a.size, b.size) - 1 and a[depth] == b[depth] { depth += 1 }
   depth
