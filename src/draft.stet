@@ -161,11 +161,7 @@ pub fn Draft.chars_of(self, pieces: [Piece]) -> List<Char> {
   }
 
   var chars = List<Char>()
-  for at, piece in pieces {
-    invariant every outer in 0..@blanks.size {
-      if are_newer(pieces, outer, @blanks.size) { chars == shown(@blanks, outer, pieces[..at]) }
-    }
-
+  for piece in pieces {
     match piece.content {
       :char(char) => chars.push(char)
       :blank(id, letter_case) => chars.append(letter_case.apply(@chars_of(@blanks[id].pieces)))

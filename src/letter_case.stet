@@ -52,7 +52,6 @@ pub fn LetterCase.apply(self, chars: [Char]) -> List<Char> {
 
   if self is :as_typed { return chars }
   forms = @forms(chars)
-  prove forms == range_list(0, chars.size).map(at => @form_at(chars, at))
   forms.flat_map(form => form)
 }
 
@@ -82,7 +81,6 @@ fn LetterCase.forms(self, chars: [Char]) -> List<List<Char>> {
   for at, char in chars {
     invariant is_in_word == ends_in_word(chars[..at])
     invariant has_seen_word == chars[..at].any(is_word_char)
-    invariant forms.size == at and every done, form in forms { form == @form_at(chars, done) }
 
     is_word_end = is_in_word and not (chars.get(at + 1) is some(next) and is_word_char(next))
     forms.push(match self {

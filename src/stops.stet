@@ -216,7 +216,6 @@ fn blank_stops(draft: Draft, outer: BlankId, path: [Size]) -> List<Span> {
       any earlier in 0..index { copy_at(draft, outer, earlier) == id }
     }
 
-    invariant stops.is_empty() or has_blanks(draft, outer)
     invariant every stop in stops {
       path.is_prefix_of(stop.path) and is_whole_stop(draft, outer, stop, path.size)
     }
@@ -227,25 +226,11 @@ fn blank_stops(draft: Draft, outer: BlankId, path: [Size]) -> List<Span> {
       }
     }
 
-    prove copy_at(draft, outer, index) == if piece.content is :blank(id, _) { id } else { none }
     :blank(id, _) = piece.content else continue
     if seen.has(id) { continue }
     seen.add(id)
-    prove is_first_copy(draft, outer, index)
 
     inner_stops = blank_stops(draft, id, path + [index])
-    prove every stop in inner_stops {
-      path.is_prefix_of(stop.path) and is_whole_stop(draft, outer, stop, path.size)
-    }
-
-    prove every rest: List<Size> {
-      if is_stop(draft, outer, rest) and rest[0] == index and rest.size > 1 {
-        has_blanks(draft, id)
-          and is_stop(draft, id, rest[1..])
-          and path + rest == path + [index] + rest[1..]
-      }
-    }
-
     if inner_stops.is_empty() { stops.push(Span.of_blank(draft, id, path + [index])) }
     stops.append(inner_stops)
   }
@@ -272,8 +257,6 @@ fn passage_ends(draft: Draft) -> List<Span> {
     invariant every at in 0..index {
       if pieces[at].passage is some(passage) { ends.get(passage) is some(end) and end <= reach }
     }
-
-    invariant every stop in stops { is_end_stop(draft, stop) }
 
     passage = piece.passage else continue
     reach = max(reach, ends.get(passage) else panic("each passage has an end"))

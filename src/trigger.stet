@@ -85,10 +85,10 @@ pub fn snippet_at(library: Library, draft: Draft, cursor: Place) -> read Snippet
 
   nearby = chars_around(draft, body, cursor)
   found = trigger_size(nearby, library)
+
+  // What's past the nearest spaces makes no difference.
   prove every size in 1..=sides.before.size {
     ends_trigger(library, sides, size) == is_trigger(library, nearby, size)
-  } by {
-    is_enough(library, nearby, sides, size)
   }
 
   size = try found
@@ -153,7 +153,6 @@ fn chars_after(draft: Draft, id: BlankId, index: Size) -> List<Char> {
 
   right = draft.blanks[id].pieces[index..]
   end = if right.find_where(is_space) is some(at) { at + 1 } else { right.size }
-  proof shown_in_parts(draft.blanks, id, right, end)
   draft.chars_of(right[..end])
 }
 

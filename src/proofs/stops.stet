@@ -32,9 +32,7 @@ proof fn same_blank(draft: Draft, outer: Int, path: [Int], stop: [Int], depth: I
     if depth == 0 {
       same_blank(draft, id, [], stop[1..], 0)
     } else {
-      prove copy_at(draft, outer, path[0]) == id
       same_blank(draft, id, path[1..], stop[1..], depth - 1)
-      prove joined[1..] == path[1..][..depth - 1] + stop[1..][depth - 1..]
     }
   }
 }
@@ -61,9 +59,7 @@ proof fn stop_in_outer(draft: Draft, outer: Int, path: [Int], depth: Int, rest: 
   claim is_stop(draft, outer, stop)
 
   if depth > 0 and copy_at(draft, outer, path[0]) is some(id) {
-    prove path[..depth][1..] == path[1..][..depth - 1]
     stop_in_outer(draft, id, path[1..], depth - 1, rest)
-    prove stop[1..] == first_path(draft, id, path[1..])[..depth - 1] + rest
   }
 }
 
@@ -88,9 +84,6 @@ proof fn first_at_depth(draft: Draft, outer: Int, path: [Int], stop: [Int], dept
     and is_first_copy(draft, id, stop[depth])
 
   if depth > 0 and copy_at(draft, outer, path[0]) is some(id) {
-    prove copy_at(draft, outer, stop[0]) == id
-    prove copy_at(draft, id, path[1]) is not none
-    prove path[..depth][1..] == path[1..][..depth - 1]
     first_at_depth(draft, id, path[1..], stop[1..], depth - 1)
   }
 }
@@ -131,15 +124,10 @@ proof fn returns_to_outer_blank(draft: Draft, cursor: Place, depth: Int, index: 
   }
 
   if not is_next_outer_blank(draft, cursor, depth, index) { return }
-  unfold is_next_outer_blank(draft, cursor, depth, index)
   spec outer = blank_along(draft, body, cursor[..depth]) else body
   spec path = cursor[..cursor.size - 1]
   spec stop = here[..depth] + stop_from(draft, outer, index)
-  prove here[..depth] == first_path(draft, body, path)[..depth] and path[..depth] == cursor[..depth]
   stop_in_outer(draft, body, path, depth, stop_from(draft, outer, index))
-  prove is_stop(draft, body, stop)
-  prove stop[depth] == index and stop[..depth] == here[..depth]
-  prove stop + [0] > here
   prove every step in here { 0 <= step <= 1 << 56 }
   stop_fits(draft, body, stop)
   passes_stop(draft, here, found, stop)

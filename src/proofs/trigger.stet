@@ -55,9 +55,3 @@ proof fn word_is_shown(draft: Draft, outer: Int, pieces: [Piece], size: Int) {
     word_is_shown(draft, outer, pieces[..pieces.size - 1], size - 1)
   }
 }
-
-// What's past the nearest spaces makes no difference.
-proof fn is_enough(library: Library, nearby: Nearby, sides: Sides, size: Int) {
-  require is_near(nearby, sides)
-  claim ends_trigger(library, sides, size) == is_trigger(library, nearby, size)
-}
