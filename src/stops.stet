@@ -4,135 +4,10 @@
 // isn't inside another. A blank in which a snippet has opened gives way to that snippet's blanks.
 // So the stop after an inner snippet's last blank is the outer one's next, with no stack of open
 // snippets for an edit or an undo to get out of step with.
-part proofs/stops
+part stop_rules, proofs/stops
 
 import ./draft { BlankId, Draft, Piece, Place, body }
 import ./selection { Span, shared_depth }
-
-// The blank that a piece of another is a copy of.
-spec fn copy_at(draft: Draft, outer: Int, index: Int) -> Int? {
-  claim if result is some(id) { 0 <= outer < id < draft.blanks.size }
-
-  piece = try (try draft.blanks.get(outer)).pieces.get(index)
-  :blank(id, _) = piece.content else return none
-  id
-}
-
-spec fn is_first_copy(draft: Draft, outer: Int, index: Int) -> Bool {
-  copy_at(draft, outer, index) is some(id)
-    and every earlier in 0..index { copy_at(draft, outer, earlier) != id }
-}
-
-spec fn has_blanks(draft: Draft, id: Int) -> Bool {
-  draft.blanks.get(id) is some(blank)
-    and any piece in blank.pieces { piece.content is :blank(_, _) }
-}
-
-// The path leads through first copies, to a blank with no others in it.
-spec fn is_stop(draft: Draft, outer: Int, path: [Int]) -> Bool {
-  decreases path.size
-
-  index = path.first() else return false
-  id = copy_at(draft, outer, index) else return false
-  is_first_copy(draft, outer, index)
-    and if path.size == 1 { not has_blanks(draft, id) } else { is_stop(draft, id, path[1..]) }
-}
-
-// The blank that a path leads to.
-spec fn blank_along(draft: Draft, outer: Int, path: [Int]) -> Int? {
-  decreases path.size
-
-  index = path.first() else return outer
-  blank_along(draft, try copy_at(draft, outer, index), path[1..])
-}
-
-// The path to the same blank through first copies.
-spec fn first_path(draft: Draft, outer: Int, path: [Int]) -> [Int] {
-  decreases path.size
-  claim result.size == path.size
-  claim every at, index in result { index == path[at] or 0 <= index < 1 << 48 }
-
-  index = path.first() else return []
-  id = copy_at(draft, outer, index) else return path
-  [
-    draft.blanks[outer].pieces.find_where(
-      piece => piece.content is :blank(shown, _) and shown == id
-    ) else index,
-  ] + first_path(draft, id, path[1..])
-}
-
-// The span is all that's in some copy of a stop.
-spec fn selects_stop(draft: Draft, span: Span) -> Bool {
-  is_stop(draft, body, first_path(draft, body, span.path))
-    and span.start == 0
-    and blank_along(draft, body, span.path) is some(id)
-    and draft.blanks.get(id) is some(blank)
-    and span.end == blank.pieces.size
-}
-
-// A passage ends here, and none runs across this gap in the body.
-spec fn is_passage_end(pieces: [Piece], end: Int) -> Bool {
-  0 < end <= pieces.size and pieces[end - 1].passage is not none and every before in 0..end {
-    every after in end..pieces.size {
-      pieces[before].passage is none or pieces[before].passage != pieces[after].passage
-    }
-  }
-}
-
-spec fn first_place(draft: Draft, place: [Int]) -> [Int] {
-  claim result.size == place.size
-
-  last = place.last() else return []
-  first_path(draft, body, place[..place.size - 1]) + [last]
-}
-
-// It selects all of a later stop, or goes to the end of a passage.
-spec fn moves_on(draft: Draft, here: [Int], found: Span?) -> Bool {
-  span = found else return true
-  first_path(draft, body, span.path) + [span.start] > here
-    and (selects_stop(draft, span) or is_end_stop(draft, span))
-}
-
-spec fn passes_no_stop(draft: Draft, here: [Int], found: Span?) -> Bool {
-  every path: List<Size> {
-    if is_stop(draft, body, path) and path + [0] > here {
-      found is some(span) and first_path(draft, body, span.path) + [span.start] <= path + [0]
-    }
-  }
-}
-
-// No stop inside the copy at `holder` comes after the place.
-spec fn has_no_stop_left(draft: Draft, place: [Int], holder: [Int]) -> Bool {
-  every path: List<Size> {
-    if is_stop(draft, body, path) and holder.is_prefix_of(path) { path + [0] <= place }
-  }
-}
-
-// The cursor has finished all that's inside its blank at `depth`, such as an inner snippet, and the
-// next blank beside that one is at `index`. In the body, that has to be in a passage which began no
-// later than the cursor's blank, since Tab otherwise stops at the end of a passage first.
-spec fn is_next_outer_blank(draft: Draft, cursor: [Int], depth: Int, index: Int) -> Bool {
-  opaque
-  here = first_place(draft, cursor)
-  pieces = draft.blanks[body].pieces
-  0 <= depth < cursor.size - 1
-    and has_no_stop_left(draft, here, here[..depth + 1])
-    and blank_along(draft, body, cursor[..depth]) is some(outer)
-    and here[depth] < index
-    and is_first_copy(draft, outer, index)
-    and (every between in here[depth] + 1..index { not is_first_copy(draft, outer, between) })
-    and (depth > 0
-      or (pieces[index].passage is some(passage)
-        and any at in 0..index { at <= here[0] and pieces[at].passage == passage }))
-}
-
-// The span selects a stop in the blank at `index`, beside the cursor's own at `depth`.
-spec fn is_in_outer_blank(draft: Draft, here: [Int], depth: Int, index: Int, found: Span?) -> Bool {
-  0 <= depth <= here.size
-    and found is some(span)
-    and selects_stop(draft, span)
-    and (here[..depth] + [index]).is_prefix_of(first_path(draft, body, span.path))
-}
 
 pub fn next(draft: Draft, cursor: Place) -> Span? {
   spec start = first_place(draft, cursor)

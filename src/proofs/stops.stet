@@ -11,12 +11,6 @@ spec fn is_whole_stop(draft: Draft, outer: Int, span: Span, depth: Int) -> Bool 
     and span.end == blank.pieces.size
 }
 
-spec fn is_end_stop(draft: Draft, span: Span) -> Bool {
-  span.path.is_empty()
-    and span.start == span.end
-    and is_passage_end(draft.blanks[body].pieces, span.end)
-}
-
 // Going the first `depth` steps through the cursor's own copies leads to the same stop.
 proof fn same_blank(draft: Draft, outer: Int, path: [Int], stop: [Int], depth: Int) {
   require 0 <= depth <= min(path.size, stop.size), blank_along(draft, outer, path) is not none
