@@ -6,6 +6,8 @@
 - **Which blanks are required?** All of them, unless the snippet marks one as optional, so that a
   forgotten mark causes a needless warning and not a missing name.
 - **Does the warning stop a save?** No. It asks, and the user may save anyway.
+- **What if two snippets have opened in one blank?** Finishing the first goes to the second's first
+  blank, and not straight to the outer snippet's next, so that Tab never passes a blank.
 
 ## Rules that must always hold
 1. Linked blanks agree after every keystroke and every undo.
@@ -19,6 +21,8 @@
 ## Other rules that a user would notice
 - A word is everything between spaces, even across the edge of a blank. So `(sig)` holds a trigger,
   and `re-sig` and `sig's` don't. Triggers match in case, and the longest wins.
+- A trigger has to be all in the blank that the cursor is in. Its word is read in the copy where
+  it's typed, whatever the other copies touch.
 - Only a trigger that has just been typed or corrected expands, and not a pasted one or a default.
 - The Space or Enter that expands a snippet is kept only if the snippet has no blanks.
 - An inner snippet with no blanks leaves the cursor in the outer blank, to type on.
@@ -26,6 +30,7 @@
 - Typing in any copy changes them all. Erasing a whole copy from outside leaves the others.
 - Backspace and Delete stop at a blank's edge from inside, and select the blank first from outside.
 - A selection that crosses the edge of a blank takes in that whole copy.
+- Text that's cut or copied from inside a copy is as it was typed, and not in that copy's case.
 - Tab never types a tab, and does nothing when there's no blank or passage end ahead.
 - A required blank that holds only spaces or line breaks is empty. One that was erased isn't missed.
 - `title` and `capital` lower nothing, so "McDonald" stays as it is.
