@@ -68,11 +68,18 @@ fn expect_agreement(app: App) {
   expect visible_text(cells) == app.editor.draft.text()
 }
 
-test "copies agree after every key, and undo and redo retrace the edits" (strokes: List<Stroke>) {
+// Comparing the copies after every key takes time with the cube of their depth, and each snippet
+// may double the text around it. So a run is short, and stops once the message is this long.
+type Strokes = List<Stroke> where it.size <= 80
+
+const max_message_size = 2000
+
+test "copies agree after every key, and undo and redo retrace the edits" (strokes: Strokes) {
   set_time_limit(120s)
   var app = App.new("reply.txt", "", Library.read(snippets))
   app.press("hi\t")
   for stroke in strokes {
+    if app.editor.draft.text().size > max_message_size { break }
     app.press(stroke.bytes)
     expect_agreement(app)
   }
@@ -91,6 +98,15 @@ test "copies agree after every key, and undo and redo retrace the edits" (stroke
     app.press(Stroke.redo.bytes)
     expect app.editor.draft.text() == text
   }
+}
+
+test "snippets can be nested hundreds deep, and undone" {
+  var app = App.new("reply.txt", "", Library.read(snippets))
+  app.press("hi\t{Stroke.ord.bytes.repeat(254)}")
+  expect_agreement(app)
+  expect app.editor.draft.text().count("Order") == 254
+  app.press(Stroke.undo.bytes.repeat(2 * 255))
+  expect app.editor.draft.text() == ""
 }
 
 // A plain model of filling in snippets: a stack of the open ones, each with its blanks' texts.
