@@ -58,7 +58,7 @@ pub fn LetterCase.apply(self, chars: [Char]) -> List<Char> {
 // Converts a text that's in parts, and keeps it split in the same places. The screen needs that to
 // put the cursor inside a copy, where "ß" may have become "SS". Where the text is split makes no
 // difference to its case, so what's shown is what's saved.
-pub fn LetterCase.apply_each(self, parts: [Text]) -> List<Text> {
+pub fn LetterCase.apply_each(self, take parts: List<Text>) -> List<Text> {
   claim result.size == parts.size
 
   if self is :as_typed { return parts }
