@@ -37,6 +37,11 @@ test "spaces don't fill a blank, and an undo can empty one" {
   expect after("ord\t1\t{each(" ", "\r", "2{undo}")}{save}").shows(warning)
 }
 
+test "a pasted character that can't be seen doesn't fill a blank" {
+  invisible = each("\u{200b}", "\u{feff}", "\u{200e} ", "\u{ad}")
+  expect after("ord\t1\t\x1b[200~{invisible}\x1b[201~{save}").shows(warning)
+}
+
 test "an empty blank is found inside an optional one" {
   expect after("hi\tann\t\t {left}ord\t1{save}").shows(warning)
 }
