@@ -1,10 +1,11 @@
 // Finds the required blanks that are still empty.
+import unicode
 import ./draft { BlankId, Draft, body }
 
 // `path` leads to the blank's first copy.
 pub data EmptyBlank { id: BlankId, path: List<Size> }
 
-// Every required blank that shows in `outer`, at any depth, has more than spaces in it.
+// Every required blank that shows in `outer`, at any depth, has something visible in it.
 pub spec fn is_complete(draft: Draft, outer: BlankId) -> Bool {
   require outer < draft.blanks.size
   decreases draft.blanks.size - outer
@@ -26,7 +27,7 @@ spec fn has_ink(draft: Draft, id: BlankId) -> Bool {
 
   any piece in draft.blanks[id].pieces {
     match piece.content {
-      :char(char) => not char.is_space()
+      :char(char) => not char.is_space() and not unicode.is_default_ignorable(char)
       :blank(inner, _) => has_ink(draft, inner)
     }
   }
