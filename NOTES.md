@@ -32,7 +32,8 @@
 - A selection that crosses the edge of a blank takes in that whole copy.
 - Text that's cut or copied from inside a copy is as it was typed, and not in that copy's case.
 - Tab never types a tab, and does nothing when there's no blank or passage end ahead.
-- A required blank that holds only spaces or line breaks is empty. One that was erased isn't missed.
+- A required blank that holds only spaces, line breaks or invisible characters is empty. One that
+  was erased isn't missed.
 - `title` and `capital` lower nothing, so "McDonald" stays as it is.
 - Undo takes back a word at a time. It doesn't take a new snippet out of the file.
 - In a new snippet, filled blanks become plain text in the case that it's shown in. Empty ones stay

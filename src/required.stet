@@ -78,7 +78,9 @@ fn is_filled(draft: Draft, id: BlankId) -> Bool {
 
   for piece in draft.blanks[id].pieces {
     match piece.content {
-      :char(char) => if not char.is_space() { return true }
+      :char(char) => if not char.is_space() and not unicode.is_default_ignorable(char) {
+        return true
+      }
       :blank(inner, _) => if is_filled(draft, inner) { return true }
     }
   }
