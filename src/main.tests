@@ -3,7 +3,7 @@
 import sockets { FakeSignals }
 import system { FakeDisk, FakeEnv, FakeLog, FakeStdin, FakeStdout }
 import unix { FakeStderr, FakeTerminal }
-import ./driver { escape, new_snippet, quit, save, saved_message, select_all }
+import ./driver { escape, new_snippet, quit, save, saved_message, select_all, undo }
 
 with Env = FakeEnv { vars: Map(), arguments: ["reply.txt"] },
   Fs, Disk, FileInfo, FileControl = FakeDisk.new(),
@@ -67,4 +67,17 @@ test "a snippet isn't added to the file that's being edited" {
   Stdin.after(2s, escape)
   Stdin.after(3s, "{quit}\t\r")
   expect main() == 0 and Stdout.out.contains("Not added") and not io.exists("snippets.txt")
+}
+
+// Whether the shell shows again before a signal ends the program.
+fn leaves_the_screen(keys: Str) -> Bool {
+  Stdin.after(1s, keys)
+  Signals.after(2s, :term)
+  _ = main()
+  Signals.exit_signal is none or Stdout.out.utf8_lossy().count("\x1b[?1049l") > 1
+}
+
+test "Ctrl-Z in the form for a new snippet doesn't suspend the program" {
+  run_as_written()
+  expect not leaves_the_screen("x{select_all}{new_snippet}a{each("", undo)}")
 }
