@@ -3,7 +3,9 @@
 import sockets { FakeSignals }
 import system { FakeDisk, FakeEnv, FakeLog, FakeStdin, FakeStdout }
 import unix { FakeStderr, FakeTerminal }
-import ./driver { escape, new_snippet, quit, save, saved_message, select_all, undo }
+import ./driver {
+  escape, list_snippets, new_snippet, quit, save, saved_message, select_all, snippets, undo,
+}
 
 with Env = FakeEnv { vars: Map(), arguments: ["reply.txt"] },
   Fs, Disk, FileInfo, FileControl = FakeDisk.new(),
@@ -71,6 +73,7 @@ test "a snippet isn't added to the file that's being edited" {
 
 // Whether the shell shows again before a signal ends the program.
 fn leaves_the_screen(keys: Str) -> Bool {
+  io.save("snippets.txt", snippets)
   Stdin.after(1s, keys)
   Signals.after(2s, :term)
   _ = main()
@@ -80,4 +83,10 @@ fn leaves_the_screen(keys: Str) -> Bool {
 test "Ctrl-Z in the form for a new snippet doesn't suspend the program" {
   run_as_written()
   expect not leaves_the_screen("x{select_all}{new_snippet}a{each("", undo)}")
+}
+
+test "no control key leaves the screen while the message is unsaved, whatever dialog is open" {
+  run_as_written()
+  opening = each("", quit, save, list_snippets, "{select_all}{new_snippet}")
+  expect not leaves_the_screen("ord\t{opening}{Char(u8(each(0..32)))}")
 }
