@@ -35,7 +35,8 @@
 - A required blank that holds only spaces, line breaks or invisible characters is empty. One that
   was erased isn't missed.
 - `title` and `capital` lower nothing, so "McDonald" stays as it is.
-- Undo takes back a word at a time. It doesn't take a new snippet out of the file.
+- Undo takes back a word at a time. It doesn't take a new snippet out of the file. In a dialog,
+  Ctrl-Z does nothing.
 - In a new snippet, filled blanks become plain text in the case that it's shown in. Empty ones stay
   blanks without their choices, even inside a filled one. Two that only shared a name become `name`
   and `name 2`. Typed braces are plain text, unless the box to turn them into blanks is ticked.

@@ -21,6 +21,9 @@ fn dialog(edit app: App, title: Str, children: fn(edit App)) {
 
     // Ctrl-C is taken too, or it would end the program with the message unsaved.
     if ui.is_pressed(:escape) or ui.is_pressed(:char('c'), mods: :ctrl) { app.dialog = none }
+
+    // Users know Ctrl-Z as undo, so it mustn't suspend the program.
+    _ = ui.is_pressed(:char('z'), mods: :ctrl)
   })
 }
 
