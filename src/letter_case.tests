@@ -14,6 +14,16 @@ test "a word that begins with a ligature, as one from a PDF may, gets just one c
   expect each(LetterCase.title, LetterCase.capital).of("ﬁnance") == "Finance"
 }
 
+test "any letter begins a word as itself, in Unicode's title case, with one capital at most" {
+  letter_case = each(LetterCase.title, LetterCase.capital)
+  for code in 0..0x20000 {
+    char = Char.of(u32(code)) else continue
+    form = letter_case.apply([char])
+    expect form.count(unicode.is_upper) <= 1 and form.flat_map(raised) == raised(char)
+    if form.size == 1 { expect form == [unicode.title_char(char)] }
+  }
+}
+
 table Scrap   | text: Str {
   small       | "a"
   sharp_s     | "ß"

@@ -155,12 +155,13 @@ fn recased(tokens: [Token], letter_case: Case) -> List<Token> {
 
     follows_letter = before.last_where(other => other != '\'') is some(last) and is_wordlike(last)
     precedes_letter = chars.get(before.size + 1) is some(next) and is_wordlike(next)
+    initial = unicode.upper("{char}").replace("SS", "Ss")
     form = match letter_case {
       :upper => unicode.upper("{char}")
       :lower if char == 'Σ' and follows_letter and not precedes_letter => "ς"
       :lower => unicode.lower("{char}")
-      :title if not follows_letter => unicode.upper("{char}")
-      :capital if not before.any(is_wordlike) => unicode.upper("{char}")
+      :title if not follows_letter => initial
+      :capital if not before.any(is_wordlike) => initial
       else => "{char}"
     }
 
