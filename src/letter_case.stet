@@ -36,8 +36,8 @@ spec fn LetterCase.form_at(self, chars: [Char], at: Int) -> [Char] {
     :as_typed => [char]
     :upper => raised(char)
     :lower => if char == 'Σ' and is_last_of_word { ['ς'] } else { lowered(char) }
-    :title => if ends_in_word(chars[..at]) { [char] } else { raised(char) }
-    :capital => if chars[..at].any(is_word_char) { [char] } else { raised(char) }
+    :title => if ends_in_word(chars[..at]) { [char] } else { initial(char) }
+    :capital => if chars[..at].any(is_word_char) { [char] } else { initial(char) }
   }
 }
 
@@ -87,8 +87,8 @@ fn LetterCase.forms(self, chars: [Char]) -> List<List<Char>> {
       :upper => raised(char)
       :lower if char == 'Σ' and is_word_end => ['ς']
       :lower => lowered(char)
-      :title if not is_in_word => raised(char)
-      :capital if not has_seen_word => raised(char)
+      :title if not is_in_word => initial(char)
+      :capital if not has_seen_word => initial(char)
       :as_typed | :title | :capital => [char]
     })
 
@@ -102,3 +102,12 @@ fn LetterCase.forms(self, chars: [Char]) -> List<List<Char>> {
 fn raised(char: Char) -> List<Char> { unicode.upper("{char}").char_list() }
 
 fn lowered(char: Char) -> List<Char> { unicode.lower("{char}").char_list() }
+
+// The form that begins a word. If the character stands for several letters, as "ﬁ" does, only the
+// first is raised.
+fn initial(char: Char) -> List<Char> {
+  capitals = raised(char)
+  title = unicode.title_char(char)
+  if title != char or capitals.size <= 1 { return [title] }
+  capitals[..1] + capitals[1..].flat_map(lowered)
+}

@@ -48,7 +48,7 @@ test "a text gets the same case wherever it's split" (
 test "no change of case joins two words or splits one" {
   for code in 0..0x20000 {
     char = Char.of(u32(code)) else continue
-    for form in raised(char) + lowered(char) {
+    for form in raised(char) + lowered(char) + initial(char) {
       expect is_word_char(form) == is_word_char(char) and form.is_space() == char.is_space()
     }
   }
