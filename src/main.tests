@@ -27,6 +27,13 @@ test "a message keeps its line endings, and the terminal is put back" {
   expect saved_message() == "New{ending}Old{ending}"
 }
 
+test "a byte-order mark stays at the start of the file" {
+  run_as_written()
+  io.save("reply.txt", "\u{feff}Old\r\n")
+  Stdin.after(1s, "New\r{save}{quit}")
+  expect main() == 0 and io.read("reply.txt") == "\u{feff}New\r\nOld\r\n".bytes
+}
+
 test "after SIGTERM, unsaved text is printed and not saved" {
   run_as_written()
   Stdin.after(1s, "Half a reply")
