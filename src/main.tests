@@ -34,6 +34,26 @@ test "a byte-order mark stays at the start of the file" {
   expect main() == 0 and io.read("reply.txt") == "\u{feff}New\r\nOld\r\n".bytes
 }
 
+// Scraps of text that affect how a message's file is read.
+table Scrap | text: Str {
+  mark      | "\u{feff}"
+  line_feed | "\n"
+  carriage  | "\r"
+  both      | "\r\n"
+  word      | "é"
+}
+
+test "typing at the top of any file changes nothing else about it" (scraps: List<Scrap>) {
+  run_as_written()
+  contents = scraps.map(scrap => scrap.text).join("")
+  io.save("reply.txt", contents)
+  Stdin.after(1s, "x{save}{quit}")
+  expect main() == 0
+
+  start = if scraps.first() is some(:mark) { Scrap.mark.text.size } else { 0 }
+  expect io.read("reply.txt") == concat([contents.bytes[..start], "x", contents.bytes[start..]])
+}
+
 test "after SIGTERM, unsaved text is printed and not saved" {
   run_as_written()
   Stdin.after(1s, "Half a reply")
