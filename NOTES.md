@@ -44,6 +44,7 @@
 - The file of snippets is read at the start, and again when one is added. A mistake in it stops the
   program from starting, and names the line. A missing file has no snippets.
 - A message is UTF-8, keeps CR LF endings if it had only those, and gets no added final line break.
+  A byte-order mark stays at the start of its file.
 - Saving replaces the message's file, even if another program has changed it meanwhile.
 - With nothing selected, Ctrl-C is Ctrl-Q, which asks about unsaved changes. After a signal, unsaved
   text is printed on standard error, and the file is left alone.

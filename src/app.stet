@@ -4,7 +4,7 @@ import ./draft { Place, body, message }
 import ./editor { Editor }
 import ./excerpt
 import ./library { BadLine, Library, Problem, add_to_file }
-import ./message_file { LineEnding }
+import ./message_file { Format }
 import ./required { empty_blanks, is_complete }
 import ./selection { Span }
 import ./template { Template }
@@ -48,7 +48,7 @@ pub type App {
   pub notice: Notice? = none,  // It's shown until the next key.
   pub readonly has_quit: Bool = false,
   clipboard: Text = "",
-  line_ending: LineEnding,
+  format: Format,
   saved_edit_count: Int = 0,
 }
 
@@ -56,9 +56,9 @@ pub fn App.new(
   file_name: Str,
   text: Str,
   take library: Library,
-  line_ending: LineEnding = :lf,
+  format: Format = Format {},
 ) -> App {
-  App { file_name, editor: Editor.new(text), library: Frozen.of(library), line_ending }
+  App { file_name, editor: Editor.new(text), library: Frozen.of(library), format }
 }
 
 pub fn App.is_modified(self) -> Bool { @editor.edit_count != @saved_edit_count }
@@ -73,10 +73,8 @@ pub fn App.save(edit self, files: Files, after: AfterSave) {
   }
 
   // What's written is the message, and saving doesn't change it.
-  claim before message_file.save(path, text, line_ending) {
-    path == files.message
-      and text == message((old @editor.draft).blanks)
-      and line_ending == old @line_ending
+  claim before message_file.save(path, text, format) {
+    path == files.message and text == message((old @editor.draft).blanks) and format == old @format
   }
 
   claim identical(@editor, old @editor)
@@ -95,7 +93,7 @@ pub fn App.save(edit self, files: Files, after: AfterSave) {
   }
 
   @dialog = none
-  message_file.save(files.message, @editor.draft.text(), @line_ending) catch e {
+  message_file.save(files.message, @editor.draft.text(), @format) catch e {
     @notice = :problem("Not saved: {e}")
     return
   }
