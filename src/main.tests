@@ -98,6 +98,15 @@ test "a snippet isn't added to the file that's being edited" {
   expect main() == 0 and Stdout.out.contains("Not added") and not io.exists("snippets.txt")
 }
 
+test "a save doesn't wipe out a new snippet, if the two names turn out to be one file" {
+  run_as_written()
+  Env.arguments = ["./snippets.txt"]
+  Stdin.after(1s, "x{select_all}{new_snippet}a\r{save}")
+  Signals.after(2s, :term)
+  _ = main()
+  expect io.read_text("snippets.txt") == "=== a\nx\n"
+}
+
 // Whether the shell shows again before a signal ends the program.
 fn leaves_the_screen(keys: Str) -> Bool {
   io.save("snippets.txt", snippets)

@@ -1,8 +1,9 @@
+import io
 import system { FakeDisk }
 import ./driver { Driver, ctrl_home, escape, quit, save, saved_message, shift_left, up }
 import ./library { Library }
 
-with Fs, Disk = FakeDisk.new()
+with Fs, Disk, FileInfo, FileControl = FakeDisk.new()
 
 test "what's typed is shown and saved" {
   var driver = Driver.new()
@@ -53,6 +54,14 @@ test "a save that fails says so, and doesn't quit" {
   var driver = Driver.new()
   driver.press("Hi{quit}\r")
   expect driver.shows("Not saved:") and not driver.session.has_quit() and driver.app.is_modified()
+}
+
+test "a save doesn't wipe out what another program has written" {
+  var driver = Driver.new()
+  driver.press("Mine")
+  io.save("reply.txt", "Theirs")
+  driver.press(save)
+  expect saved_message() == "Theirs" and driver.app.is_modified()
 }
 
 test "a tiny screen still takes keys" {
