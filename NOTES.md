@@ -17,6 +17,7 @@
 5. Undo puts back exactly what was there.
 6. The saved message is the text that I see, with no marks of its blanks.
 7. Any selection can become a snippet that gives that text back, and adding one harms no other.
+8. A save doesn't replace what someone else wrote until I've been asked.
 
 ## Other rules that a user would notice
 - A word is everything between spaces, even across the edge of a blank. So `(sig)` holds a trigger,
@@ -45,6 +46,7 @@
   program from starting, and names the line. A missing file has no snippets.
 - A message is UTF-8, keeps CR LF endings if it had only those, and gets no added final line break.
   A byte-order mark stays at the start of its file.
-- Saving replaces the message's file, even if another program has changed it meanwhile.
+- If another program has changed, made or removed the message's file meanwhile, saving asks before
+  it replaces that. This comes after the warning of empty blanks.
 - With nothing selected, Ctrl-C is Ctrl-Q, which asks about unsaved changes. After a signal, unsaved
   text is printed on standard error, and the file is left alone.

@@ -4,7 +4,7 @@ import ./draft { Place, body, message }
 import ./editor { Editor }
 import ./excerpt
 import ./library { BadLine, Library, Problem, add_to_file }
-import ./message_file { Format }
+import ./message_file { Format, Opened, Version }
 import ./required { empty_blanks, is_complete }
 import ./selection { Span }
 import ./template { Template }
@@ -23,6 +23,9 @@ pub type AfterSave = stay | quit
 // An open warning lets a save through, so only this module can make one.
 pub type Warning { pub readonly after: AfterSave }
 
+// The question of whether to replace what someone else has written. It comes after any warning.
+pub type Conflict { pub readonly after: AfterSave, found: Version }
+
 // The form that makes a snippet from the selection.
 pub data NewSnippet {
   template: Template,
@@ -35,7 +38,12 @@ pub data NewSnippet {
 // The list from which a snippet can be inserted without its trigger.
 pub data Picker { query: Text = "", selected: Size = 0 }
 
-pub type Dialog = unsaved_changes | empty_blanks(Warning) | new_snippet(NewSnippet) | picker(Picker)
+pub type Dialog =
+  | unsaved_changes
+  | empty_blanks(Warning)
+  | changed_file(Conflict)
+  | new_snippet(NewSnippet)
+  | picker(Picker)
 
 pub type Notice = success(Text) | problem(Text)
 
@@ -49,58 +57,81 @@ pub type App {
   pub readonly has_quit: Bool = false,
   clipboard: Text = "",
   format: Format,
+  version: Version,  // The file as this program last read or wrote it.
   saved_edit_count: Int = 0,
 }
 
-pub fn App.new(
-  file_name: Str,
-  text: Str,
-  take library: Library,
-  format: Format = Format {},
-) -> App {
-  App { file_name, editor: Editor.new(text), library: Frozen.of(library), format }
+pub fn App.new(file_name: Str, take library: Library, opened: Opened = Opened {}) -> App {
+  App {
+    file_name,
+    editor: Editor.new(opened.text),
+    library: Frozen.of(library),
+    format: opened.format,
+    version: opened.version,
+  }
 }
 
 pub fn App.is_modified(self) -> Bool { @editor.edit_count != @saved_edit_count }
 
-// Saves the message, or else warns of its empty blanks. A save from that warning goes through.
+// Saves the message, or else warns of its empty blanks, or of someone else's change to the file. A
+// save from one of those warnings gets past it.
 pub fn App.save(edit self, files: Files, after: AfterSave) {
-  spec may_save = is_complete(old @editor.draft, body) or (old @dialog) is some(:empty_blanks(_))
+  spec may_save = is_complete(old @editor.draft, body)
+    or (old @dialog) is some(:empty_blanks(_) | :changed_file(_))
   claim if may_save {
-    message_file.save called and @dialog is none
+    message_file.save called and (@dialog is none or @dialog is some(:changed_file(_)))
   } else {
-    message_file.save never called and @dialog == :empty_blanks(Warning { after })
+    message_file.save never called
+      and @dialog is some(:empty_blanks(warning))
+      and warning.after == after
   }
 
   // What's written is the message, and saving doesn't change it.
-  claim before message_file.save(path, text, format) {
+  claim before message_file.save(path, text, format, _) {
     path == files.message and text == message((old @editor.draft).blanks) and format == old @format
   }
 
   claim identical(@editor, old @editor)
 
+  // It only replaces a version of its own, or the one that the user has just been asked about.
+  claim before message_file.save(_, _, _, replaced) {
+    replaced.bytes == (old @version).bytes
+      or ((old @dialog) is some(:changed_file(conflict)) and replaced.bytes == conflict.found.bytes)
+  }
+
   // Unless the write succeeded, the message doesn't count as saved, and the program doesn't quit.
   claim if message_file.save returned _ {
-    not @is_modified() and @has_quit == (after is :quit)
+    not @is_modified() and @has_quit == (after is :quit) and @dialog is none
   } else {
     @saved_edit_count == old @saved_edit_count and @has_quit == old @has_quit
   }
 
-  is_warned = @dialog is some(:empty_blanks(_))
+  is_warned = @dialog is some(:empty_blanks(_) | :changed_file(_))
   if not is_warned and not empty_blanks(@editor.draft).is_empty() {
     @dialog = :empty_blanks(Warning { after })
     return
   }
 
+  replaced = if @dialog is some(:changed_file(conflict)) { conflict.found } else { @version }
   @dialog = none
-  message_file.save(files.message, @editor.draft.text(), @format) catch e {
-    @notice = :problem("Not saved: {e}")
-    return
+  @version = message_file.save(files.message, @editor.draft.text(), @format, replaced) catch e {
+    return @report_failed_save(files, after, e)
   }
 
   @saved_edit_count = @editor.edit_count
   @notice = :success("Saved.")
   @has_quit = after is :quit
+}
+
+fn App.report_failed_save(edit self, files: Files, after: AfterSave, error: io.Error) {
+  @notice = :problem("Not saved: {error}")
+  if error.reason is not :changed { return }
+  found = message_file.current_version(files.message) catch e {
+    @notice = :problem("Not saved: {e}")
+    return
+  }
+
+  @dialog = :changed_file(Conflict { after, found })
 }
 
 pub fn App.go_to_empty_blank(edit self) {

@@ -1,7 +1,7 @@
 // Several editors that have one message open.
 import system { FakeDisk }
 import tasks
-import ./driver { Driver, after, save, saved_message }
+import ./driver { Driver, after, quit, save, saved_message }
 
 with Fs, Disk, FileInfo, FileControl = FakeDisk.new()
 
@@ -41,4 +41,19 @@ test "of the editors that save at the same time, just one is told that it has sa
   drivers = tasks.map(["a", "b", "c"], text => after("{text}{save}"))
   [winner] = drivers.filter(driver => not driver.app.is_modified()) else panic("it wasn't just one")
   expect saved_message() == winner.text()
+}
+
+test "a save on the way out passes both warnings, and asks again after another change" {
+  var driver = after("ord\t")
+  io.save("reply.txt", "One")
+  driver.press("{quit}\r")
+  expect driver.shows("Required blanks are still empty")
+  driver.press("\t\r")
+  expect driver.shows(question) and not driver.session.has_quit()
+
+  io.save("reply.txt", "Two")
+  driver.press("\t\r")
+  expect driver.shows(question) and saved_message() == "Two"
+  driver.press("\r")
+  expect driver.session.has_quit() and saved_message() == "order  of "
 }

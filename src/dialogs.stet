@@ -10,6 +10,7 @@ pub fn show(edit app: App, files: Files) {
     none => {}
     some(:unsaved_changes) => unsaved_changes(edit app, files)
     some(:empty_blanks(warning)) => empty_blanks(edit app, files, warning.after)
+    some(:changed_file(conflict)) => changed_file(edit app, files, conflict.after)
     some(:new_snippet(form)) => snippet_form(edit app, files, form)
     some(:picker(picker)) => snippet_list(edit app, picker)
   }
@@ -47,6 +48,16 @@ fn empty_blanks(edit app: App, files: Files, after: AfterSave) {
     ui.row(gap: 1, () => {
       if ui.button("fill", "Fill them in") { current.go_to_empty_blank() }
       if ui.button("save", "Save anyway") { current.save(files, after) }
+    })
+  })
+}
+
+fn changed_file(edit app: App, files: Files, after: AfterSave) {
+  dialog(edit app, "The file has changed", (edit current) => {
+    ui.text("Another program has changed or removed it since you last opened or saved it.")
+    ui.row(gap: 1, () => {
+      if ui.button("cancel", "Cancel") { current.dialog = none }
+      if ui.button("replace", "Replace it with mine") { current.save(files, after) }
     })
   })
 }

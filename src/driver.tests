@@ -41,8 +41,8 @@ pub const snippets = `
 
 pub data Driver { app: App, session: ui.Session }
 
-pub fn Driver.new(text: Str = "", size: (Int, Int) = (80, 16)) -> Driver {
-  Driver { app: App.new("reply.txt", text, Library.read(snippets)), session: ui.Session.new(size) }
+pub fn Driver.new(size: (Int, Int) = (80, 16)) -> Driver {
+  Driver { app: App.new("reply.txt", Library.read(snippets)), session: ui.Session.new(size) }
 }
 
 // Returns a driver for a new message, into which these keys have been typed.

@@ -4,7 +4,7 @@ import ./driver {
 }
 import ./library { Library }
 
-with Fs, Disk = FakeDisk.new()
+with Fs, Disk, FileInfo, FileControl = FakeDisk.new()
 
 test "a trigger expands in place, and its copies fill together" {
   var driver = after("(){left}hi")
@@ -100,18 +100,15 @@ test "Ctrl-X, Ctrl-C and Ctrl-V move plain text" {
 
 test "a copy in three cases at once is saved as it's shown" {
   var driver = Driver.new()
-  driver.app = App.new(
-    "reply.txt",
-    "",
-    Library.read("=== u\n\{a:upper}\n=== l\n\{a:lower}\n=== t\n\{a:title}"),
-  )
+  driver.app =
+    App.new("reply.txt", Library.read("=== u\n\{a:upper}\n=== l\n\{a:lower}\n=== t\n\{a:title}"))
   driver.press("t\tl\tu\tß")
   expect driver.text() == "Ss" and driver.shows("‹‹‹Ss›››")
 }
 
 test "a longer trigger that begins outside a blank doesn't hide one that's typed in it" {
   var driver = Driver.new()
-  driver.app = App.new("reply.txt", "", Library.read("=== a\n;\{a}\n=== sig\nAnn\n=== ;sig\nBob"))
+  driver.app = App.new("reply.txt", Library.read("=== a\n;\{a}\n=== sig\nAnn\n=== ;sig\nBob"))
   driver.press("a\tsig\t")
   expect driver.text() == ";Ann"
 }

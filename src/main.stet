@@ -58,11 +58,11 @@ fn main() -> u8 {
     return io.report(1, "reply: can't read the snippets: {reason}")
   }
 
-  (text, format) = message_file.load(files.message) catch e {
+  opened = message_file.load(files.message) catch e {
     return io.report(1, "reply: can't read the message: {e}")
   }
 
-  var app = App.new(options.message.text(), text, library, format)
+  var app = App.new(options.message.text(), library, opened)
   ending = run_on_screen(edit app, files) catch e {
     return io.report(1, "reply: can't use the terminal: {e}")
   }

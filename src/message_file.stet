@@ -1,4 +1,5 @@
 // The file that holds the message, as ordinary text.
+import file_changes { Snapshot }
 import io
 
 const byte_order_mark = "\u{feff}"
@@ -8,33 +9,50 @@ pub type LineEnding = lf | crlf
 // How a file stores its text. A message is saved in the format that it was opened in.
 pub data Format { has_mark: Bool = false, line_ending: LineEnding = :lf }
 
-// Returns the text with plain line breaks and no byte-order mark. A missing file is empty. One that
-// mixes the kinds of line break keeps them.
-pub fn load(path: Path) -> (Text, Format) {
-  contents = io.read_text(path) catch io.Error { reason: :missing, .. } { "" }
+// What the file held at some time. It's shared, since the program's state is copied for each key.
+pub type Version = Frozen<Snapshot>
+
+// `text` has no byte-order mark. Its line breaks are plain, unless the file mixes the kinds.
+pub data Opened {
+  text: Text = "",
+  format: Format = Format {},
+  version: Version = Frozen.of(Snapshot { bytes: none }),
+}
+
+// A missing file is empty.
+pub fn load(path: Path) -> Opened {
+  version = current_version(path)
+  bytes = version.bytes else return Opened {}
+  contents = bytes.utf8() else fail io.error(path, :not_utf8)
   has_mark = contents.starts_with(byte_order_mark)
   text = contents.trim_prefix(byte_order_mark)
   if text.has('\n') and text.count("\r\n") == text.count("\n") {
-    return (text.replace("\r\n", "\n"), Format { has_mark, line_ending: :crlf })
+    format = Format { has_mark, line_ending: :crlf }
+    return Opened { text: text.replace("\r\n", "\n"), format, version }
   }
 
-  (text, Format { has_mark })
+  Opened { text, format: Format { has_mark }, version }
 }
+
+pub fn current_version(path: Path) -> Version { Frozen.of(file_changes.snapshot(path)) }
 
 fn Format.contents_for(self, text: Str) -> Text {
   lines: Text = if @line_ending is :crlf { text.replace("\n", "\r\n") } else { text }
   if @has_mark { byte_order_mark + lines } else { lines }
 }
 
-pub fn save(path: Path, text: Str, format: Format) {
-  claim before io.save(to, bytes, _) {
+// Fails with `changed` unless the file is still the version that it's to replace.
+pub fn save(path: Path, text: Str, format: Format, replaced: Version) -> Version {
+  claim before Snapshot.replace_if_unchanged(expected, to, bytes, _) {
     mark = if format.has_mark { byte_order_mark } else { "" }
-    to == path
-      and bytes
-        == mark + if format.line_ending is :crlf { text.replace("\n", "\r\n") } else { text }
+    lines = if format.line_ending is :crlf { text.replace("\n", "\r\n") } else { text }
+    expected.bytes == replaced.bytes and to == path and bytes == mark + lines
   }
 
-  claim if succeeds { io.save returned _ }
+  claim if succeeds { Snapshot.replace_if_unchanged returned _ }
+  claim never uses files except [Snapshot.replace_if_unchanged]
 
-  io.save(path, format.contents_for(text))
+  bytes = format.contents_for(text).into_bytes()
+  replaced.replace_if_unchanged(path, bytes)
+  Frozen.of(Snapshot { bytes })
 }

@@ -60,9 +60,7 @@ table Stroke     | bytes: Str {
 
 type Run { app: App, model: Model = Model.new() }
 
-fn Run.new() -> Run {
-  Run { app: App.new("reply.txt", "", Library.read(snippets)) }
-}
+fn Run.new() -> Run { Run { app: App.new("reply.txt", Library.read(snippets)) } }
 
 fn Run.press(edit self, bytes: Str) {
   var parser = tui.InputParser.new(100)
@@ -210,7 +208,7 @@ test "any selection becomes a snippet with its text and its empty blanks" (
   expect library.snippets.values()[..library.snippets.size - 1]
     == Library.read(snippets).snippets.values()
 
-  var next_day = App.new("reply.txt", "", library)
+  var next_day = App.new("reply.txt", library)
   for char in "new".chars { next_day.editor.type_char(char) }
   next_day.editor.tab(next_day.library)
   blanks = next_day.editor.draft.blanks

@@ -1,7 +1,8 @@
+import io
 import system { FakeDisk }
 import ./driver { after, backspace, escape, left, quit, right, save, saved_message, undo }
 
-with Fs, Disk = FakeDisk.new()
+with Fs, Disk, FileInfo, FileControl = FakeDisk.new()
 
 const warning = "Required blanks are still empty"
 
@@ -49,6 +50,7 @@ test "an empty blank is found inside an optional one" {
 test "optional blanks and erased ones need nothing" {
   _ = after("hi\tann{save}")
   expect saved_message() == "Dear Ann, about your order: ANN Bye"
+  io.remove("reply.txt")
   _ = after("ord\t1\t{right}{backspace}{backspace}{save}")
   expect saved_message() == "order 1 of "
 }

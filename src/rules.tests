@@ -8,7 +8,7 @@ import ./keys
 import ./layout { Cell, Layout }
 import ./library { Library }
 
-with Fs, Disk = FakeDisk.new()
+with Fs, Disk, FileInfo, FileControl = FakeDisk.new()
 
 fn App.press(edit self, bytes: Str) {
   var parser = tui.InputParser.new(100)
@@ -76,7 +76,7 @@ const max_message_size = 2000
 
 test "copies agree after every key, and undo and redo retrace the edits" (strokes: Strokes) {
   set_time_limit(120s)
-  var app = App.new("reply.txt", "", Library.read(snippets))
+  var app = App.new("reply.txt", Library.read(snippets))
   app.press("hi\t")
   for stroke in strokes {
     if app.editor.draft.text().size > max_message_size { break }
@@ -101,7 +101,7 @@ test "copies agree after every key, and undo and redo retrace the edits" (stroke
 }
 
 test "snippets can be nested hundreds deep, and undone" {
-  var app = App.new("reply.txt", "", Library.read(snippets))
+  var app = App.new("reply.txt", Library.read(snippets))
   app.press("hi\t{Stroke.ord.bytes.repeat(254)}")
   expect_agreement(app)
   expect app.editor.draft.text().count("Order") == 254
@@ -155,7 +155,7 @@ type Actions = List<Action> where it.size <= 16
 test "nested snippets fill in as a stack of forms would" (actions: Actions) {
   set_time_limit(120s)
   library = Library.read(Form.all.map(form => "=== {form.name}\n{form.source}").join("\n"))
-  var app = App.new("reply.txt", "", library), model = Model {}
+  var app = App.new("reply.txt", library), model = Model {}
   for action in actions {
     match action {
       :write => {

@@ -73,6 +73,6 @@ test "a tiny screen still takes keys" {
 test "it says so if there are no snippets, as when their file's name is mistyped" {
   var driver = Driver.new()
   expect not driver.shows("No snippets were found")
-  driver.app = App.new("reply.txt", "", Library.read(""))
+  driver.app = App.new("reply.txt", Library.read(""))
   expect driver.shows("No snippets were found")
 }
