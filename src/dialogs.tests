@@ -35,6 +35,10 @@ test "an empty blank inside a filled one stays a blank, in the case that it was 
     == `Dear Order 7 Of {date:title}, about your order: ORDER 7 OF {date:upper} {ps?}Bye`
 }
 
+test "a required blank that holds only a space stays a blank" {
+  expect new_snippet_after("ord\t {select_all}") == `order {number}  of {date}`
+}
+
 test "a selection inside a copy keeps the case that it's shown in" {
   expect new_snippet_after("by\t{right.repeat(9)}{shift_left.repeat(2)}") == "ST"
   io.remove("snippets.txt")
