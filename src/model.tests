@@ -191,13 +191,22 @@ pub fn Model.screen(self) -> Text {
   screen
 }
 
-pub fn Model.has_empty_required_blank(self) -> Bool {
-  tokens = @sheet.tokens
-  any at, token in tokens {
-    token.mark is :opening(field)
-      and field.is_required
-      and text_of(tokens[at..closing_of(tokens, at)]).is_blank()
-  }
+fn is_unfilled(tokens: [Token], at: Int) -> Bool {
+  tokens[at].mark is :opening(field)
+    and field.is_required
+    and text_of(tokens[at..closing_of(tokens, at)]).is_blank()
+}
+
+pub fn has_unfilled(tokens: [Token]) -> Bool {
+  any at in 0..tokens.size { is_unfilled(tokens, at) }
+}
+
+pub fn Model.has_empty_required_blank(self) -> Bool { has_unfilled(@sheet.tokens) }
+
+// Whether the copy that opens here is still a blank once it's taken out of the message.
+pub fn stays_blank(tokens: [Token], opening: Int) -> Bool {
+  inside = tokens[opening + 1..closing_of(tokens, opening)]
+  inside.is_empty() or (is_unfilled(tokens, opening) and not has_unfilled(inside))
 }
 
 // Returns the selection, widened to take in each copy whose edge it crosses.

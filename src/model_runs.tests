@@ -11,7 +11,8 @@ import ./editor { Page }
 import ./keys
 import ./layout { Layout }
 import ./library { Library }
-import ./model { Model, Sheet, Token, closing_of, snippets }
+import ./model { Model, Sheet, Token, closing_of, has_unfilled, snippets, stays_blank }
+import ./required { empty_blanks }
 import ./selection { Selection }
 
 with Fs, Disk, FileInfo, FileControl = FakeDisk.new()
@@ -179,7 +180,7 @@ fn shown_in_model(tokens: [Token]) -> List<Shown> {
   var shown = List<Shown>(), numbers = Map<Int, Int>()
   for at, token in tokens {
     if token.mark is :letter(char) { shown.push(:char(char)) }
-    if token.mark is :opening(field) and tokens[at + 1].mark is :closing {
+    if token.mark is :opening(field) and stays_blank(tokens, at) {
       shown.push(:blank(numbers.get_or_insert(field.link, numbers.size), field.is_required))
     }
   }
@@ -219,6 +220,7 @@ test "any selection becomes a snippet with its text and its empty blanks" (
 
   tokens = model.sheet.tokens
   sheet = Sheet { tokens, anchor: position_of(anchor, tokens), cursor: position_of(cursor, tokens) }
+  expect empty_blanks(next_day.editor.draft).is_empty() != has_unfilled(sheet.highlighted())
   expect shown == shown_in_model(sheet.highlighted())
   expect blanks[1..].all(blank => blank.pieces.is_empty())
 }
