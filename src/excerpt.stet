@@ -1,6 +1,7 @@
 // Turns a selection into the text of a new snippet.
 import ./draft { BlankId, Draft, Piece, body }
 import ./letter_case { LetterCase }
+import ./required { is_filled }
 import ./selection { Span }
 import ./template { Mention, Template }
 
@@ -66,9 +67,20 @@ fn runs_in_context(draft: Draft, outer: BlankId, span: Span) -> List<Run> {
 fn runs_of(draft: Draft, pieces: [Piece]) -> List<Run> {
   pieces.flat_map(piece => match piece.content {
     :char(char) => [:text("{char}")]
-    :blank(id, letter_case) if draft.blanks[id].pieces.is_empty() => [:empty(id, letter_case)]
-    :blank(id, letter_case) => in_case(runs_of(draft, draft.blanks[id].pieces), letter_case)
+    :blank(id, letter_case) => runs_of_copy(draft, id, letter_case)
   })
+}
+
+// A required blank that's yet to be filled stays, in front of any spaces that it holds, unless a
+// required blank inside it stands in for it.
+fn runs_of_copy(draft: Draft, id: BlankId, letter_case: LetterCase) -> List<Run> {
+  blank = draft.blanks[id]
+  var runs = in_case(runs_of(draft, blank.pieces), letter_case)
+  is_needed = blank.prompt.is_required
+    and not is_filled(draft, id)
+    and not runs.any(run => run is :empty(inner, _) and draft.blanks[inner].prompt.is_required)
+  if runs.is_empty() or is_needed { runs.insert(0, :empty(id, letter_case)) }
+  runs
 }
 
 fn Run.shown(self) -> Text {

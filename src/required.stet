@@ -72,7 +72,7 @@ fn empty_blanks_in(draft: Draft, outer: BlankId, path: [Size]) -> List<EmptyBlan
   found
 }
 
-fn is_filled(draft: Draft, id: BlankId) -> Bool {
+pub fn is_filled(draft: Draft, id: BlankId) -> Bool {
   require id < draft.blanks.size
   claim result == has_ink(draft, id)
 
