@@ -50,6 +50,11 @@ test "braces are plain text unless the user says that they're blanks" {
   expect io.read_text("snippets.txt") == "=== plain\n\{\{x}}\n\n=== blank\n\{x}\n"
 }
 
+test "an open brace in front of a blank is refused, if braces are to be blanks" {
+  var driver = after("ord\t{left}\{{select_all}{new_snippet}new\t\t \r")
+  expect driver.shows("isn't closed") and not io.exists("snippets.txt")
+}
+
 test "a trigger that's taken can be corrected" {
   io.save("snippets.txt", "=== a\nOne\n")
   var driver = after("Two{select_all}{new_snippet}a\r")
