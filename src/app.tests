@@ -1,7 +1,7 @@
-// Several editors that have one message open.
 import system { FakeDisk }
 import tasks
 import ./driver { Driver, after, quit, save, saved_message }
+import ./template { Mention }
 
 with Fs, Disk, FileInfo, FileControl = FakeDisk.new()
 
@@ -56,4 +56,37 @@ test "a save on the way out passes both warnings, and asks again after another c
   expect driver.shows(question) and saved_message() == "Two"
   driver.press("\r")
   expect driver.session.has_quit() and saved_message() == "order  of "
+}
+
+table Scrap | text: Str {
+  open      | `{`
+  close     | `}`
+  blank     | `{typed}`
+  default   | `{a=`
+  word      | "a"
+  line_feed | "\n"
+}
+
+test "turning braces into blanks keeps the blanks that were there" (
+  before: List<Scrap>,
+  behind: List<Scrap>,
+) {
+  var template = Template.new(), app = App.new("reply.txt", Library.read(""))
+  for scrap in before { template.add_text(scrap.text) }
+  template.parts.push(:mention(Mention { name: "kept" }))
+  for scrap in behind { template.add_text(scrap.text) }
+  files = Files { message: "reply.txt", snippets: "snippets.txt" }
+  app.add_snippet(files, NewSnippet { template, trigger: "new", are_braces_blanks: true })
+
+  scraps = before + behind
+  are_closed = not scraps.any(scrap => scrap is :open | :default)
+  added = app.library.snippets.get("new") else {
+    expect not are_closed
+    return
+  }
+
+  expect added.template.prompts().has("kept")
+  if are_closed {
+    expect added.template.prompts().has("typed") == scraps.has(:blank)
+  }
 }
