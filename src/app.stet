@@ -7,7 +7,7 @@ import ./library { BadLine, Library, Problem, add_to_file }
 import ./message_file { Format, Opened, Version }
 import ./required { empty_blanks, is_complete }
 import ./selection { Span }
-import ./template { Template }
+import ./template { Mistake, Template }
 
 pub data Files { message: Path, snippets: Path }
 
@@ -170,15 +170,12 @@ pub fn App.add_snippet(edit self, files: Files, form: NewSnippet) {
   trigger = form.trigger.trim()
   library = {
     if files.are_the_same() { fail SameFile {} }
-    add_to_file(
-      files.snippets,
-      trigger,
-      form.description,
-      form.template.source(form.are_braces_blanks),
-    )
+    template = if form.are_braces_blanks { form.template.with_braces_read() } else { form.template }
+    add_to_file(files.snippets, trigger, form.description, template.source())
   } catch e {
     reason = match e {
       SameFile(_) => "this message is the file of snippets itself"
+      Mistake(mistake) => mistake.message()
       Problem(problem) => problem.message()
       BadLine(line) => "the file of snippets has a mistake on {line.message()}"
       io.Error(error) => "{error}"

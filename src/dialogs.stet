@@ -113,7 +113,7 @@ fn snippet_list(edit app: App, take picker: Picker) {
     current.dialog = :picker(picker)
     snippet = found.get(picker.selected)
       else return ui.label("None found. Ctrl-N makes one from a selection.")
-    ui.label(unicode.words(snippet.template.source(false)).join(" "), style: Style { dim: true })
+    ui.label(unicode.words(snippet.template.source()).join(" "), style: Style { dim: true })
     if is_submitted {
       current.editor.insert_snippet(snippet)
       current.dialog = none

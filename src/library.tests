@@ -56,7 +56,7 @@ test "any text reads back as a new snippet, and the others are unchanged" (
   template.add_text(text)
   source = each("", "# A note", "=== a\nOne", "=== a\r\nOne\r\n")
 
-  updated = with_snippet(source, "new", "Two\nlines", template.source(false))
+  updated = with_snippet(source, "new", "Two\nlines", template.source())
   added = Snippet { trigger: "new", description: "Two lines", template }
   expect updated.starts_with(source)
   expect Library.read(updated).snippets.values() == Library.read(source).snippets.values() + [added]

@@ -110,13 +110,27 @@ fn read_mention(source: Str) -> Mention {
   }
 }
 
-// Returns the text that `read_line` reads as this template. With `are_braces_blanks`, braces in its
-// plain text are left as they are, so that they'll be read as blanks.
-pub fn Template.source(self, are_braces_blanks: Bool) -> Text {
+// Reads the braces in its plain text as blanks.
+pub fn Template.with_braces_read(self) -> Template {
+  var template = Template.new()
+  for part in @parts {
+    match part {
+      :text(text) => for at, line in text.split('\n').list() {
+        if at > 0 { template.add_text("\n") }
+        template.read_line(line)
+      }
+      :mention(mention) => template.add_mention(mention)
+    }
+  }
+
+  template
+}
+
+// Returns the text that `read_line` reads as this template.
+pub fn Template.source(self) -> Text {
   var source = ""
   for part in @parts {
     source.add(match part {
-      :text(text) if are_braces_blanks => text
       :text(text) => text.replace("\{", "\{\{").replace("}", "}}")
       :mention(mention) => mention.source()
     })

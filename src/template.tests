@@ -47,5 +47,5 @@ test "a repeated choice is listed once" {
 
 test "a template is written as it's read" {
   line = `{{a}} {{{b?:upper=x|y}}} {b}`
-  expect read(line).source(false) == line
+  expect read(line).source() == line
 }
