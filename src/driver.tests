@@ -21,6 +21,8 @@ pub const new_snippet = "\x0e"
 pub const list_snippets = "\x0f"
 pub const quit = "\x11"
 pub const save = "\x13"
+pub const paste = "\x16"
+pub const cut = "\x18"
 pub const redo = "\x19"
 pub const undo = "\x1a"
 
