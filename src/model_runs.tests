@@ -173,6 +173,32 @@ test "the message that's drawn is saved, after a warning if the model has an emp
   expect saved_message() == model.text()
 }
 
+// Returns a selection whose ends are counted in cells from the two ends of the message.
+fn selection_in(app: App, from: u8, to: u8) -> Selection {
+  cells = Layout.new(app.editor.draft, [0], 1000, 80).cells
+  Selection {
+    anchor: cells[from % cells.size].place,
+    cursor: cells[cells.size - 1 - to % cells.size].place,
+  }
+}
+
+test "cutting any selection and pasting it back changes neither the text nor the need to warn" (
+  strokes: Strokes,
+  from: u8,
+  to: u8,
+) {
+  set_time_limit(120s)
+  var run = run_of(strokes)
+  selection = selection_in(run.app, from, to)
+  if selection.is_empty() { return }
+
+  run.app.editor.select(selection)
+  run.app.cut_selection()
+  run.app.paste()
+  expect run.app.editor.draft.text() == run.model.text()
+  expect empty_blanks(run.app.editor.draft).is_empty() != run.model.has_empty_required_blank()
+}
+
 // A character, or a copy of an empty blank. Linked copies have the same number, counted from 0.
 type Shown = char(Char) | blank(number: Int, is_required: Bool)
 
@@ -197,8 +223,7 @@ test "any selection becomes a snippet with its text and its empty blanks" (
   io.save("snippets.txt", snippets)
   Run { app: first_app, model } = take run_of(strokes)
   var app = first_app
-  cells = Layout.new(app.editor.draft, [0], 1000, 80).cells
-  (anchor, cursor) = (cells[from % cells.size].place, cells[cells.size - 1 - to % cells.size].place)
+  Selection { anchor, cursor } = take selection_in(app, from, to)
   if anchor == cursor { return }
 
   app.editor.select(Selection { anchor, cursor })
