@@ -32,6 +32,7 @@
 - Backspace and Delete stop at a blank's edge from inside, and select the blank first from outside.
 - A selection that crosses the edge of a blank takes in that whole copy.
 - Text that's cut or copied from inside a copy is as it was typed, and not in that copy's case.
+  Otherwise the clipboard holds what a new snippet would, so empty blanks are pasted as blanks.
 - Tab never types a tab, and does nothing when there's no blank or passage end ahead.
 - A required blank that holds only spaces, line breaks or invisible characters is empty. One that
   was erased isn't missed.

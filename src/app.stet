@@ -55,7 +55,7 @@ pub type App {
   pub dialog: Dialog? = none,
   pub notice: Notice? = none,  // It's shown until the next key.
   pub readonly has_quit: Bool = false,
-  clipboard: Text = "",
+  clipboard: Template = Template.new(),
   format: Format,
   version: Version,  // The file as this program last read or wrote it.
   saved_edit_count: Int = 0,
@@ -142,7 +142,7 @@ pub fn App.go_to_empty_blank(edit self) {
 
 pub fn App.copy_selection(edit self) {
   if @editor.selection.is_empty() { return }
-  @clipboard = @editor.selected_text()
+  @clipboard = excerpt.template_of_pieces(@editor.draft, @editor.selected_pieces())
   @notice = :success("Copied. Ctrl-V pastes it.")
 }
 
@@ -152,7 +152,7 @@ pub fn App.cut_selection(edit self) {
 }
 
 pub fn App.paste(edit self) {
-  if not @clipboard.is_empty() { @editor.insert(@clipboard) }
+  if not @clipboard.parts.is_empty() { @editor.paste(@clipboard) }
 }
 
 pub fn App.start_snippet(edit self) {

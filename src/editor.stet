@@ -129,6 +129,12 @@ pub fn Editor.insert(edit self, text: Str) {
   @replace(@selection.span(), pieces_of(text))
 }
 
+// Like `insert`, for text that may have blanks.
+pub fn Editor.paste(edit self, template: Template) {
+  pieces = @draft.add_passage(template)
+  @replace(@selection.span(), pieces)
+}
+
 // Undo takes back a word at a time, with the space that follows it.
 pub fn Editor.type_char(edit self, char: Char) {
   claim @past == old @past + [old @draft] or (@past == old @past and (old @last_action) is :typed)

@@ -1,4 +1,4 @@
-// Turns a selection into the text of a new snippet.
+// Takes a selection out of the message, for a new snippet or the clipboard.
 import ./draft { BlankId, Draft, Piece, body }
 import ./letter_case { LetterCase }
 import ./required { is_filled }
@@ -11,9 +11,18 @@ type Run = text(Text) | empty(BlankId, LetterCase)
 // Returns a template that expands to the text that's shown in the span. Blanks that are still empty
 // stay blanks, at any depth, and are linked only if they were.
 pub fn template_of(draft: Draft, span: Span) -> Template {
-  var template = Template.new(), names = Map<BlankId, Text>()
   runs = runs_in_context(draft, body, span)
-  for run in runs[1..runs.size - 1] {
+  template_from(draft, runs[1..runs.size - 1])
+}
+
+// The same for some pieces by themselves, without the case of any copy that they're inside.
+pub fn template_of_pieces(draft: Draft, pieces: [Piece]) -> Template {
+  template_from(draft, runs_of(draft, pieces))
+}
+
+fn template_from(draft: Draft, runs: [Run]) -> Template {
+  var template = Template.new(), names = Map<BlankId, Text>()
+  for run in runs {
     match run {
       :text(text) => template.add_text(text)
       :empty(id, letter_case) => {

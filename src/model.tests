@@ -34,7 +34,7 @@ pub type Model {
   passage_count: Int = 0,
   done: List<Change> = [],
   undone: List<Change> = [],
-  clipboard: Text = "",
+  clipboard: List<Part> = [],
 }
 
 pub fn Model.new() -> Model { Model {} }
@@ -279,14 +279,49 @@ pub fn Model.redo(edit self) {
 pub fn Model.cut(edit self) {
   (low, high) = @sheet.selected()
   if low < high {
-    @clipboard = text_of(in_shown_case(@sheet.tokens[low..high]))
+    @clipboard = taken_out(in_shown_case(@sheet.tokens[low..high]))
   }
 
   @insert("")
 }
 
+// Filled blanks become text. The rest get links and names of their own, and a case that's near to
+// the one that they were shown in.
+fn taken_out(tokens: [Token]) -> List<Part> {
+  var parts = List<Part>(), links = List<Int>(), names = List<Text>()
+  for at, token in tokens {
+    if token.mark is :letter(char) { parts.push(:words("{char}")) }
+    :opening(field) = token.mark else continue
+    if not stays_blank(tokens, at) { continue }
+
+    link = links.find(field.link) else links.size
+    if link == links.size {
+      var name = copy field.name
+      for number in 2..names.size + 2 {
+        if names.has(name) { name = "{field.name} {number}" }
+      }
+
+      links.push(field.link)
+      names.push(name)
+    }
+
+    var letter_case = field.letter_case
+    for opening in reverse openings_around(tokens, at) {
+      outer = field_at(tokens, opening).letter_case
+      if outer is :upper | :lower or (outer is :title and letter_case is not :upper | :lower) {
+        letter_case = outer
+      }
+    }
+
+    parts.push(:field(Field { ..field, link, name: names[link], letter_case, values: [] }))
+  }
+
+  parts
+}
+
 pub fn Model.paste(edit self) {
-  if not @clipboard.is_empty() { @insert(@clipboard) }
+  (low, high) = @sheet.selected()
+  if not @clipboard.is_empty() { @replace(low, high, @new_passage(@clipboard)) }
 }
 
 pub fn Model.insert(edit self, text: Str) {
@@ -326,16 +361,15 @@ fn Model.trigger(self) -> Text? {
   none
 }
 
-// `ending` is the space or the line break that has been typed after the trigger.
-fn Model.expand(edit self, trigger: Str, ending: Str) {
+fn Model.new_passage(edit self, parts: [Part]) -> List<Token> {
   @passage_count += 1
   var tokens = List<Token>()
-  for part in parts_of(trigger) else panic("it's a trigger") {
+  for part in parts {
     match part {
       :words(text) => tokens.append(letters(text))
       :field(field) => {
         tokens.push(Token {
-          mark: :opening(Field { ..field, link: 10 * @passage_count + field.link }),
+          mark: :opening(Field { ..field, link: 10_000 * @passage_count + field.link }),
         })
 
         tokens.append(letters(field.values.first() else ""))
@@ -344,10 +378,17 @@ fn Model.expand(edit self, trigger: Str, ending: Str) {
     }
   }
 
+  if parts.all(part => part is :words(_)) { return tokens }
+  tokens.map(token => Token { ..token, passage: @passage_count })
+}
+
+// `ending` is the space or the line break that has been typed after the trigger.
+fn Model.expand(edit self, trigger: Str, ending: Str) {
+  tokens = @new_passage(parts_of(trigger) else panic("it's a trigger"))
   start = @sheet.cursor - trigger.size - ending.size
   first = tokens.find_where(token => token.mark is :opening(_))
     else return @replace(start, @sheet.cursor, tokens + letters(ending))
-  @replace(start, @sheet.cursor, tokens.map(token => Token { ..token, passage: @passage_count }))
+  @replace(start, @sheet.cursor, tokens)
   @select_inside(@sheet.cursor - tokens.size + first)
   @keep_selection()
 }
