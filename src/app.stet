@@ -101,9 +101,11 @@ pub fn App.save(edit self, files: Files, after: AfterSave) {
 
   // Unless the write succeeded, the message doesn't count as saved, and the program doesn't quit.
   claim if message_file.save returned _ {
-    not @is_modified() and @has_quit == (after is :quit) and @dialog is none
+    @saved_edit_count == @editor.edit_count and @has_quit == (after is :quit) and @dialog is none
   } else {
-    @saved_edit_count == old @saved_edit_count and @has_quit == old @has_quit
+    @saved_edit_count == old @saved_edit_count
+      and @has_quit == old @has_quit
+      and @version.bytes == (old @version).bytes
   }
 
   is_warned = @dialog is some(:empty_blanks(_) | :changed_file(_))
@@ -191,6 +193,15 @@ pub fn App.add_snippet(edit self, files: Files, form: NewSnippet) {
 }
 
 pub fn App.quit(edit self) {
+  // Any edit since the last save is asked about first.
+  claim if @editor.edit_count == @saved_edit_count {
+    @has_quit
+  } else {
+    @dialog is some(:unsaved_changes) and @has_quit == old @has_quit
+  }
+
+  claim identical(@editor, old @editor) and @saved_edit_count == old @saved_edit_count
+
   if @is_modified() { @dialog = :unsaved_changes } else { @has_quit = true }
 }
 

@@ -42,7 +42,8 @@ fn are_newer(pieces: [Piece], id: BlankId, blank_count: Size) -> Bool {
 }
 
 pub fn pieces_of(text: Str) -> List<Piece> {
-  claim every piece in result { piece.content is :char(_) }
+  claim result.size == text.char_list().size
+  claim every at, piece in result { piece.content == :char(text.char_list()[at]) }
 
   text.char_list().map(char => Piece { content: :char(char) })
 }

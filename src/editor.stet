@@ -179,7 +179,9 @@ pub fn Editor.triggered(self, library: Library) -> read Snippet? {
 // Types a space or a line break, and expands the trigger that it ends, if there is one. Those are
 // two steps, so that an undo leaves the plain word and lets the user type on.
 pub fn Editor.end_word(edit self, char: Char, library: Library) {
-  claim if @past.size == old @past.size { (old @last_action) is :typed }
+  claim if @past.size == old @past.size {
+    (old @last_action) is :typed and (old self).triggered(library) is none
+  }
 
   snippet = @triggered(library) else return @type_char(char)
   @type_char(char)
