@@ -8,6 +8,14 @@
 - **Does the warning stop a save?** No. It asks, and the user may save anyway.
 - **What if two snippets have opened in one blank?** Finishing the first goes to the second's first
   blank, and not straight to the outer snippet's next, so that Tab never passes a blank.
+- **Is an inner snippet with no blanks finished at once?** No. The cursor stays in the outer blank,
+  to type on, until the next Tab. It could go straight to the next blank instead.
+- **Should unsaved text survive a closed window?** It doesn't: it's printed on a terminal that has
+  gone. A recovery file would keep it, but would leave unfinished replies on disk unasked, and the
+  program would need access to more than its two files.
+- **Should pasted blanks stay linked to those that they came from?** They don't, so that a pasted
+  passage can be changed by itself. Filled ones become plain text, and empty ones become new blanks.
+  Keeping the links would suit moving a paragraph better.
 
 ## Rules that must always hold
 1. Linked blanks agree after every keystroke and every undo.
@@ -26,7 +34,6 @@
   it's typed, whatever the other copies touch.
 - Only a trigger that has just been typed or corrected expands, and not a pasted one or a default.
 - The Space or Enter that expands a snippet is kept only if the snippet has no blanks.
-- An inner snippet with no blanks leaves the cursor in the outer blank, to type on.
 - Blanks stay linked until the editor closes. A message that's opened again is plain text.
 - Typing in any copy changes them all. Erasing a whole copy from outside leaves the others.
 - Backspace and Delete stop at a blank's edge from inside, and select the blank first from outside.
@@ -42,7 +49,8 @@
 - In a new snippet, filled blanks become plain text in the case that it's shown in. Empty ones stay
   blanks without their choices, even inside a filled one. Two that only shared a name become `name`
   and `name 2`. Typed braces are plain text, unless the box to turn them into blanks is ticked.
-- A new snippet can't reuse a trigger, or be added while the file of snippets is the open message.
+- A new snippet can't reuse a trigger, or be added while the file of snippets is the open message. If
+  that file is new and has two different paths, the snippet is added, and saving then asks.
 - The file of snippets is read at the start, and again when one is added. A mistake in it stops the
   program from starting, and names the line. A missing file has no snippets.
 - A message is UTF-8, keeps CR LF endings if it had only those, and gets no added final line break.
