@@ -1,15 +1,6 @@
 # Notes
 
 ## Open questions about the spec
-- **When does a trigger expand?** It can't be at its last letter, since a longer word may be on its
-  way. It expands at the Tab, Space or Enter that ends it.
-- **Which blanks are required?** All of them, unless the snippet marks one as optional, so that a
-  forgotten mark causes a needless warning and not a missing name.
-- **Does the warning stop a save?** No. It asks, and the user may save anyway.
-- **What if two snippets have opened in one blank?** Finishing the first goes to the second's first
-  blank, and not straight to the outer snippet's next, so that Tab never passes a blank.
-- **Is an inner snippet with no blanks finished at once?** No. The cursor stays in the outer blank,
-  to type on, until the next Tab. It could go straight to the next blank instead.
 - **Should unsaved text survive a closed window?** It doesn't: it's printed on a terminal that has
   gone. A recovery file would keep it, but would leave unfinished replies on disk unasked, and the
   program would need access to more than its two files.
@@ -28,12 +19,15 @@
 8. A save doesn't replace what someone else wrote until I've been asked.
 
 ## Other rules that a user would notice
+- A trigger expands at the Tab, Space or Enter that ends it, and not at its last letter.
 - A word is everything between spaces, even across the edge of a blank. So `(sig)` holds a trigger,
   and `re-sig` and `sig's` don't. Triggers match in case, and the longest wins.
 - A trigger has to be all in the blank that the cursor is in. Its word is read in the copy where
   it's typed, whatever the other copies touch.
 - Only a trigger that has just been typed or corrected expands, and not a pasted one or a default.
 - The Space or Enter that expands a snippet is kept only if the snippet has no blanks.
+- An inner snippet with no blanks leaves the cursor in the outer blank, until the next Tab.
+- With two snippets in one blank, Tab visits the second before the outer one's next blank.
 - Blanks stay linked until the editor closes. A message that's opened again is plain text.
 - Typing in any copy changes them all. Erasing a whole copy from outside leaves the others.
 - Backspace and Delete stop at a blank's edge from inside, and select the blank first from outside.
@@ -41,6 +35,8 @@
 - Text that's cut or copied from inside a copy is as it was typed, and not in that copy's case.
   Otherwise the clipboard holds what a new snippet would, so empty blanks are pasted as blanks.
 - Tab never types a tab, and does nothing when there's no blank or passage end ahead.
+- A blank is required unless its snippet marks it as optional. The warning of an empty one doesn't
+  stop a save. It asks, and the user may save anyway.
 - A required blank that holds only spaces, line breaks or invisible characters is empty. One that
   was erased isn't missed.
 - `title` and `capital` lower nothing, so "McDonald" stays as it is.
