@@ -122,8 +122,28 @@ pub fn Draft.blank_at(self, outer: BlankId, index: Size) -> BlankId {
   inner
 }
 
+// The blank that a piece of another is a copy of.
+pub spec fn copy_at(draft: Draft, outer: Int, index: Int) -> Int? {
+  claim if result is some(id) { 0 <= outer < id < draft.blanks.size }
+
+  piece = try (try draft.blanks.get(outer)).pieces.get(index)
+  :blank(id, _) = piece.content else return none
+  id
+}
+
+// The blank that a path leads to.
+pub spec fn blank_along(draft: Draft, outer: Int, path: [Int]) -> Int? {
+  decreases path.size
+
+  index = path.first() else return outer
+  blank_along(draft, try copy_at(draft, outer, index), path[1..])
+}
+
 // Returns the innermost blank that a place is in.
 pub fn Draft.blank_around(self, place: [Size]) -> BlankId {
+  spec path = place[..place.size - 1]
+  claim place.size > 0 and blank_along(self, body, path) == result
+
   var id = body
   for index in place[..place.size - 1] { id = @blank_at(id, index) }
   id

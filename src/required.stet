@@ -33,11 +33,17 @@ spec fn has_ink(draft: Draft, id: BlankId) -> Bool {
   }
 }
 
-// Returns them in reading order.
+// Returns each of them once, in reading order.
 pub fn empty_blanks(draft: Draft) -> List<EmptyBlank> {
   claim result.is_empty() == is_complete(draft, body)
 
-  empty_blanks_in(draft, body, [])
+  // A blank is found again if it has copies both inside another and outside it.
+  var firsts = Map<BlankId, EmptyBlank>()
+  for blank in empty_blanks_in(draft, body, []) {
+    if not firsts.has(blank.id) { firsts[blank.id] = blank }
+  }
+
+  firsts.values()
 }
 
 fn empty_blanks_in(draft: Draft, outer: BlankId, path: [Size]) -> List<EmptyBlank> {

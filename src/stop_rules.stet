@@ -1,15 +1,6 @@
 // The terms in which the claims about Tab are stated.
 part of stops
 
-// The blank that a piece of another is a copy of.
-spec fn copy_at(draft: Draft, outer: Int, index: Int) -> Int? {
-  claim if result is some(id) { 0 <= outer < id < draft.blanks.size }
-
-  piece = try (try draft.blanks.get(outer)).pieces.get(index)
-  :blank(id, _) = piece.content else return none
-  id
-}
-
 spec fn is_first_copy(draft: Draft, outer: Int, index: Int) -> Bool {
   copy_at(draft, outer, index) is some(id)
     and every earlier in 0..index { copy_at(draft, outer, earlier) != id }
@@ -30,12 +21,19 @@ spec fn is_stop(draft: Draft, outer: Int, path: [Int]) -> Bool {
     and if path.size == 1 { not has_blanks(draft, id) } else { is_stop(draft, id, path[1..]) }
 }
 
-// The blank that a path leads to.
-spec fn blank_along(draft: Draft, outer: Int, path: [Int]) -> Int? {
-  decreases path.size
+// The blank that the path leads to has an earlier stop.
+spec fn is_repeat(draft: Draft, path: [Int]) -> Bool {
+  any earlier: List<Size> {
+    is_stop(draft, body, earlier)
+      and earlier < path
+      and blank_along(draft, body, earlier) == blank_along(draft, body, path)
+  }
+}
 
-  index = path.first() else return outer
-  blank_along(draft, try copy_at(draft, outer, index), path[1..])
+// Tab may go from a place to this stop. It only goes to a repeat from another.
+spec fn is_visited(draft: Draft, here: [Int], path: [Int]) -> Bool {
+  is_stop(draft, body, path)
+    and (not is_repeat(draft, path) or (here.size > 0 and is_repeat(draft, here[..here.size - 1])))
 }
 
 // The path to the same blank through first copies.
@@ -54,8 +52,8 @@ spec fn first_path(draft: Draft, outer: Int, path: [Int]) -> [Int] {
 }
 
 // The span is all that's in some copy of a stop.
-spec fn selects_stop(draft: Draft, span: Span) -> Bool {
-  is_stop(draft, body, first_path(draft, body, span.path))
+spec fn selects_stop(draft: Draft, here: [Int], span: Span) -> Bool {
+  is_visited(draft, here, first_path(draft, body, span.path))
     and span.start == 0
     and blank_along(draft, body, span.path) is some(id)
     and draft.blanks.get(id) is some(blank)
@@ -89,12 +87,12 @@ spec fn first_place(draft: Draft, place: [Int]) -> [Int] {
 spec fn moves_on(draft: Draft, here: [Int], found: Span?) -> Bool {
   span = found else return true
   first_path(draft, body, span.path) + [span.start] > here
-    and (selects_stop(draft, span) or is_end_stop(draft, span))
+    and (selects_stop(draft, here, span) or is_end_stop(draft, span))
 }
 
 spec fn passes_no_stop(draft: Draft, here: [Int], found: Span?) -> Bool {
   every path: List<Size> {
-    if is_stop(draft, body, path) and path + [0] > here {
+    if is_visited(draft, here, path) and path + [0] > here {
       found is some(span) and first_path(draft, body, span.path) + [span.start] <= path + [0]
     }
   }
@@ -103,8 +101,14 @@ spec fn passes_no_stop(draft: Draft, here: [Int], found: Span?) -> Bool {
 // No stop inside the copy at `holder` comes after the place.
 spec fn has_no_stop_left(draft: Draft, place: [Int], holder: [Int]) -> Bool {
   every path: List<Size> {
-    if is_stop(draft, body, path) and holder.is_prefix_of(path) { path + [0] <= place }
+    if is_visited(draft, place, path) and holder.is_prefix_of(path) { path + [0] <= place }
   }
+}
+
+// The copy at `holder` is a stop or has one inside, as each first copy does unless those are
+// repeats.
+spec fn holds_stop(draft: Draft, here: [Int], holder: [Int]) -> Bool {
+  any path: List<Size> { is_visited(draft, here, path) and holder.is_prefix_of(path) }
 }
 
 // The cursor has finished all that's inside its blank at `depth`, such as an inner snippet, and the
@@ -113,22 +117,31 @@ spec fn has_no_stop_left(draft: Draft, place: [Int], holder: [Int]) -> Bool {
 spec fn is_next_outer_blank(draft: Draft, cursor: [Int], depth: Int, index: Int) -> Bool {
   opaque
   here = first_place(draft, cursor)
-  pieces = draft.blanks[body].pieces
   0 <= depth < cursor.size - 1
     and has_no_stop_left(draft, here, here[..depth + 1])
-    and blank_along(draft, body, cursor[..depth]) is some(outer)
     and here[depth] < index
-    and is_first_copy(draft, outer, index)
-    and (every between in here[depth] + 1..index { not is_first_copy(draft, outer, between) })
-    and (depth > 0
-      or (pieces[index].passage is some(passage)
-        and any at in 0..index { at <= here[0] and pieces[at].passage == passage }))
+    and holds_stop(draft, here, here[..depth] + [index])
+    and has_no_stop_between(draft, here, depth, index)
+    and (depth > 0 or is_in_same_passage(draft, here[0], index))
+}
+
+spec fn has_no_stop_between(draft: Draft, here: [Int], depth: Int, index: Int) -> Bool {
+  0 <= depth < here.size and every between in here[depth] + 1..index {
+    not holds_stop(draft, here, here[..depth] + [between])
+  }
+}
+
+// The body's piece at `index` is in a passage that began no later than `start`.
+spec fn is_in_same_passage(draft: Draft, start: Int, index: Int) -> Bool {
+  pieces = draft.blanks[body].pieces
+  pieces.get(index)?.passage is some(passage)
+    and any at in 0..index { at <= start and pieces[at].passage == passage }
 }
 
 // The span selects a stop in the blank at `index`, beside the cursor's own at `depth`.
 spec fn is_in_outer_blank(draft: Draft, here: [Int], depth: Int, index: Int, found: Span?) -> Bool {
   0 <= depth <= here.size
     and found is some(span)
-    and selects_stop(draft, span)
+    and selects_stop(draft, here, span)
     and (here[..depth] + [index]).is_prefix_of(first_path(draft, body, span.path))
 }

@@ -4,9 +4,12 @@
 // isn't inside another. A blank in which a snippet has opened gives way to that snippet's blanks.
 // So the stop after an inner snippet's last blank is the outer one's next, with no stack of open
 // snippets for an edit or an undo to get out of step with.
+//
+// A blank can have copies both inside another and outside it, and so have several stops. All but
+// the earliest are repeats, which Tab passes unless the user has gone to work in one.
 part stop_rules, proofs/stops
 
-import ./draft { BlankId, Draft, Piece, Place, body }
+import ./draft { BlankId, Draft, Piece, Place, blank_along, body, copy_at }
 import ./selection { Span, shared_depth }
 
 pub fn next(draft: Draft, cursor: Place) -> Span? {
@@ -46,27 +49,65 @@ pub fn next(draft: Draft, cursor: Place) -> Span? {
 fn stop_after(draft: Draft, here: Place) -> Span? {
   claim if result is some(stop) {
     stop.path + [stop.start] > here
-      and (is_whole_stop(draft, body, stop, 0) or is_end_stop(draft, stop))
+      and ((is_whole_stop(draft, body, stop, 0) and is_visited(draft, here, stop.path))
+        or is_end_stop(draft, stop))
   }
 
   claim every path: List<Size> {
-    if is_stop(draft, body, path) and path + [0] > here {
+    if is_visited(draft, here, path) and path + [0] > here {
       result is some(stop) and stop.path + [stop.start] <= path + [0]
     }
   }
 
   stops =
-    (blank_stops(draft, body, []) + passage_ends(draft)).filter(stop => stop.first_place() > here)
+    (visited_stops(draft, here) + passage_ends(draft)).filter(stop => stop.first_place() > here)
   stops.min_by(stop => stop.first_place())
 }
 
 pub fn previous(draft: Draft, cursor: Place) -> Span? {
   here = in_first_copies(draft, cursor)
   near_cursor(
-    try blank_stops(draft, body, []).last_where(stop => stop.last_place() < here),
+    try visited_stops(draft, here).last_where(stop => stop.last_place() < here),
     here,
     cursor,
   )
+}
+
+fn visited_stops(draft: Draft, here: Place) -> List<Span> {
+  claim every stop in result {
+    is_whole_stop(draft, body, stop, 0) and is_visited(draft, here, stop.path)
+  }
+
+  claim every path: List<Size> {
+    if is_visited(draft, here, path) {
+      any stop in result { stop.path == path }
+    }
+  }
+
+  stops = blank_stops(draft, body, [])
+  earliest = earliest_paths(draft, stops)
+  if comes_later(draft, earliest, here) { return stops }
+  stops.filter(stop => not comes_later(draft, earliest, stop.first_place()))
+}
+
+// Returns the path to the earliest of each blank's stops.
+fn earliest_paths(draft: Draft, stops: [Span]) -> Map<BlankId, List<Size>> {
+  claim are_earliest(draft, stops, result)
+
+  var earliest = Map<BlankId, List<Size>>()
+  for at, stop in stops {
+    invariant are_earliest(draft, stops[..at], earliest)
+
+    place = stop.first_place()
+    if not comes_later(draft, earliest, place) { earliest[draft.blank_around(place)] = stop.path }
+  }
+
+  earliest
+}
+
+// Whether the blank that a place is in has a stop before this copy.
+fn comes_later(draft: Draft, earliest: Map<BlankId, List<Size>>, place: Place) -> Bool {
+  earliest.get(draft.blank_around(place)) is some(path) and path[..] < place[..place.size - 1]
 }
 
 fn blank_stops(draft: Draft, outer: BlankId, path: [Size]) -> List<Span> {

@@ -1,5 +1,8 @@
 import system { FakeDisk }
+import ./draft { Splice }
 import ./driver { after, backspace, left, right, shift_tab, undo }
+import ./required { empty_blanks }
+import ./template { Prompt }
 
 with Fs, Disk = FakeDisk.new()
 
@@ -51,3 +54,35 @@ test "Tab passes a blank that was erased" {
 }
 
 test "with no blanks, Tab does nothing" { expect after("a\t{shift_tab}b").text() == "ab" }
+
+// Returns "a (b a c) d", in which the first `a` is linked to the one in the bracketed blank.
+fn draft_with_repeat() -> Draft {
+  var draft = Draft.new("")
+  ids = ["outer", "a", "b", "c", "d"].map(name => draft.add_blank(Prompt {
+    name,
+    is_required: true,
+    values: [],
+  }))
+
+  copies = ids.map(id => Piece { content: :blank(id, :as_typed) })
+  [outer, a, b, c, d] = copies else panic("there are five")
+  _ = draft.apply(Splice { blank: ids[0], start: 0, end: 0, pieces: [b, a, c] })
+  _ = draft.apply(Splice { blank: body, start: 0, end: 0, pieces: [a, outer, d] })
+  draft
+}
+
+test "a blank with copies inside another and outside it is visited once" {
+  draft = draft_with_repeat()
+  expect next(draft, [0])?.path == [0] and next(draft, [0, 0])?.path == [1, 0]
+  expect next(draft, [1, 0, 0])?.path == [1, 2] and previous(draft, [1, 2, 0])?.path == [1, 0]
+}
+
+test "from a repeat, Tab goes on with the blanks beside it" {
+  draft = draft_with_repeat()
+  expect next(draft, [1, 1, 0])?.path == [1, 2] and previous(draft, [1, 1, 0])?.path == [1, 0]
+}
+
+test "a blank with a repeat is counted once among those to fill" {
+  expect empty_blanks(draft_with_repeat()).map(blank => copy blank.path)
+    == [[0], [1], [1, 0], [1, 2], [2]]
+}

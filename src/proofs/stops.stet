@@ -11,6 +11,18 @@ spec fn is_whole_stop(draft: Draft, outer: Int, span: Span, depth: Int) -> Bool 
     and span.end == blank.pieces.size
 }
 
+// The map has the path of the earliest of these stops in each blank.
+spec fn are_earliest(draft: Draft, stops: [Span], earliest: Map<BlankId, List<Size>>) -> Bool {
+  (every id, path in earliest {
+    blank_along(draft, body, path) == id and any stop in stops { stop.path == path }
+  })
+    and every stop in stops {
+      blank_along(draft, body, stop.path) is some(id)
+        and earliest.get(id) is some(path)
+        and path <= stop.path
+    }
+}
+
 // Going the first `depth` steps through the cursor's own copies leads to the same stop.
 proof fn same_blank(draft: Draft, outer: Int, path: [Int], stop: [Int], depth: Int) {
   require 0 <= depth <= min(path.size, stop.size), blank_along(draft, outer, path) is not none
@@ -31,32 +43,6 @@ proof fn same_blank(draft: Draft, outer: Int, path: [Int], stop: [Int], depth: I
   }
 }
 
-// The path to the first stop in the copy at `index`.
-spec fn stop_from(draft: Draft, outer: Int, index: Int) -> [Int] {
-  decreases max(draft.blanks.size - outer, 0)
-  claim result.size > 0 and result[0] == index
-  claim if is_first_copy(draft, outer, index) { is_stop(draft, outer, result) }
-
-  id = copy_at(draft, outer, index) else return [index]
-  first =
-    draft.blanks[id].pieces.find_where(piece => piece.content is :blank(_, _)) else return [index]
-  [index] + stop_from(draft, id, first)
-}
-
-// A stop in a blank that the cursor is inside is a stop of the whole message.
-proof fn stop_in_outer(draft: Draft, outer: Int, path: [Int], depth: Int, rest: [Int]) {
-  require 0 <= depth <= path.size
-  require blank_along(draft, outer, path[..depth]) is some(id) and is_stop(draft, id, rest)
-  decreases depth
-
-  spec stop = first_path(draft, outer, path)[..depth] + rest
-  claim is_stop(draft, outer, stop)
-
-  if depth > 0 and copy_at(draft, outer, path[0]) is some(id) {
-    stop_in_outer(draft, id, path[1..], depth - 1, rest)
-  }
-}
-
 proof fn stop_fits(draft: Draft, outer: Int, stop: [Int]) {
   require is_stop(draft, outer, stop)
   decreases stop.size
@@ -64,21 +50,6 @@ proof fn stop_fits(draft: Draft, outer: Int, stop: [Int]) {
 
   if stop.size > 1 and copy_at(draft, outer, stop[0]) is some(id) {
     stop_fits(draft, id, stop[1..])
-  }
-}
-
-// A stop passes through a first copy in each blank that it shares with the cursor, and doesn't end
-// at one that has blanks.
-proof fn first_at_depth(draft: Draft, outer: Int, path: [Int], stop: [Int], depth: Int) {
-  require 0 <= depth < path.size, depth <= stop.size, blank_along(draft, outer, path) is not none
-  require is_stop(draft, outer, stop), stop[..depth] == first_path(draft, outer, path)[..depth]
-  decreases depth
-  claim depth < stop.size
-    and blank_along(draft, outer, path[..depth]) is some(id)
-    and is_first_copy(draft, id, stop[depth])
-
-  if depth > 0 and copy_at(draft, outer, path[0]) is some(id) {
-    first_at_depth(draft, id, path[1..], stop[1..], depth - 1)
   }
 }
 
@@ -92,19 +63,24 @@ proof fn between_places(low: [Int], middle: [Int], high: [Int], depth: Int) {
   if depth > 0 { between_places(low[1..], middle[1..], high[1..], depth - 1) }
 }
 
-proof fn passes_stop(draft: Draft, here: [Int], found: Span?, path: [Int]) {
-  require passes_no_stop(draft, here, found), is_stop(draft, body, path), path + [0] > here
-  claim found is some(span) and first_path(draft, body, span.path) + [span.start] <= path + [0]
+proof fn is_past(draft: Draft, here: [Int], depth: Int, path: [Int]) {
+  require 0 <= depth < here.size, has_no_stop_left(draft, here, here[..depth + 1])
+  require is_visited(draft, here, path), path + [0] > here
+  claim not here[..depth + 1].is_prefix_of(path)
 
   stop_fits(draft, body, path)
 }
 
-proof fn is_past(draft: Draft, here: [Int], depth: Int, path: [Int]) {
-  require 0 <= depth < here.size, has_no_stop_left(draft, here, here[..depth + 1])
-  require is_stop(draft, body, path), path + [0] > here
-  claim not here[..depth + 1].is_prefix_of(path)
+proof fn is_held(draft: Draft, here: [Int], holder: [Int], path: [Int]) {
+  require is_visited(draft, here, path), holder.is_prefix_of(path)
+  claim holds_stop(draft, here, holder)
 
   stop_fits(draft, body, path)
+}
+
+proof fn is_not_between(draft: Draft, here: [Int], depth: Int, index: Int, step: Int) {
+  require has_no_stop_between(draft, here, depth, index), here[depth] < step < index
+  claim not holds_stop(draft, here, here[..depth] + [step])
 }
 
 proof fn returns_to_outer_blank(draft: Draft, cursor: Place, depth: Int, index: Int, found: Span?) {
@@ -118,23 +94,39 @@ proof fn returns_to_outer_blank(draft: Draft, cursor: Place, depth: Int, index: 
   }
 
   if not is_next_outer_blank(draft, cursor, depth, index) { return }
-  spec outer = blank_along(draft, body, cursor[..depth]) else body
-  spec path = cursor[..cursor.size - 1]
-  spec stop = here[..depth] + stop_from(draft, outer, index)
-  stop_in_outer(draft, body, path, depth, stop_from(draft, outer, index))
-  prove every step in here { 0 <= step <= 1 << 56 }
+  prove every stop: List<Size> {
+    if is_visited(draft, here, stop) and (here[..depth] + [index]).is_prefix_of(stop) {
+      is_in_outer_blank(draft, here, depth, index, found)
+    }
+  } by {
+    finds_blank_of(draft, here, depth, index, found, stop)
+  }
+}
+
+// What's found is no later than a stop in the next blank, so it's in that blank too.
+proof fn finds_blank_of(
+  draft: Draft,
+  here: Place,
+  depth: Int,
+  index: Int,
+  found: Span?,
+  stop: [Int],
+) {
+  require 0 <= depth < here.size, here[depth] < index
+  require if depth == 0 { is_in_same_passage(draft, here[0], index) }
+  require has_no_stop_left(draft, here, here[..depth + 1])
+  require has_no_stop_between(draft, here, depth, index)
+  require moves_on(draft, here, found), passes_no_stop(draft, here, found)
+  require is_visited(draft, here, stop), (here[..depth] + [index]).is_prefix_of(stop)
+  claim is_in_outer_blank(draft, here, depth, index, found)
+
   stop_fits(draft, body, stop)
-  passes_stop(draft, here, found, stop)
   if found is some(span) {
     spec there = first_path(draft, body, span.path)
-    prove here < there + [span.start] <= stop + [0]
     between_places(here, there + [span.start], stop + [0], depth)
-    prove selects_stop(draft, span)
-    first_at_depth(draft, body, path, there, depth)
-    prove there[..depth] == here[..depth] and here[depth] <= there[depth] <= index
-    stop_fits(draft, body, there)
     is_past(draft, here, depth, there)
-    prove there[depth] != here[depth]
-    prove there[depth] == index
+    spec step = there[depth]
+    is_held(draft, here, here[..depth] + [step], there)
+    if step < index { is_not_between(draft, here, depth, index, step) }
   }
 }
