@@ -20,8 +20,14 @@ pub type Mark = letter(Char) | opening(Field) | closing
 // `passage` counts the snippets, and is 0 for what no snippet with blanks made.
 pub data Token { mark: Mark, passage: Int = 0, is_selected: Bool = false }
 
+// The link of the blank that a position is in, if any, and how far into it that is.
+data Spot { link: Int?, offset: Int }
+
+// What was last cut. Edits are made in its copies too, and undoing the cut takes it away.
+data Cut { number: Int, tokens: List<Token>, from: Spot, is_last_edit: Bool = true }
+
 // The anchor and the cursor count the tokens before them.
-pub data Sheet { tokens: List<Token> = [], anchor: Int = 0, cursor: Int = 0 }
+pub data Sheet { tokens: List<Token> = [], anchor: Int = 0, cursor: Int = 0, cut: Cut? = none }
 
 type LastKey = typed | erased | changed_row | other
 
@@ -35,6 +41,7 @@ pub type Model {
   done: List<Change> = [],
   undone: List<Change> = [],
   clipboard: List<Part> = [],
+  clipboard_number: Int = 0,
 }
 
 pub fn Model.new() -> Model { Model {} }
@@ -118,13 +125,33 @@ pub fn field_at(tokens: [Token], opening: Int) -> Field {
 
 // Returns the opening marks of a copy and of all that are linked to it.
 fn linked_to(tokens: [Token], opening: Int) -> List<Int> {
-  link = field_at(tokens, opening).link
+  copies_of(tokens, field_at(tokens, opening).link)
+}
+
+fn copies_of(tokens: [Token], link: Int) -> List<Int> {
   var openings = List<Int>()
   for at, token in tokens {
     if token.mark is :opening(field) and field.link == link { openings.push(at) }
   }
 
   openings
+}
+
+fn spot_of(tokens: [Token], position: Int) -> Spot {
+  opening = openings_around(tokens, position).last()
+    else return Spot { link: none, offset: position }
+  Spot { link: field_at(tokens, opening).link, offset: position - opening }
+}
+
+// Returns the positions of the letters and the opening marks that are in no copy.
+fn outermost(tokens: [Token]) -> List<Int> {
+  var positions = List<Int>(), at = 0
+  while at < tokens.size {
+    positions.push(at)
+    at = closing_of(tokens, at) + 1
+  }
+
+  positions
 }
 
 // Returns the tokens with each letter in the case that it's shown in.
@@ -203,6 +230,15 @@ pub fn has_unfilled(tokens: [Token]) -> Bool {
 
 pub fn Model.has_empty_required_blank(self) -> Bool { has_unfilled(@sheet.tokens) }
 
+pub fn Model.blanks_to_fill(self) -> Int {
+  var links = Set<Int>()
+  for at in 0..@sheet.tokens.size {
+    if is_unfilled(@sheet.tokens, at) { links.add(field_at(@sheet.tokens, at).link) }
+  }
+
+  links.size
+}
+
 // Whether the copy that opens here is still a blank once it's taken out of the message.
 pub fn stays_blank(tokens: [Token], opening: Int) -> Bool {
   inside = tokens[opening + 1..closing_of(tokens, opening)]
@@ -242,6 +278,8 @@ fn Model.select_inside(edit self, opening: Int) {
 // Makes the edit in each linked copy, and puts the cursor after it.
 fn Model.replace(edit self, low: Int, high: Int, tokens: [Token]) {
   before = @sheet
+  if edit @sheet.cut is some(cut) { cut.follow(spot_of(before.tokens, low), high - low, tokens) }
+
   var shifts: List<Int> = [0]
   if openings_around(@sheet.tokens, low).last() is some(opening) {
     shifts = linked_to(@sheet.tokens, opening).map(other => other - opening)
@@ -255,6 +293,14 @@ fn Model.replace(edit self, low: Int, high: Int, tokens: [Token]) {
   @select(end, end)
   @done.push(Change { before, after: @sheet })
   @undone.clear()
+}
+
+fn Cut.follow(edit self, spot: Spot, size: Int, tokens: [Token]) {
+  @is_last_edit = false
+  link = spot.link else return
+  for opening in reverse copies_of(@tokens, link) {
+    @tokens.replace_range(opening + spot.offset, opening + spot.offset + size, tokens)
+  }
 }
 
 // Makes the selection part of the last edit, for redo to bring back.
@@ -276,13 +322,26 @@ pub fn Model.redo(edit self) {
   @done.push(change)
 }
 
+pub fn Model.copy_selection(edit self) {
+  (low, high) = @sheet.selected()
+  if low == high { return }
+  @clipboard = taken_out(in_shown_case(@sheet.tokens[low..high]))
+  @clipboard_number += 1
+}
+
 pub fn Model.cut(edit self) {
   (low, high) = @sheet.selected()
-  if low < high {
-    @clipboard = taken_out(in_shown_case(@sheet.tokens[low..high]))
+  if low == high { return }
+  @copy_selection()
+  cut = Cut {
+    number: @clipboard_number,
+    tokens: @sheet.tokens[low..high],
+    from: spot_of(@sheet.tokens, low),
   }
 
   @insert("")
+  @sheet.cut = cut
+  @keep_selection()
 }
 
 // Filled blanks become text. The rest get links and names of their own, and a case that's near to
@@ -321,7 +380,29 @@ fn taken_out(tokens: [Token]) -> List<Part> {
 
 pub fn Model.paste(edit self) {
   (low, high) = @sheet.selected()
-  if not @clipboard.is_empty() { @replace(low, high, @new_passage(@clipboard)) }
+  spot = spot_of(@sheet.tokens, low)
+  if @sheet.cut is some(cut)
+      and cut.number == @clipboard_number
+      and (spot.link is none or spot.link == cut.from.link) {
+    is_straight_back = cut.is_last_edit and low == high and spot == cut.from
+    @replace(low, high, if is_straight_back { cut.tokens } else { moved(cut.tokens) })
+  } else if not @clipboard.is_empty() {
+    @replace(low, high, @new_passage(@clipboard))
+  }
+}
+
+// Letters leave their passage, unless one of its blanks goes with them.
+fn moved(take tokens: List<Token>) -> List<Token> {
+  positions = outermost(tokens)
+  for at in positions {
+    if not positions.any(
+      other => tokens[other].mark is :opening(_) and tokens[other].passage == tokens[at].passage
+    ) {
+      tokens[at].passage = 0
+    }
+  }
+
+  tokens
 }
 
 pub fn Model.insert(edit self, text: Str) {
@@ -395,7 +476,7 @@ fn Model.expand(edit self, trigger: Str, ending: Str) {
 
 pub fn Model.tab(edit self) {
   if @trigger() is some(trigger) { return @expand(trigger, "") }
-  here = @sheet.in_first_copy()
+  here = @sheet.in_first_copy(@sheet.cursor)
   opening = @sheet.blank_stops().first_where(each => each >= here)
   end = @sheet.passage_ends().filter(each => each > here).min()
   if end is some(position) and position <= (opening else position) {
@@ -406,44 +487,48 @@ pub fn Model.tab(edit self) {
 }
 
 pub fn Model.tab_back(edit self) {
-  here = @sheet.in_first_copy()
+  here = @sheet.in_first_copy(@sheet.cursor)
   if @sheet.blank_stops().last_where(each => closing_of(@sheet.tokens, each) < here)
       is some(opening) {
     @go_to_blank(opening)
   }
 }
 
-// Returns where the cursor would be if it were in the first of its blank's copies.
-fn Sheet.in_first_copy(self) -> Int {
-  opening = openings_around(@tokens, @cursor).last() else return @cursor
-  @cursor - opening + linked_to(@tokens, opening)[0]
+// Returns where a position would be if each copy around it were the first of those beside it.
+fn Sheet.in_first_copy(self, position: Int) -> Int {
+  opening = openings_around(@tokens, position).last() else return position
+  moved = @in_first_copy(opening)
+  around = openings_around(@tokens, moved)
+  first = linked_to(@tokens, moved).first_where(other => openings_around(@tokens, other) == around)
+  position - opening + (first else panic("it's beside itself"))
 }
 
-// Returns the opening mark of the first copy of each blank that has no blanks inside.
+// Returns the opening mark of the first copy of each blank that has no blanks inside. If the cursor
+// is in a later copy of one, which isn't beside the first, all such copies count.
 fn Sheet.blank_stops(self) -> List<Int> {
   var stops = List<Int>()
   for at, token in @tokens {
-    if token.mark is not :opening(_) or linked_to(@tokens, at)[0] != at { continue }
-    if @tokens[at + 1..closing_of(@tokens, at)].all(each => each.mark is :letter(_)) {
-      stops.push(at)
+    if token.mark is :opening(_)
+        and @tokens[at + 1..closing_of(@tokens, at)].all(each => each.mark is :letter(_)) {
+      if @in_first_copy(at + 1) == at + 1 { stops.push(at) }
     }
   }
 
-  stops
+  firsts = stops.filter(at => linked_to(@tokens, at)[0] == at)
+  current = openings_around(@tokens, @in_first_copy(@cursor)).last() else return firsts
+  if stops.has(current) and not firsts.has(current) { stops } else { firsts }
 }
 
 // Returns the end of each passage that's neither in a blank nor in the middle of another passage.
 fn Sheet.passage_ends(self) -> List<Int> {
   var ends = List<Int>()
-  for at, token in @tokens {
-    if token.passage == 0 or @tokens[at + 1..].any(later => later.passage == token.passage) {
-      continue
-    }
-
-    is_inside_another = @tokens[at + 1..].any(
-      later => later.passage != 0 and @tokens[..at].any(earlier => earlier.passage == later.passage)
-    )
-    if not is_inside_another { ends.push(at + 1) }
+  positions = outermost(@tokens)
+  passages = positions.map(at => @tokens[at].passage)
+  for index, passage in passages {
+    if passage == 0 or passages[index + 1..].has(passage) { continue }
+    is_inside_another =
+      passages[index + 1..].any(later => later != 0 and passages[..index].has(later))
+    if not is_inside_another { ends.push(closing_of(@tokens, positions[index]) + 1) }
   }
 
   ends
@@ -453,7 +538,7 @@ fn Sheet.passage_ends(self) -> List<Int> {
 fn Model.go_to_blank(edit self, opening: Int) {
   var shift = 0
   for around in openings_around(@sheet.tokens, @sheet.cursor) {
-    first = linked_to(@sheet.tokens, around)[0]
+    first = @sheet.in_first_copy(around + 1) - 1
     if first <= opening < closing_of(@sheet.tokens, first) { shift = around - first }
   }
 

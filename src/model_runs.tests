@@ -53,7 +53,11 @@ table Stroke     | bytes: Str {
   shift_right    | "\x1b[1;2C"
   shift_up       | "\x1b[1;2A"
   cut            | "\x18"
+  copy_key       | "\x03"
   paste          | "\x16"
+  move_to_top    | "\x18\x1b[1;5H\x16"
+  move_to_end    | "\x18\x1b[1;5F\x16"
+  select_back    | "\x1b[1;6D"
   undo           | "\x1a"
   two_undos      | "\x1a\x1a"
   redo           | "\x19"
@@ -67,6 +71,8 @@ fn Run.press(edit self, bytes: Str) {
   var parser = tui.InputParser.new(100)
   parser.push(bytes)
   while parser.next() is some(event) {
+    // With nothing selected, Ctrl-C would quit.
+    if event is :key(:char('c'), :ctrl) and @app.editor.selection.is_empty() { continue }
     _ = keys.handle(edit @app, event, files(), Page { columns: 12, rows: 3 })
     @press_in_model(event)
     @compare()
@@ -81,6 +87,7 @@ fn Run.press_in_model(edit self, event: tui.Event) {
     :enter if is_choosing => @model.tab()
     :enter => @model.type_char('\n')
     :char('x') if mods.has_ctrl => @model.cut()
+    :char('c') if mods.has_ctrl => @model.copy_selection()
     :char('v') if mods.has_ctrl => @model.paste()
     :char('z') if mods.has_ctrl => @model.undo()
     :char('y') if mods.has_ctrl => @model.redo()
@@ -116,6 +123,7 @@ fn Run.compare(self) {
   expect editor.draft.text() == @model.text()
   expect Layout.new(editor.draft, [0], 1000, 80).cells.map(cell => copy cell.text).join("")
     == @model.screen()
+  expect empty_blanks(editor.draft).size == @model.blanks_to_fill()
   expect position_of(editor.selection.anchor, sheet.tokens) == sheet.anchor
   expect position_of(editor.selection.cursor, sheet.tokens) == sheet.cursor
 }
@@ -146,6 +154,54 @@ test "each key does what it does in a plain model, and so does each undo and red
   expect run.app.editor.draft.text() == ""
   while run.model.can_redo() { run.press(Stroke.redo.bytes) }
   run.press(Stroke.redo.bytes)
+}
+
+// Plain keys seldom get a copy out of a blank, so these runs cut and paste at any place.
+type Action =
+  | press(Stroke)
+  | open_snippet
+  | cut(from: u8, size: u8)
+  | paste(at: u8)
+  | walk(at: u8, is_forward: Bool)
+
+type Actions = List<Action> where it.size <= 16
+
+// Selects some cells, counted round and round the message.
+fn Run.select(edit self, from: u8, size: Int) {
+  cells = Layout.new(@app.editor.draft, [0], 1000, 80).cells
+  first = from % cells.size
+  (anchor, cursor) = (cells[first].place, cells[min(first + size, cells.size - 1)].place)
+  @app.editor.select(Selection { anchor, cursor })
+  @model.select(position_of(anchor, @model.sheet.tokens), position_of(cursor, @model.sheet.tokens))
+}
+
+test "wherever text is moved, its copies, Tab and undo do what they do in the model" (
+  actions: Actions,
+) {
+  set_time_limit(120s)
+  var run = Run.new()
+  run.press("2\t3\t")
+  for action in actions {
+    if run.model.sheet.tokens.size > max_tokens { break }
+    match action {
+      :press(stroke) => run.press(stroke.bytes)
+      :open_snippet => run.press(Stroke.spaced_three.bytes)
+      :cut(from, size) => {
+        run.select(from, 1 + size % 12)
+        run.press(Stroke.cut.bytes)
+      }
+      :paste(at) => {
+        run.select(at, 0)
+        run.press(Stroke.paste.bytes)
+      }
+      :walk(at, is_forward) => {
+        run.select(at, 0)
+        run.press((if is_forward { Stroke.tab } else { Stroke.shift_tab }).bytes.repeat(6))
+      }
+    }
+  }
+
+  while run.model.can_undo() { run.press(Stroke.undo.bytes) }
 }
 
 // A terminal puts an accent on whatever is before it, so those are left out along with the spaces.
@@ -182,7 +238,7 @@ fn selection_in(app: App, from: u8, to: u8) -> Selection {
   }
 }
 
-test "cutting any selection and pasting it back changes neither the text nor the need to warn" (
+test "cutting any selection and pasting it back leaves the message as it was" (
   strokes: Strokes,
   from: u8,
   to: u8,
@@ -192,9 +248,12 @@ test "cutting any selection and pasting it back changes neither the text nor the
   selection = selection_in(run.app, from, to)
   if selection.is_empty() { return }
 
+  // The blanks hold all of the text, the links, the choices and the passages.
+  before = copy run.app.editor.draft.blanks
   run.app.editor.select(selection)
   run.app.cut_selection()
   run.app.paste()
+  expect run.app.editor.draft.blanks == before
   expect run.app.editor.draft.text() == run.model.text()
   expect empty_blanks(run.app.editor.draft).is_empty() != run.model.has_empty_required_blank()
 }
