@@ -4,12 +4,9 @@
 - **Should unsaved text survive a closed window?** It doesn't: it's printed on a terminal that has
   gone. A recovery file would keep it, but would leave unfinished replies on disk unasked, and the
   program would need access to more than its two files.
-- **Should pasted blanks stay linked to those that they came from?** They don't, so that a pasted
-  passage can be changed by itself. Filled ones become plain text, and empty ones become new blanks.
-  Keeping the links would suit moving a paragraph better.
 
 ## Rules that must always hold
-1. Linked blanks agree after every keystroke and every undo.
+1. Linked blanks agree after every keystroke, every move and every undo.
 2. Finishing an inner snippet takes me to the next blank of the outer one.
 3. A trigger inside a longer word never expands.
 4. Nothing is saved with a required blank empty until I've been warned.
@@ -17,6 +14,8 @@
 6. The saved message is the text that I see, with no marks of its blanks.
 7. Any selection can become a snippet that gives that text back, and adding one harms no other.
 8. A save doesn't replace what someone else wrote until I've been asked.
+9. Cutting any selection and pasting it straight back leaves the message as it was: its text, links,
+   choices and Tab's stops.
 
 ## Other rules that a user would notice
 - A trigger expands at the Tab, Space or Enter that ends it, and not at its last letter.
@@ -33,7 +32,15 @@
 - Backspace and Delete stop at a blank's edge from inside, and select the blank first from outside.
 - A selection that crosses the edge of a blank takes in that whole copy.
 - Text that's cut or copied from inside a copy is as it was typed, and not in that copy's case.
-  Otherwise the clipboard holds what a new snippet would, so empty blanks are pasted as blanks.
+- Pasting what was cut is a move, if it goes outside every blank or into the blank that it came from.
+  Each copy in it, at any depth, is a copy of the same blank, and shows what that holds now, even if
+  no other copy was left. Pasting again gives more copies. The cut and the paste are a step each.
+- Any other paste has no links: in another blank, after Ctrl-C, or after a cut that's undone and not
+  redone. It gives what a new snippet would have, so filled blanks are text and empty ones are new.
+- Tab and Shift-Tab visit each blank at its first copy in reading order. If a move has left copies
+  both inside a blank and outside it, and I go to a later one myself, they carry on from there.
+- Moved text stays in its passage if one of the passage's blanks goes with it, or if it goes straight
+  back. Tab stops at the end of the passage's last part, and not at the ends of others in between.
 - Tab never types a tab, and does nothing when there's no blank or passage end ahead.
 - A blank is required unless its snippet marks it as optional. The warning of an empty one doesn't
   stop a save. It asks, and the user may save anyway.

@@ -9,6 +9,8 @@ import ./required { empty_blanks, is_complete }
 import ./selection { Span }
 import ./template { Mistake, Template }
 
+const copied_notice = "Copied. Ctrl-V pastes it."
+
 pub data Files { message: Path, snippets: Path }
 
 // If so, saving the message would wipe out a snippet that had been added to the file.
@@ -55,7 +57,6 @@ pub type App {
   pub dialog: Dialog? = none,
   pub notice: Notice? = none,  // It's shown until the next key.
   pub readonly has_quit: Bool = false,
-  clipboard: Template = Template.new(),
   format: Format,
   version: Version,  // The file as this program last read or wrote it.
   saved_edit_count: Int = 0,
@@ -144,17 +145,14 @@ pub fn App.go_to_empty_blank(edit self) {
 
 pub fn App.copy_selection(edit self) {
   if @editor.selection.is_empty() { return }
-  @clipboard = excerpt.template_of_pieces(@editor.draft, @editor.selected_pieces())
-  @notice = :success("Copied. Ctrl-V pastes it.")
+  @editor.copy_selection()
+  @notice = :success(copied_notice)
 }
 
 pub fn App.cut_selection(edit self) {
-  @copy_selection()
-  @editor.insert("")
-}
-
-pub fn App.paste(edit self) {
-  if not @clipboard.parts.is_empty() { @editor.paste(@clipboard) }
+  if @editor.selection.is_empty() { return }
+  @editor.cut()
+  @notice = :success(copied_notice)
 }
 
 pub fn App.start_snippet(edit self) {

@@ -1,7 +1,8 @@
-// Typing, deleting, moving and undoing.
+// Typing, deleting, moving, cutting, pasting and undoing.
 part proofs/editor
 
 import ./draft { Blank, Draft, Piece, Place, Splice, body, is_spliced, message, pieces_of, shown }
+import ./excerpt
 import ./layout { Layout }
 import ./library { Library, Snippet }
 import ./selection { Selection, Span }
@@ -32,6 +33,10 @@ type Step { splice: Splice, before: Selection, after: Selection }
 // What the last key did. After a move up or down, it has the column to stay in.
 type LastAction = typed | erased | changed_row(Size) | other
 
+// `template` has no links to the message. If it was cut, `cut_step` is that edit's position among
+// the steps of undo, where the pieces themselves are.
+type Clipboard { template: Template, cut_step: Size? = none }
+
 pub type Editor {
   pub readonly draft: Draft,
   pub readonly selection: Selection = Selection.at([0]),
@@ -39,6 +44,7 @@ pub type Editor {
   undo_steps: List<Step> = [],
   redo_steps: List<Step> = [],
   last_action: LastAction = :other,
+  clipboard: Clipboard = Clipboard { template: Template.new() },
 
   // The whole drafts that were there before each step of undo, and before each undo.
   past: ProofOnly<List<Draft>> = proof_only([]),
@@ -129,10 +135,45 @@ pub fn Editor.insert(edit self, text: Str) {
   @replace(@selection.span(), pieces_of(text))
 }
 
-// Like `insert`, for text that may have blanks.
-pub fn Editor.paste(edit self, template: Template) {
-  pieces = @draft.add_passage(template)
-  @replace(@selection.span(), pieces)
+pub fn Editor.copy_selection(edit self) {
+  @clipboard = Clipboard { template: excerpt.template_of_pieces(@draft, @selected_pieces()) }
+}
+
+pub fn Editor.cut(edit self) {
+  @copy_selection()
+  @replace(@selection.span(), [])
+  @clipboard.cut_step = @undo_steps.size - 1
+}
+
+pub fn Editor.paste(edit self) {
+  span = @selection.span()
+  if @pieces_moved_to(span) is some(moved) { return @replace(span, moved) }
+  if @clipboard.template.parts.is_empty() { return }
+  pieces = @draft.add_passage(@clipboard.template)
+  @replace(span, pieces)
+}
+
+// Returns the pieces that were cut, unless that has been undone or they can't move to this span.
+fn Editor.pieces_moved_to(self, span: Span) -> List<Piece>? {
+  cut_step = try @clipboard.cut_step
+  cut = (try @undo_steps.get(cut_step)).splice
+  blank = @draft.blank_around(span.first_place())
+  if blank != body and blank != cut.blank { return none }
+
+  is_straight_back = cut_step == @undo_steps.size - 1
+    and (blank, span.start, span.end) == (cut.blank, cut.start, cut.end)
+  if is_straight_back { cut.pieces } else { leaving_passages(cut.pieces) }
+}
+
+// Text leaves its passage unless one of that passage's blanks goes with it. Otherwise moving a word
+// would take along the passage's end, where Tab stops.
+fn leaving_passages(pieces: [Piece]) -> List<Piece> {
+  kept = Set.of(pieces.filter(piece => piece.content is :blank(_, _)).map(piece => piece.passage))
+  pieces.map(piece => if kept.has(piece.passage) {
+    piece
+  } else {
+    Piece { content: piece.content }
+  })
 }
 
 // Undo takes back a word at a time, with the space that follows it.
@@ -277,6 +318,10 @@ fn Editor.replace(edit self, span: Span, take pieces: List<Piece>, selection: Se
   after = selection else Selection.at(span.path + [span.start + pieces.size])
   blank = @draft.blank_around(span.first_place())
   splice = Splice { blank, start: span.start, end: span.end, pieces }
+
+  // A cut that has been undone can't be redone after this, and another step will take its position.
+  if @clipboard.cut_step is some(at) and at >= @undo_steps.size { @clipboard.cut_step = none }
+
   (@past, @future) = (proof_only(@past + [@draft]), proof_only([]))
   @undo_steps.push(perform(edit @draft, Step { splice, before: @selection, after }))
   @redo_steps.clear()

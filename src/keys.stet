@@ -40,7 +40,7 @@ pub fn handle(edit app: App, event: Event, files: Files, page: Page) -> Bool {
     :key(:char('a'), :ctrl) => app.editor.select_all()
     :key(:char('c'), :ctrl) if not app.editor.selection.is_empty() => app.copy_selection()
     :key(:char('x'), :ctrl) => app.cut_selection()
-    :key(:char('v'), :ctrl) => app.paste()
+    :key(:char('v'), :ctrl) => app.editor.paste()
     :key(:char('z'), :ctrl) => app.editor.undo()
     :key(:char('y'), :ctrl) => app.editor.redo()
     :key(:char('o'), :ctrl) => app.dialog = :picker(Picker {})

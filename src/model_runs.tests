@@ -252,7 +252,7 @@ test "cutting any selection and pasting it back leaves the message as it was" (
   before = copy run.app.editor.draft.blanks
   run.app.editor.select(selection)
   run.app.cut_selection()
-  run.app.paste()
+  run.app.editor.paste()
   expect run.app.editor.draft.blanks == before
   expect run.app.editor.draft.text() == run.model.text()
   expect empty_blanks(run.app.editor.draft).is_empty() != run.model.has_empty_required_blank()
