@@ -5,7 +5,7 @@ import unicode
 import extra/term_ui as ui
 import extra/tui
 import ./app { App, Files, NewSnippet }
-import ./driver { Driver, ctrl_home, save, saved_message }
+import ./driver { Driver, ctrl_end, ctrl_home, cut, paste, save, saved_message }
 import ./draft { Place, body }
 import ./editor { Page }
 import ./keys
@@ -180,7 +180,10 @@ test "wherever text is moved, its copies, Tab and undo do what they do in the mo
 ) {
   set_time_limit(120s)
   var run = Run.new()
-  run.press("2\t3\t")
+
+  // Two blanks of an inner snippet are cut, and pasted both back there and outside it.
+  run.press("2\t3\t{Stroke.left.bytes}{Stroke.shift_right.bytes.repeat(4)}{cut}{paste}")
+  run.press("{each(ctrl_home, ctrl_end)}{paste}")
   for action in actions {
     if run.model.sheet.tokens.size > max_tokens { break }
     match action {
@@ -188,11 +191,11 @@ test "wherever text is moved, its copies, Tab and undo do what they do in the mo
       :open_snippet => run.press(Stroke.spaced_three.bytes)
       :cut(from, size) => {
         run.select(from, 1 + size % 12)
-        run.press(Stroke.cut.bytes)
+        run.press(cut)
       }
       :paste(at) => {
         run.select(at, 0)
-        run.press(Stroke.paste.bytes)
+        run.press(paste)
       }
       :walk(at, is_forward) => {
         run.select(at, 0)
