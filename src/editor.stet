@@ -1,7 +1,10 @@
 // Typing, deleting, moving, cutting, pasting and undoing.
 part proofs/editor
 
-import ./draft { Blank, Draft, Piece, Place, Splice, body, is_spliced, message, pieces_of, shown }
+import ./draft {
+  Blank, Draft, Piece, Place, Splice, blank_along, body, copy_at, is_spliced, message, pieces_of,
+  shown,
+}
 import ./excerpt
 import ./layout { Layout }
 import ./library { Library, Snippet }
@@ -140,12 +143,22 @@ pub fn Editor.copy_selection(edit self) {
 }
 
 pub fn Editor.cut(edit self) {
+  claim @is_just_cut_from(old @draft)
+
+  spec before = @draft
+  span = @selection.span()
   @copy_selection()
-  @replace(@selection.span(), [])
+  @replace(span, [])
+  proof same_path(before, @draft, body, span.path)
   @clipboard.cut_step = @undo_steps.size - 1
 }
 
 pub fn Editor.paste(edit self) {
+  // Pasting a cut straight back leaves every blank as it was, with its text, links and choices.
+  claim every before: Draft {
+    if (old self).is_just_cut_from(before) { @draft.blanks == before.blanks }
+  }
+
   span = @selection.span()
   if @pieces_moved_to(span) is some(moved) { return @replace(span, moved) }
   if @clipboard.template.parts.is_empty() { return }
@@ -314,6 +327,12 @@ pub fn Editor.erase(edit self, is_forward: Bool, page: Page) {
 // Makes an edit that can be undone. By default the cursor ends up after the new pieces.
 fn Editor.replace(edit self, span: Span, take pieces: List<Piece>, selection: Selection? = none) {
   claim @past == old @past + [old @draft] and @future.is_empty()
+  claim blank_along(old @draft, body, span.path) is some(id)
+    and is_spliced(
+      (old @draft).blanks,
+      Splice { blank: id, start: span.start, end: span.end, pieces: old pieces },
+      @draft.blanks,
+    )
 
   after = selection else Selection.at(span.path + [span.start + pieces.size])
   blank = @draft.blank_around(span.first_place())

@@ -14,6 +14,10 @@ pub fn Selection.is_empty(self) -> Bool { @anchor == @cursor }
 // A selection that crosses the edge of a blank takes in that whole copy. So deleting it can't
 // change the blank's other copies, which the user may not be looking at.
 pub fn Selection.span(self) -> Span {
+  claim if @anchor == @cursor {
+    result.path + [result.start] == @cursor and result.end == result.start
+  }
+
   (low, high) = if @anchor <= @cursor { (@anchor, @cursor) } else { (@cursor, @anchor) }
   depth = shared_depth(low, high)
   ends_inside = high.size > depth + 1
@@ -27,6 +31,7 @@ pub fn Selection.span(self) -> Span {
 // Returns the number of copies that both places are inside.
 pub fn shared_depth(a: [Size], b: [Size]) -> Size {
   claim result == 0 or (result < min(a.size, b.size) and a[..result] == b[..result])
+  claim if a == b and a.size > 0 { result == a.size - 1 }
 
   var depth = 0
   while depth < min(a.size, b.size) - 1 and a[depth] == b[depth] { depth += 1 }

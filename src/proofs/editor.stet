@@ -35,3 +35,32 @@ proof fn same_shown(earlier: Draft, draft: Draft, id: Int, count: Int) {
     }
   }
 }
+
+// The last edit cut the clipboard's pieces out of that draft, and the cursor is where they were.
+spec fn Editor.is_just_cut_from(self, before: Draft) -> Bool {
+  cut = @undo_steps.last()?.splice else return false
+  cursor = @selection.cursor
+  @clipboard.cut_step == @undo_steps.size - 1
+    and is_spliced(@draft.blanks, cut, before.blanks)
+    and @selection.anchor == cursor
+    and cursor.size > 0
+    and cursor[cursor.size - 1] == cut.start
+    and cut.end == cut.start
+    and blank_along(@draft, body, cursor[..cursor.size - 1]) == cut.blank
+}
+
+// An edit of the blank that a path leads to leaves the way there as it was.
+proof fn same_path(before: Draft, after: Draft, outer: Int, path: [Int]) {
+  require blank_along(before, outer, path) is not none, after.blanks.size == before.blanks.size
+  require every id, blank in before.blanks {
+    blank_along(before, outer, path) == id or after.blanks[id].pieces == blank.pieces
+  }
+
+  decreases path.size
+  claim blank_along(after, outer, path) == blank_along(before, outer, path)
+  claim blank_along(before, outer, path) is some(id) and id >= outer
+
+  if path.size > 0 and copy_at(before, outer, path[0]) is some(id) {
+    same_path(before, after, id, path[1..])
+  }
+}
