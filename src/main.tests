@@ -2,7 +2,7 @@
 // Most call `run_as_written`, since the program would rightly keep running if their keys were lost.
 import sockets { FakeSignals }
 import system { FakeDisk, FakeEnv, FakeLog, FakeStdin, FakeStdout }
-import unix { FakeStderr, FakeTerminal }
+import unix { FakeStderr, FakeTerminal, SignalKind }
 import ./driver {
   escape, list_snippets, new_snippet, quit, save, saved_message, select_all, snippets, undo,
 }
@@ -125,4 +125,44 @@ test "no control key leaves the screen while the message is unsaved, whatever di
   run_as_written()
   opening = each("", quit, save, list_snippets, "{select_all}{new_snippet}")
   expect not leaves_the_screen("ord\t{opening}{Char(u8(each(0..32)))}")
+}
+
+const greeting = "=== hi\nDear \{name:title},\nRe \{name:upper}, by \{how=post|fax}."
+const reminder = "unsaved.txt holds text that wasn't saved."
+
+fn unsaved_text() -> Text? {
+  io.read_text("unsaved.txt") catch io.Error { reason: :missing, .. } { return none }
+}
+
+// Runs the program, which gets the keys and then the signal. With none, its input just ends.
+fn run_until_stopped(keys: Str, signal: SignalKind? = :hup) {
+  Stdin.stays_open = signal is not none
+  Stdin.after(1s, keys)
+  if signal is some(kind) { Signals.after(2s, kind) }
+  _ = main()
+}
+
+test "closing the terminal adds the message to unsaved.txt" {
+  run_as_written()
+  io.save("snippets.txt", greeting)
+  run_until_stopped("hi\tann")
+  expect saved_message() is none
+  expect unsaved_text() == "=== reply.txt\nDear Ann,\nRe ANN, by post.\n"
+}
+
+test "the next run says that there's unsaved text, and adds its own with the empty blanks marked" {
+  run_as_written()
+  io.save("snippets.txt", greeting)
+  earlier = "=== reply.txt\nDear Ann,\nRe ANN, by post.\n"
+  io.save("unsaved.txt", earlier)
+  run_until_stopped("hi\t", :term)
+  expect Stdout.out.contains(reminder)
+  expect unsaved_text() == "{earlier}=== reply.txt\nDear ‹name…›,\nRe ‹name…›, by post.\n"
+}
+
+test "nothing is added after a save, or after choosing not to save" {
+  run_as_written()
+  run_until_stopped("x{save}")
+  Stdin.after(1s, "y{quit}\t\r")
+  expect main() == 0 and saved_message() == "x" and unsaved_text() is none
 }
