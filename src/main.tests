@@ -166,3 +166,45 @@ test "nothing is added after a save, or after choosing not to save" {
   Stdin.after(1s, "y{quit}\t\r")
   expect main() == 0 and saved_message() == "x" and unsaved_text() is none
 }
+
+table Deed     | keys: Str {
+  type_letter  | "x"
+  save_message | save
+  ask_and_stay | "{quit}\x03"
+}
+
+table Stop     | signal: SignalKind? {
+  hang_up      | :hup
+  terminate    | :term
+  interrupt    | :int
+  abort        | :quit
+  end_of_input | none
+}
+
+test "however the program is stopped, all that was typed is in the message's file or in a new entry" (
+  deeds: List<Deed>,
+  earlier: List<Scrap>,
+  stop: Stop,
+) {
+  run_as_written()
+  var contents = earlier.map(scrap => scrap.text).join("")
+  io.save("unsaved.txt", contents)
+  io.save("reply.txt", "Old")
+
+  var keys = "", text = "Old", saved = "Old"
+  for deed in deeds {
+    if deed is :ask_and_stay and text == saved { continue }
+    keys.add(deed.keys)
+    if deed is :type_letter { text.insert(0, "x") }
+    if deed is :save_message { saved = text }
+  }
+
+  dialog = each("", list_snippets, "{select_all}{new_snippet}", quit)
+  run_until_stopped("{keys}{dialog}", stop.signal)
+  if text != saved {
+    if not contents.is_empty() and not contents.ends_with("\n") { contents.add("\n") }
+    contents.add("=== reply.txt\n{text}\n")
+  }
+
+  expect unsaved_text() == contents and saved_message() == saved
+}
