@@ -1,9 +1,7 @@
 # Notes
 
 ## Open questions about the spec
-- **Should unsaved text survive a closed window?** It doesn't: it's printed on a terminal that has
-  gone. A recovery file would keep it, but would leave unfinished replies on disk unasked, and the
-  program would need access to more than its two files.
+None.
 
 ## Rules that must always hold
 1. Linked blanks agree after every keystroke, every move and every undo.
@@ -16,6 +14,7 @@
 8. A save doesn't replace what someone else wrote until I've been asked.
 9. Cutting any selection and pasting it straight back leaves the message as it was: its text, links,
    choices and Tab's stops.
+10. Keeping unsaved text never changes my message's file or an earlier entry.
 
 ## Other rules that a user would notice
 - A trigger expands at the Tab, Space or Enter that ends it, and not at its last letter.
@@ -60,5 +59,13 @@
   A byte-order mark stays at the start of its file.
 - If another program has changed, made or removed the message's file meanwhile, saving asks before
   it replaces that. This comes after the warning of empty blanks.
-- With nothing selected, Ctrl-C is Ctrl-Q, which asks about unsaved changes. After a signal, unsaved
-  text is printed on standard error, and the file is left alone.
+- With nothing selected, Ctrl-C is Ctrl-Q, which asks about unsaved changes.
+- If the program stops with unsaved changes and can't ask, it adds the message to unsaved.txt in the
+  working folder, prints it on standard error, and leaves the message's file alone. Any edit since
+  the last save counts, even one that was undone. Choosing not to save adds nothing.
+- An entry is a line with `=== ` and the message's name as I gave it, the text with LF endings, and a
+  line break. It begins on a new line. A new unsaved.txt can be read only by its owner.
+- In an entry, each copy of a required blank that's yet to be filled is `‹name…›`, in place of all
+  that it holds, even other blanks. No other blank is marked.
+- The text is only printed if unsaved.txt can't be written, stays locked for 3 seconds, or is the
+  open message or the file of snippets, by any name.

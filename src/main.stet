@@ -10,6 +10,7 @@ import extra/term_ui as ui
 import ./app { App, Files }
 import ./library { BadLine, Library, add_to_file }
 import ./message_file
+import ./unsaved
 import ./view
 
 // Edits the text in MESSAGE, which needn't exist yet.
@@ -20,10 +21,10 @@ data Options {
 
 Options is cli.Cli { message as "MESSAGE", snippets as "--snippets" }
 
-// The message is only written by the command that warns of empty blanks. The only other write is
-// of a new snippet.
+// The message is only written by the command that warns of empty blanks. The only other writes are
+// of a new snippet, and of an entry in unsaved.txt.
 claim never uses message_file.save except [App.save]
-claim never uses files except [files.read, message_file.save, add_to_file]
+claim never uses files except [files.read, message_file.save, add_to_file, unsaved.keep]
 
 // How long the program has to finish after a signal such as SIGTERM.
 const time_to_stop = 5s
@@ -64,13 +65,16 @@ fn main() -> u8 {
 
   var app = App.new(options.message.text(), library, opened)
   ending = run_on_screen(edit app, files) catch e {
-    return io.report(1, "reply: can't use the terminal: {e}")
+    Log.line("reply: can't use the terminal: {e}")
+    ui.Ending.interrupted
   }
 
   if ending is :quit { return 0 }
-  if not app.is_modified() { return 1 }
+  if app.has_quit or not app.is_modified() { return 1 }
 
-  // Nobody can be asked whether to save, so the file is left alone.
+  // Nobody can be asked whether to save, so the message's file is left alone. The text is printed
+  // last, since that may wait forever, and it's printed whether or not it could be kept.
+  unsaved.keep(app.file_name, app.editor.draft, [files.message, files.snippets]) catch _ {}
   io.print_error(app.editor.draft.text())
   io.report(1, "reply: stopped before the message was saved, so it's printed above")
 }

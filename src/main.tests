@@ -1,5 +1,6 @@
 // These tests run the real main on a fake terminal. Time is simulated, so waiting takes no time.
 // Most call `run_as_written`, since the program would rightly keep running if their keys were lost.
+import file_details
 import sockets { FakeSignals }
 import system { FakeDisk, FakeEnv, FakeLog, FakeStdin, FakeStdout }
 import unix { FakeStderr, FakeTerminal, SignalKind }
@@ -207,4 +208,57 @@ test "however the program is stopped, all that was typed is in the message's fil
   }
 
   expect unsaved_text() == contents and saved_message() == saved
+}
+
+test "a new unsaved.txt is private, and a saved message is as it was" {
+  run_as_written()
+  run_until_stopped("x{save}y")
+  expect file_details.metadata("unsaved.txt", true)?.mode == 0o600
+  expect file_details.metadata("reply.txt", true)?.mode == 0o644
+}
+
+test "if unsaved.txt can't be written, the text is only printed" {
+  run_as_written()
+  io.save("unsaved.txt", "Earlier\n")
+  if each(true, false) { Fs.free_bytes = 5 } else { file_details.chmod("unsaved.txt", 0o400) }
+  run_until_stopped("Half a reply")
+  expect Stderr.bytes.contains("Half a reply") and unsaved_text() == "Earlier\n"
+}
+
+test "if unsaved.txt stays locked, the text is printed before the program is killed" {
+  run_as_written()
+  _lock = io.lock("unsaved.txt")
+  started = Clock.monotonic()
+  run_until_stopped("Half a reply")
+  expect Stderr.bytes.contains("Half a reply") and Clock.monotonic() - started < 2s + time_to_stop
+}
+
+test "if unsaved.txt is the message or the file of snippets, by any name, the text is only printed" {
+  run_as_written()
+  contents: Text? = each(none, "# A note\n")
+  if contents is some(text) { io.save("unsaved.txt", text) }
+  file_details.make_symlink("unsaved.txt", "link.txt")
+  name = each("unsaved.txt", "./unsaved.txt", "/here/unsaved.txt", "link.txt")
+  Env.arguments = if each(true, false) { [name] } else { ["reply.txt", "--snippets", name] }
+  run_until_stopped("Half a reply")
+  expect Stderr.bytes.contains("Half a reply") and unsaved_text() == contents
+}
+
+test "if unsaved.txt is a link to the message's file, that's left alone" {
+  run_as_written()
+  contents: Text? = each(none, "Old")
+  if contents is some(text) { io.save("reply.txt", text) }
+  file_details.make_symlink("reply.txt", "unsaved.txt")
+  run_until_stopped("Half a reply")
+  expect saved_message() == contents
+}
+
+test "a message that only looks like unsaved.txt is kept, under the name that was given" {
+  run_as_written()
+  io.make_folders("old")
+  file_details.make_symlink("gone.txt", "link.txt")
+  name = each("old/unsaved.txt", "./link.txt", "gone/reply.txt")
+  Env.arguments = [name]
+  run_until_stopped("x")
+  expect unsaved_text() == "=== {name}\nx\n"
 }

@@ -224,6 +224,23 @@ fn is_unfilled(tokens: [Token], at: Int) -> Bool {
     and text_of(tokens[at..closing_of(tokens, at)]).is_blank()
 }
 
+// Returns the message as unsaved.txt has it.
+pub fn Model.marked_text(self) -> Text {
+  var text = "", at = 0
+  tokens = in_shown_case(@sheet.tokens)
+  while at < tokens.size {
+    if tokens[at].mark is :letter(char) { text.push_char(char) }
+    if is_unfilled(tokens, at) {
+      text.add("‹{field_at(tokens, at).name}…›")
+      at = closing_of(tokens, at)
+    }
+
+    at += 1
+  }
+
+  text
+}
+
 pub fn has_unfilled(tokens: [Token]) -> Bool {
   any at in 0..tokens.size { is_unfilled(tokens, at) }
 }

@@ -14,6 +14,7 @@ import ./library { Library }
 import ./model { Model, Sheet, Token, closing_of, has_unfilled, snippets, stays_blank }
 import ./required { empty_blanks }
 import ./selection { Selection }
+import ./unsaved { marked_text }
 
 with Fs, Disk, FileInfo, FileControl = FakeDisk.new()
 
@@ -123,6 +124,7 @@ fn Run.compare(self) {
   expect editor.draft.text() == @model.text()
   expect Layout.new(editor.draft, [0], 1000, 80).cells.map(cell => copy cell.text).join("")
     == @model.screen()
+  expect marked_text(editor.draft) == @model.marked_text()
   expect empty_blanks(editor.draft).size == @model.blanks_to_fill()
   expect position_of(editor.selection.anchor, sheet.tokens) == sheet.anchor
   expect position_of(editor.selection.cursor, sheet.tokens) == sheet.cursor

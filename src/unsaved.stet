@@ -1,0 +1,61 @@
+// unsaved.txt, which keeps the messages that the program had no chance to ask about.
+import file_details
+import io
+import ./draft { Draft, Piece, body }
+import ./required { is_filled }
+
+const path: Path = "unsaved.txt"
+
+// How long to wait for other windows that are closing. It leaves time to print the text instead.
+const time_for_turn = 3s
+
+// Adds an entry, unless the file is also one of `others`.
+pub fn keep(name: Str, draft: Draft, others: [Path]) {
+  // A name that can't be followed, as when its disk has gone, mustn't cost the user their text.
+  if others.any(other => would_be_made(other) catch _ { false }) { return }
+
+  // This only makes a missing file, which `append_lines` would let anyone read.
+  file_details.append(path, [], mode: 0o600)
+  if others.any(other => io.is_same_file(path, other) catch _ { false }) { return }
+  io.append_lines(path, "=== {name}\n{marked_text(draft)}\n", wait: time_for_turn)
+}
+
+// Whether making unsaved.txt would make this missing file. Where a link leads to nothing, there are
+// only the last names to go by.
+fn would_be_made(other: Path) -> Bool {
+  if io.stat(path) is not none or io.stat(other) is not none { return false }
+  has_link = io.exists(path) or io.exists(other)
+  if has_link { name_to_make(path) == name_to_make(other) } else { io.is_within(other, path) }
+}
+
+fn name_to_make(missing: Path) -> List<u8>? {
+  if not io.exists(missing) { return missing.name()?.bytes }
+  file_details.link_target(missing).split('/').last().map(name => copy name)
+}
+
+// Some of the message's text, and the mark that's written in its place, if any.
+data Run { text: Text, mark: Text? = none }
+
+// Returns the message, with the name of each required blank that's yet to be filled in its place.
+pub fn marked_text(draft: Draft) -> Text {
+  runs_of(draft, draft.blanks[body].pieces).map(run => copy (run.mark else run.text)).join("")
+}
+
+// A marked blank keeps its text for now, since the case of the letters around it depends on that.
+fn runs_of(draft: Draft, pieces: [Piece]) -> List<Run> {
+  var runs = List<Run>()
+  for piece in pieces {
+    match piece.content {
+      :char(char) => runs.push(Run { text: "{char}" })
+      :blank(id, _) if draft.blanks[id].prompt.is_required and not is_filled(draft, id) =>
+        runs.push(Run { text: draft.text_of([piece]), mark: "‹{draft.blanks[id].prompt.name}…›" })
+      :blank(id, letter_case) => {
+        inner = runs_of(draft, draft.blanks[id].pieces)
+        texts = letter_case.apply_each(inner.map(run => copy run.text))
+        for at, run in inner { runs.push(Run { ..run, text: texts[at] }) }
+      }
+    }
+  }
+
+  runs
+}
