@@ -69,3 +69,5 @@ None.
   that it holds, even other blanks. No other blank is marked.
 - The text is only printed if unsaved.txt can't be written, stays locked for 3 seconds, or is the
   open message or the file of snippets, by any name.
+- If unsaved.txt has anything in it at the start, the status line says so until the first key. The
+  program never removes an entry.

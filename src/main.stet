@@ -64,6 +64,10 @@ fn main() -> u8 {
   }
 
   var app = App.new(options.message.text(), library, opened)
+  if unsaved.has_text() {
+    app.notice = :problem("unsaved.txt holds text that wasn't saved.")
+  }
+
   ending = run_on_screen(edit app, files) catch e {
     Log.line("reply: can't use the terminal: {e}")
     ui.Ending.interrupted

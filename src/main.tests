@@ -4,6 +4,7 @@ import file_details
 import sockets { FakeSignals }
 import system { FakeDisk, FakeEnv, FakeLog, FakeStdin, FakeStdout }
 import unix { FakeStderr, FakeTerminal, SignalKind }
+import extra/tui
 import ./driver {
   escape, list_snippets, new_snippet, quit, save, saved_message, select_all, snippets, undo,
 }
@@ -261,4 +262,30 @@ test "a message that only looks like unsaved.txt is kept, under the name that wa
   Env.arguments = [name]
   run_until_stopped("x")
   expect unsaved_text() == "=== {name}\nx\n"
+}
+
+test "there's no reminder unless unsaved.txt has something in it" {
+  run_as_written()
+  match each(0..3) {
+    0 => {}
+    1 => io.save("unsaved.txt", "")
+    else => io.make_folders("unsaved.txt")
+  }
+
+  run_until_stopped("")
+  expect not Stdout.out.contains(reminder)
+}
+
+test "the reminder stays until the first key" {
+  run_as_written()
+  io.save("unsaved.txt", "x")
+  Terminal.after(500ms, 70, 20)
+  Signals.after(500ms, :winch)
+  keys = each("", escape, "x")
+  run_until_stopped(keys)
+
+  // This plays all that was drawn, up to where the program left the screen.
+  var screen = tui.Pane.new(70, 20, 0)
+  _ = screen.push(Stdout.out.cut_bytes("\x1b[?1049l").0)
+  expect screen.frame(0).text().contains(reminder) == keys.is_empty()
 }

@@ -9,6 +9,12 @@ const path: Path = "unsaved.txt"
 // How long to wait for other windows that are closing. It leaves time to print the text instead.
 const time_for_turn = 3s
 
+// A file that can't be looked at doesn't stop the program from starting.
+pub fn has_text() -> Bool {
+  found = (io.stat(path) catch _ { none }) else return false
+  found.kind is :file and found.size > 0
+}
+
 // Adds an entry, unless the file is also one of `others`.
 pub fn keep(name: Str, draft: Draft, others: [Path]) {
   // A name that can't be followed, as when its disk has gone, mustn't cost the user their text.
