@@ -4,8 +4,11 @@
 import cli
 import io
 import screen_io { ScreenIo }
+import sockets
 import system
+import tasks
 import terminal
+import unix { SignalKind }
 import extra/term_ui as ui
 import ./app { App, Files }
 import ./library { BadLine, Library, add_to_file }
@@ -29,18 +32,32 @@ claim never uses files except [files.read, message_file.save, add_to_file, unsav
 // How long the program has to finish after a signal such as SIGTERM.
 const time_to_stop = 5s
 
-// The mouse is left to the terminal, so that its own way of copying text still works.
+// Whether a signal would end the program at once, since `full_screen` doesn't catch it.
+fn is_abrupt(signal: SignalKind) -> Bool {
+  signal.can_be_received
+    and signal is not :term | :int | :hup | :quit | :winch | :chld | :cont | :tstp
+}
+
 fn run_on_screen(edit app: App, files: Files) -> ui.Ending {
-  (ending, received) = terminal.full_screen(time_to_stop, screen => with ScreenIo = screen.io() {
-    options = ui.Options { uses_mouse: false }
-    ui.run(edit app, options, (edit draft, edit provider) => with ui.View = edit provider {
-      view.show(edit draft, files)
+  ((ending, abrupt), received) = terminal.full_screen(time_to_stop, screen => {
+    sockets.receive_signals(SignalKind.all.filter(is_abrupt), signals => {
+      tasks.race(() => run_view(edit app, files, screen), () => signals.next())
     })
   })
 
   // If a signal stopped the program, it exits by that signal once main has returned.
-  if received is some(signal) { Signals.exit_with_signal(signal) }
+  if (received else abrupt) is some(signal) { Signals.exit_with_signal(signal) }
   ending
+}
+
+// The mouse is left to the terminal, so that its own way of copying text still works.
+fn run_view(edit app: App, files: Files, screen: terminal.Screen) -> ui.Ending {
+  options = ui.Options { uses_mouse: false }
+  with ScreenIo = screen.io() {
+    ui.run(edit app, options, (edit draft, edit provider) => with ui.View = edit provider {
+      view.show(edit draft, files)
+    })
+  }
 }
 
 fn main() -> u8 {

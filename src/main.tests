@@ -180,6 +180,8 @@ table Stop     | signal: SignalKind? {
   terminate    | :term
   interrupt    | :int
   abort        | :quit
+  user_signal  | :usr1
+  cpu_limit    | :xcpu
   end_of_input | none
 }
 
