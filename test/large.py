@@ -1,5 +1,6 @@
 #!/usr/bin/env python3
-# Fills in a snippet at the top of a 1 MB message, with 10,000 snippets loaded, and checks the file.
+# Fills in a snippet at the top of a 1 MB message, with 10,000 snippets loaded, moves all of the
+# message, and checks the file.
 import fcntl, os, pty, select, struct, termios, time
 
 thread = "> An earlier message, quoted at some length, with an accent in café.\n" * 15_000
@@ -26,6 +27,8 @@ def press(keys, expected):
 
 press("", "reply.txt")
 press("\r\x1b[As9999\t", "name…")
+press("\x01\x18", "Copied.")
+press("\x16\x1b[1;5H\t", "Filling in name")
 press("ann" + " lee" * 25 + "\t\x13", "Saved.")
 os.write(terminal, b"\x11")
 try:
