@@ -17,6 +17,11 @@ pub fn has_text() -> Bool {
 
 // Adds an entry, unless the file is also one of `others`.
 pub fn keep(name: Str, draft: Draft, others: [Path]) {
+  // It only ever adds to the end of unsaved.txt.
+  claim never uses files except [files.read, file_details.append, io.append_lines]
+  claim before file_details.append(to, data, _) { to == path and data.is_empty() }
+  claim before io.append_lines(to, _, _, _) { to == path }
+
   // A name that can't be followed, as when its disk has gone, mustn't cost the user their text.
   if others.any(other => would_be_made(other) catch _ { false }) { return }
 
