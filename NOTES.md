@@ -31,15 +31,17 @@ None.
 - Backspace and Delete stop at a blank's edge from inside, and select the blank first from outside.
 - A selection that crosses the edge of a blank takes in that whole copy.
 - Text that's cut or copied from inside a copy is as it was typed, and not in that copy's case.
-- Pasting what was cut is a move, if it goes outside every blank or into the blank that it came from.
-  Each copy in it, at any depth, is a copy of the same blank, and shows what that holds now, even if
-  no other copy was left. Pasting again gives more copies. The cut and the paste are a step each.
+- Pasting what was cut is a move, if it goes outside every blank or into the blank that it came
+  from. Each copy in it, at any depth, is a copy of the same blank, and shows what that holds now,
+  even if no other copy was left. Pasting again gives more copies. The cut and the paste are a step
+  each.
 - Any other paste has no links: in another blank, after Ctrl-C, or after a cut that's undone and not
   redone. It gives what a new snippet would have, so filled blanks are text and empty ones are new.
 - Tab and Shift-Tab visit each blank at its first copy in reading order. If a move has left copies
   both inside a blank and outside it, and I go to a later one myself, they carry on from there.
-- Moved text stays in its passage if one of the passage's blanks goes with it, or if it goes straight
-  back. Tab stops at the end of the passage's last part, and not at the ends of others in between.
+- Moved text stays in its passage if one of the passage's blanks goes with it, or if it goes
+  straight back. Tab stops at the end of the passage's last part, and not at the ends of others in
+  between.
 - Tab never types a tab, and does nothing when there's no blank or passage end ahead.
 - A blank is required unless its snippet marks it as optional. The warning of an empty one doesn't
   stop a save. It asks, and the user may save anyway.
@@ -63,8 +65,8 @@ None.
 - If the program stops with unsaved changes and can't ask, it adds the message to unsaved.txt in the
   working folder, prints it on standard error, and leaves the message's file alone. Any edit since
   the last save counts, even one that was undone. Choosing not to save adds nothing.
-- An entry is a line with `=== ` and the message's name as I gave it, the text with LF endings, and a
-  line break. It begins on a new line. A new unsaved.txt can be read only by its owner.
+- An entry is a line with `=== ` and the message's name as I gave it, the text with LF endings, and
+  a line break. It begins on a new line. A new unsaved.txt can be read only by its owner.
 - In an entry, each copy of a required blank that's yet to be filled is `‹name…›`, in place of all
   that it holds, even other blanks. No other blank is marked.
 - The text is only printed if unsaved.txt can't be written, stays locked for 3 seconds, or is the

@@ -152,7 +152,7 @@ test "closing the terminal adds the message to unsaved.txt" {
   expect unsaved_text() == "=== reply.txt\nDear Ann,\nRe ANN, by post.\n"
 }
 
-test "the next run says that there's unsaved text, and adds its own with the empty blanks marked" {
+test "the next run tells of the unsaved text, and adds its own with the empty blanks marked" {
   run_as_written()
   io.save("snippets.txt", greeting)
   earlier = "=== reply.txt\nDear Ann,\nRe ANN, by post.\n"
@@ -185,7 +185,7 @@ table Stop     | signal: SignalKind? {
   end_of_input | none
 }
 
-test "however the program is stopped, all that was typed is in the message's file or in a new entry" (
+test "however the program is stopped, all that was typed is saved or in a new entry" (
   deeds: List<Deed>,
   earlier: List<Scrap>,
   stop: Stop,
@@ -236,7 +236,7 @@ test "if unsaved.txt stays locked, the text is printed before the program is kil
   expect Stderr.bytes.contains("Half a reply") and Clock.monotonic() - started < 2s + time_to_stop
 }
 
-test "if unsaved.txt is the message or the file of snippets, by any name, the text is only printed" {
+test "if unsaved.txt is the message or the snippets, by any name, the text is only printed" {
   run_as_written()
   contents: Text? = each(none, "# A note\n")
   if contents is some(text) { io.save("unsaved.txt", text) }

@@ -132,6 +132,7 @@ fn blank_stops(draft: Draft, outer: BlankId, path: [Size]) -> List<Span> {
       any earlier in 0..index { copy_at(draft, outer, earlier) == id }
     }
 
+    // All that's been found is a stop, and below, no stop so far has been missed.
     invariant every stop in stops {
       path.is_prefix_of(stop.path) and is_whole_stop(draft, outer, stop, path.size)
     }
