@@ -1,6 +1,7 @@
 // These tests run the real main on a fake terminal. Time is simulated, so waiting takes no time.
 // Most call `run_as_written`, since the program would rightly keep running if their keys were lost.
 import file_details
+import sim
 import sockets { FakeSignals }
 import system { FakeDisk, FakeEnv, FakeLog, FakeStdin, FakeStdout }
 import unix { FakeStderr, FakeTerminal, SignalKind }
@@ -191,6 +192,7 @@ test "however the program is stopped, all that was typed is saved or in a new en
   stop: Stop,
 ) {
   run_as_written()
+  sim.set_max_delay(0ms)  // So every save is over before the signal. The next test has that race.
   var contents = earlier.map(scrap => scrap.text).join("")
   io.save("unsaved.txt", contents)
   io.save("reply.txt", "Old")
@@ -211,6 +213,16 @@ test "however the program is stopped, all that was typed is saved or in a new en
   }
 
   expect unsaved_text() == contents and saved_message() == saved
+}
+
+test "a signal in the middle of a save loses nothing" {
+  run_as_written()
+  io.save("reply.txt", "Old")
+  Stdin.after(1s, "x{save}")
+  Signals.after(1s + 1ms * each(1..40), :hup)
+  _ = main()
+  expect saved_message() == "xOld"
+    or (saved_message() == "Old" and unsaved_text() == "=== reply.txt\nxOld\n")
 }
 
 test "a new unsaved.txt is private, and a saved message is as it was" {
