@@ -7,14 +7,18 @@ None.
 1. Linked blanks agree after every keystroke, every move and every undo.
 2. Finishing an inner snippet takes me to the next blank of the outer one.
 3. A trigger inside a longer word never expands.
-4. Nothing is saved with a required blank empty until I've been warned.
+4. Nothing is saved with a required blank empty until I've been warned. I'm warned of every empty
+   required blank that shows, and of no other.
 5. Undo puts back exactly what was there.
-6. The saved message is the text that I see, with no marks of its blanks.
+6. The saved message is the text that I see, with no marks of its blanks or sections.
 7. Any selection can become a snippet that gives that text back, and adding one harms no other.
 8. A save doesn't replace what someone else wrote until I've been asked.
 9. Cutting any selection and pasting it straight back leaves the message as it was: its text, links,
    choices and Tab's stops.
 10. Keeping unsaved text never changes my message's file or an earlier entry.
+11. After every keystroke and every undo, each section shows just the wording that its blank calls
+    for, even if no copy of that blank is left showing.
+12. Hidden wording never leaves the editor, and comes back as I left it.
 
 ## Other rules that a user would notice
 - A trigger expands at the Tab, Space or Enter that ends it, and not at its last letter.
@@ -37,11 +41,29 @@ None.
   each.
 - Any other paste has no links: in another blank, after Ctrl-C, or after a cut that's undone and not
   redone. It gives what a new snippet would have, so filled blanks are text and empty ones are new.
-- Tab and Shift-Tab visit each blank at its first copy in reading order. If a move has left copies
-  both inside a blank and outside it, and I go to a later one myself, they carry on from there.
-- Moved text stays in its passage if one of the passage's blanks goes with it, or if it goes
-  straight back. Tab stops at the end of the passage's last part, and not at the ends of others in
-  between.
+- Tab and Shift-Tab visit each blank at its first copy that shows, in reading order. If a move has
+  left copies both inside a blank and outside it, and I go to a later one myself, they carry on from
+  there.
+- Moved text stays in its passage if one of the passage's blanks goes with it, even a hidden one, or
+  if it goes straight back. Tab stops at the end of the passage's last part that shows, and not at
+  the ends of others in between.
+- The cursor, selecting, erasing and triggers treat a section's edges as they do a blank's. But it
+  isn't a blank: Tab never stops on it, and text that's moved into or out of it keeps its links just
+  as it would beside it.
+- Hidden wording isn't read as part of a word, and doesn't fill a blank. A blank with only hidden
+  copies isn't visited or counted.
+- If an edit hides the copy that I'm in, I carry on at the same place in that blank's first copy
+  that shows. Where I'm in several blanks, that's the outermost hidden one that has such a copy. If
+  there's none, the cursor goes just after the section.
+- If a cut sends the cursor to just after a section, pasting there before any other edit puts the
+  text back where it was cut from, which keeps rule 9.
+- A section that's moved takes both of its wordings along, and still follows its blank. Each paste
+  gives a section with wordings of its own. In a paste with no links, and in a new snippet, it's
+  just the wording that it showed.
+- A section's mark is alone on its line only if nothing else is there, not even a space. One on a
+  snippet's last line has no line break to take.
+- A section's value is checked against its blank's choices ignoring case and spaces at either end.
+  A single default isn't a choice.
 - Tab never types a tab, and does nothing when there's no blank or passage end ahead.
 - A blank is required unless its snippet marks it as optional. The warning of an empty one doesn't
   stop a save. It asks, and the user may save anyway.
@@ -52,7 +74,8 @@ None.
   Ctrl-Z does nothing.
 - In a new snippet, filled blanks become plain text in the case that it's shown in. Empty ones stay
   blanks without their choices, even inside a filled one. Two that only shared a name become `name`
-  and `name 2`. Typed braces are plain text, unless the box to turn them into blanks is ticked.
+  and `name 2`. Typed braces, and the marks of sections among them, are plain text unless the box to
+  turn them into blanks is ticked.
 - A new snippet can't reuse a trigger, or be added while the file of snippets is the open message. If
   that file is new and has two different paths, the snippet is added, and saving then asks.
 - The file of snippets is read at the start, and again when one is added. A mistake in it stops the
