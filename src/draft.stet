@@ -73,6 +73,7 @@ pub fn Draft.add_passage(edit self, template: Template) -> List<Piece> {
         id = ids.get(mention.name) else panic("each mention has a prompt")
         pieces.push(Piece { content: :blank(id, mention.letter_case) })
       }
+      :mark(_) => {}
     }
   }
 

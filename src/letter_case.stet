@@ -12,6 +12,9 @@ pub fn is_word_char(char: Char) -> Bool {
 
 pub fn has_word_char(text: Str) -> Bool { text.chars.any(char => is_word_char(char)) }
 
+// The form in which a section compares values, which ignores case and spaces at either end.
+pub fn comparable(text: Str) -> Text { unicode.fold_full(unicode.trim(text)) }
+
 pub spec fn encoded(chars: [Char]) -> [u8] { chars.flat_map(char => "{char}") }
 
 pub fn text_from(chars: [Char]) -> Text {

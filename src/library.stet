@@ -5,7 +5,8 @@
 import io
 import unicode
 import ./letter_case { has_word_char }
-import ./template { Mistake, Template }
+import ./outline
+import ./template { Mistake, Template, is_lone_mark }
 
 const heading_mark = "==="
 
@@ -143,11 +144,21 @@ fn read_body(lines: [Str], from: Size, to: Size) -> Template {
   while first < end and lines[first].is_blank() { first += 1 }
   while first < end and lines[end - 1].is_blank() { end -= 1 }
 
+  var part_counts = List<Size>()  // How many parts there are by the end of each line.
   for at in first..end {
-    if at > first { template.add_text("\n") }
-    template.read_line(lines[at]) catch mistake {
+    {
+      template.read_line(lines[at])
+      if at + 1 < end and not is_lone_mark(lines[at]) { template.add_text("\n") }
+    } catch mistake {
       fail BadLine { number: at + 1, problem: :in_template(mistake) }
     }
+
+    part_counts.push(template.parts.size)
+  }
+
+  outline.check(template) catch bad_mark {
+    at = first + part_counts.partition_point(count => count <= bad_mark.part)
+    fail BadLine { number: at + 1, problem: :in_template(bad_mark.mistake) }
   }
 
   template

@@ -92,6 +92,20 @@ test "a mistake in the snippets is reported with its line" {
   expect main() == 1 and has_logged("can't read the snippets: line 2: a \{ isn't closed")
 }
 
+test "a mistake in a section stops the program from starting" {
+  run_as_written()
+  line = each(
+    `{a?}{#if a}x`,
+    `{a?}x{#end}`,
+    `{a?}{#if a}x{#else}y{#else}z{#end}`,
+    `{a=x|y}{#if a=z}x{#end}`,
+    `{#if a}{a?}{#end}`,
+  )
+
+  io.save("snippets.txt", "=== x\n{line}\n")
+  expect main() == 1 and has_logged("can't read the snippets: line 2: ")
+}
+
 test "a snippet isn't added to the file that's being edited" {
   run_as_written()
   Env.arguments = ["snippets.txt"]

@@ -1,6 +1,10 @@
 // The text of a snippet, in which braces mark the blanks:
 //
 //     Dear {name}, thanks for your {contact=e-mail|letter}. {extra?} Ref: {name:upper}
+//
+// They also mark sections, whose wording depends on a blank:
+//
+//     {#if contact=letter}I've written back.{#else}I've replied.{#end}
 import unicode
 import ./letter_case { LetterCase, is_word_char }
 
@@ -12,14 +16,29 @@ pub data Mention {
   values: List<Text> = [],  // One is a default, and several are choices.
 }
 
-pub type Part = text(Text) | mention(Mention)
+// One `{#if …}`. With no values, it asks whether the blank holds anything visible.
+pub data Condition { name: Text, values: List<Text> = [] }
+
+pub type Mark = if_mark(Condition) | else_mark | end_mark
+
+pub type Part = text(Text) | mention(Mention) | mark(Mark)
 
 // What a snippet's mentions say about one blank.
 pub data Prompt { name: Text, is_required: Bool, values: List<Text> }
 
 pub data Template { parts: List<Part> }
 
-pub type Mistake = unclosed | bad_name(Text) | bad_case(Text) | two_defaults(Text)
+pub type Mistake =
+  | unclosed
+  | bad_name(Text)
+  | bad_case(Text)
+  | two_defaults(Text)
+  | no_end
+  | stray_else
+  | stray_end
+  | second_else
+  | not_a_choice(name: Text, value: Text)
+  | no_copy(Text)
 
 pub fn Mistake.message(self) -> Text {
   match self {
@@ -27,6 +46,12 @@ pub fn Mistake.message(self) -> Text {
     :bad_name(name) => "\"{name}\" can't be the name of a blank (write \{\{ for a plain brace)"
     :bad_case(word) => "\"{word}\" isn't upper, lower, title or capital"
     :two_defaults(name) => "\"{name}\" is given two different defaults"
+    :no_end => `an {#if} has no {#end}`
+    :stray_else => `an {#else} has no {#if}`
+    :stray_end => `an {#end} has no {#if}`
+    :second_else => `an {#if} has a second {#else}`
+    :not_a_choice(name, value) => "\"{value}\" isn't one of the choices of \"{name}\""
+    :no_copy(name) => "\"{name}\" needs a copy beside its \{#if}, or further out"
   }
 }
 
@@ -65,8 +90,12 @@ pub fn Template.read_line(edit self, line: Str) {
       (source, some(after)) = inside.cut('}') else fail Mistake.unclosed
       if source.has('{') { fail Mistake.unclosed }
 
-      // An empty pair of braces stands for nothing.
-      if not source.is_empty() { @add_mention(read_mention(source)) }
+      if read_mark(source) is some(mark) {
+        @parts.push(:mark(mark))
+      } else if not source.is_empty() {  // An empty pair of braces stands for nothing.
+        @add_mention(read_mention(source))
+      }
+
       rest = after
     }
   }
@@ -89,25 +118,47 @@ fn disagrees(part: Part, mention: Mention) -> Bool {
 fn read_mention(source: Str) -> Mention {
   (head, values) = source.cut('=')
   (marked_name, case_word) = head.cut(':')
-  name = unicode.trim(marked_name.trim().trim_suffix("?"))
-  if name.is_empty() or not name.chars.all(char => is_word_char(char) or char is ' ' | '_' | '-') {
-    fail Mistake.bad_name(name)
-  }
-
+  name = read_name(marked_name.trim().trim_suffix("?"))
   word = case_word?.trim() else "as_typed"
-
-  // A repeated choice would stop the arrow keys from getting past it.
-  var distinct_values = List<Text>()
-  if values is some(list) {
-    for value in list.split('|') { distinct_values.push_unique(value) }
-  }
-
   Mention {
     name,
     is_optional: marked_name.trim().ends_with("?"),
     letter_case: LetterCase.from_name(word) else fail Mistake.bad_case(word),
-    values: distinct_values,
+    values: read_values(values),
   }
+}
+
+fn read_name(source: Str) -> Text {
+  name = unicode.trim(source)
+  if name.is_empty() or not name.chars.all(char => is_word_char(char) or char is ' ' | '_' | '-') {
+    fail Mistake.bad_name(name)
+  }
+
+  name
+}
+
+// A repeated choice would stop the arrow keys from getting past it.
+fn read_values(source: Str?) -> List<Text> {
+  var values = List<Text>()
+  if source is some(list) {
+    for value in list.split('|') { values.push_unique(value) }
+  }
+
+  values
+}
+
+// Reads `#if name`, `#if name=one|two`, `#else` or `#end`.
+fn read_mark(source: Str) -> Mark? {
+  if source.trim() == "#else" { return :else_mark }
+  if source.trim() == "#end" { return :end_mark }
+  (name, values) = (try source.trim_start().strip_prefix("#if ")).cut('=')
+  :if_mark(Condition { name: read_name(name), values: read_values(values) })
+}
+
+// Whether a line is one of a section's marks and nothing else.
+pub fn is_lone_mark(line: Str) -> Bool {
+  source = line.strip_prefix("\{")?.strip_suffix("}") else return false
+  not source.has('}') and read_mark(source) is not none
 }
 
 // Reads the braces in its plain text as blanks.
@@ -120,6 +171,7 @@ pub fn Template.with_braces_read(self) -> Template {
         template.read_line(line)
       }
       :mention(mention) => template.add_mention(mention)
+      :mark(_) => template.parts.push(part)
     }
   }
 
@@ -133,6 +185,9 @@ pub fn Template.source(self) -> Text {
     source.add(match part {
       :text(text) => text.replace("\{", "\{\{").replace("}", "}}")
       :mention(mention) => mention.source()
+      :mark(:if_mark(condition)) => "\{#if {condition.name}{source_of_values(condition.values)}}"
+      :mark(:else_mark) => `{#else}`
+      :mark(:end_mark) => `{#end}`
     })
   }
 
@@ -143,8 +198,11 @@ fn Mention.source(self) -> Text {
   var inside = copy @name
   if @is_optional { inside.add("?") }
   if @letter_case is not :as_typed { inside.add(":{@letter_case.name}") }
-  if not @values.is_empty() { inside.add("={@values.join("|")}") }
-  "\{{inside}}"
+  "\{{inside}{source_of_values(@values)}}"
+}
+
+fn source_of_values(values: [Text]) -> Text {
+  if values.is_empty() { "" } else { "={values.join("|")}" }
 }
 
 pub fn Template.has_plain_braces(self) -> Bool {

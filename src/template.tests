@@ -49,3 +49,24 @@ test "a template is written as it's read" {
   line = `{{a}} {{{b?:upper=x|y}}} {b}`
   expect read(line).source() == line
 }
+
+test "braces mark sections too" {
+  line = `{#if first name}a{#else}{#if b=x| y}{#end}{#end}{{#end}}`
+  expect read(line).parts == [
+    :mark(:if_mark(Condition { name: "first name" })),
+    :text("a"),
+    :mark(:else_mark),
+    :mark(:if_mark(Condition { name: "b", values: ["x", " y"] })),
+    :mark(:end_mark),
+    :mark(:end_mark),
+    :text(`{#end}`),
+  ]
+
+  expect read(line).source() == line
+}
+
+test "a mark that's misspelled is refused" {
+  expect read(
+    each(`{#if}`, `{#if }`, `{#ifa}`, `{#if a?}`, `{#else a}`, `{#endif}`)
+  ) fails Mistake.bad_name(_)
+}
