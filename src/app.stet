@@ -89,7 +89,7 @@ pub fn App.save(edit self, files: Files, after: AfterSave) {
 
   // What's written is the message, and saving doesn't change it.
   claim before message_file.save(path, text, format, _) {
-    path == files.message and text == message((old @editor.draft).blanks) and format == old @format
+    path == files.message and text == message(old @editor.draft) and format == old @format
   }
 
   claim identical(@editor, old @editor)

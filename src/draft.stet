@@ -3,8 +3,11 @@
 // A blank's text is stored once, and the message holds only references to it. So its copies can't
 // disagree, and there's nothing to bring up to date after an edit or an undo. A blank holds pieces
 // just as the message does, which is how one snippet opens inside another.
-import ./letter_case { LetterCase, encoded, text_from }
-import ./template { Prompt, Template }
+//
+// A section isn't a blank. Its marks and both of its wordings lie among the pieces around it, and
+// each piece says which wording it's in. So hiding a wording changes no piece.
+import ./letter_case { LetterCase, comparable, encoded, is_visible, text_from }
+import ./template { Part, Prompt, Template }
 
 // A position in `Draft.blanks`.
 pub type BlankId = Size
@@ -12,13 +15,28 @@ pub type BlankId = Size
 // The message itself is stored as the first blank.
 pub const body: BlankId = 0
 
-pub type Content = char(Char) | blank(BlankId, LetterCase)
+// A position in `Draft.wordings`. This and a passage's id are narrow to keep a Piece small, since
+// each key copies every piece.
+pub type WordingId = u32
+pub type PassageId = u32
+
+// A section is an `opening` and its first wording, another `opening` and its second, and then a
+// `closing`. An `opening` is in the wording that it begins, and a `closing` is outside both. So a
+// gap is always in the same wording as the piece before it.
+pub type Content = char(Char) | blank(BlankId, LetterCase) | opening | closing
 
 // `passage` marks the pieces that one snippet made, by the id of its first blank. It's none for
-// what the user typed, and for a snippet with no blanks.
-pub data Piece { content: Content, passage: BlankId? = none }
+// what the user typed, and for a snippet with no blanks. `wording` is the innermost that the piece
+// is in, among those in its own blank.
+pub data Piece { content: Content, passage: PassageId? = none, wording: WordingId? = none }
 
 pub data Blank { prompt: Prompt, pieces: List<Piece> }
+
+// Where a piece or a section is.
+pub data Home { blank: BlankId, wording: WordingId? = none }
+
+// One of the two wordings of a section, which follows the blank `subject`.
+pub data Wording { home: Home, subject: BlankId, values: List<Text>, is_else: Bool = false }
 
 // A gap between two pieces, as the way to it from the body. [4] is before the body's fifth piece,
 // and [4, 0] is at the start of the blank that this piece shows. Places sort in reading order.
@@ -27,11 +45,37 @@ pub type Place = List<Size>
 // Replaces a run of one blank's pieces. Every edit is one of these.
 pub data Splice { blank: BlankId, start: Size, end: Size, pieces: List<Piece> }
 
-// Blanks are never removed, since an undo may bring their copies back.
-pub type Draft { pub readonly blanks: List<Blank> }
+// Blanks and wordings are never removed, since an undo may bring them back.
+pub type Draft {
+  pub readonly blanks: List<Blank>,
+  pub readonly wordings: List<Wording> = [],
+  pub readonly showing: List<Bool> = [],  // Whether each wording shows.
+}
   claim @blanks.size > 0
   // Every copy is of a blank that exists, and no blank is ever inside itself.
   claim every id, blank in @blanks { are_newer(blank.pieces, id, @blanks.size) }
+
+  // Each section shows just the wording that its blank calls for.
+  claim @showing.size == @wordings.size
+  claim every id, wording in @wordings { @showing[id] == is_called_for(@blanks, @showing, wording) }
+
+pub spec fn is_showing(showing: [Bool], wording: WordingId?) -> Bool {
+  id = wording else return true
+  showing.get(id) == true
+}
+
+// A wording inside another is hidden with it.
+pub spec fn is_called_for(blanks: [Blank], showing: [Bool], wording: Wording) -> Bool {
+  subject = blanks.get(wording.subject) else return false
+  chars = shown(blanks, showing, wording.subject, subject.pieces)
+  is_met = if wording.values.is_empty() {
+    any char in chars { is_visible(char) }
+  } else {
+    any value in wording.values { comparable(value) == comparable(text_from(chars)) }
+  }
+
+  is_showing(showing, wording.home.wording) and is_met != wording.is_else
+}
 
 fn are_newer(pieces: [Piece], id: BlankId, blank_count: Size) -> Bool {
   pieces.all(piece => if piece.content is :blank(inner, _) {
@@ -41,11 +85,11 @@ fn are_newer(pieces: [Piece], id: BlankId, blank_count: Size) -> Bool {
   })
 }
 
-pub fn pieces_of(text: Str) -> List<Piece> {
+pub fn pieces_of(text: Str, wording: WordingId? = none) -> List<Piece> {
   claim result.size == text.char_list().size
   claim every at, piece in result { piece.content == :char(text.char_list()[at]) }
 
-  text.char_list().map(char => Piece { content: :char(char) })
+  text.char_list().map(char => Piece { content: :char(char), wording })
 }
 
 pub fn Draft.new(text: Str) -> Draft {
@@ -60,27 +104,109 @@ pub fn Draft.add_blank(edit self, take prompt: Prompt) -> BlankId {
   @blanks.size - 1
 }
 
-// Makes a template's blanks, and returns the pieces of a passage that shows them.
-pub fn Draft.add_passage(edit self, template: Template) -> List<Piece> {
-  claim (old @blanks).is_prefix_of(@blanks)
+// Makes a template's blanks and wordings, and returns the pieces of a passage that shows them.
+pub fn Draft.add_passage(edit self, template: Template, home: Home) -> List<Piece> {
+  claim (old @blanks).is_prefix_of(@blanks) and (old @wordings).is_prefix_of(@wordings)
 
-  var ids = Map<Text, BlankId>(), pieces = List<Piece>()
+  var ids = Map<Text, BlankId>()
   for name, prompt in template.prompts() { ids[name] = @add_blank(prompt) }
-  for part in template.parts {
-    match part {
-      :text(text) => pieces.append(pieces_of(text))
-      :mention(mention) => {
-        id = ids.get(mention.name) else panic("each mention has a prompt")
-        pieces.push(Piece { content: :blank(id, mention.letter_case) })
-      }
-      :mark(_) => {}
+
+  var passage = Passage { home, first_wording: @wordings.size }
+  for part in template.parts { passage.add(part, ids) }
+  @add_wordings(passage.wordings)
+
+  id = ids.values().first().map(first => PassageId(first))
+  for edit piece in passage.pieces { piece.passage = id }
+  passage.pieces
+}
+
+// A passage that's being made. Its next piece goes in `home`, and its wordings will have the ids
+// from `first_wording` on.
+type Passage {
+  home: Home,
+  first_wording: Size,
+  pieces: List<Piece> = [],
+  wordings: List<Wording> = [],
+}
+
+fn Passage.add(edit self, part: Part, ids: Map<Text, BlankId>) {
+  match part {
+    :text(text) => @pieces.append(pieces_of(text, @home.wording))
+    :mention(mention) => {
+      id = ids.get(mention.name) else panic("each mention has a prompt")
+      @push(:blank(id, mention.letter_case))
+    }
+    :mark(:if_mark(condition)) => {
+      subject = ids.get(condition.name) else panic("each section's blank is mentioned")
+      @open(Wording { home: @home, subject, values: condition.values })
+    }
+    :mark(:else_mark) => @open(Wording { ..@current_wording(), is_else: true })
+    :mark(:end_mark) => {
+      if not @current_wording().is_else { @add(:mark(:else_mark), ids) }
+      @home = @current_wording().home
+      @push(:closing)
     }
   }
-
-  passage = ids.values().first()
-  for edit piece in pieces { piece.passage = passage }
-  pieces
 }
+
+fn Passage.push(edit self, content: Content) {
+  @pieces.push(Piece { content, wording: @home.wording })
+}
+
+fn Passage.open(edit self, take wording: Wording) {
+  @home.wording = WordingId(@first_wording + @wordings.size)
+  @wordings.push(wording)
+  @push(:opening)
+}
+
+fn Passage.current_wording(self) -> read Wording {
+  @wordings[(@home.wording else panic("a section is open")) - @first_wording]
+}
+
+// They aren't in the message until a splice puts their pieces there.
+fn Draft.add_wordings(edit self, wordings: [Wording]) {
+  @wordings.extend(wordings)
+  @showing.grow_by(wordings.size, false)
+  settle(@blanks, @wordings, edit @showing)
+}
+
+// Shows the wordings that are called for. That may change what a blank holds, and so what its own
+// sections call for. It comes to an end, since no section is inside the blank that it follows.
+fn settle(blanks: [Blank], wordings: [Wording], edit showing: List<Bool>) {
+  loop {
+    before = copy showing
+    var answers = Map<BlankId, Answer>()
+    for id, wording in wordings {
+      answer = answers.get_or_insert_by(wording.subject, () => {
+        Answer.of(chars_in(blanks, before, blanks[wording.subject].pieces))
+      })
+
+      showing[id] =
+        shows(showing, wording.home.wording) and answer.meets(wording.values) != wording.is_else
+    }
+
+    if showing == before { return }
+  }
+}
+
+// What a blank holds, as its sections see it.
+data Answer { has_ink: Bool, text: Text }
+
+fn Answer.of(chars: [Char]) -> Answer {
+  Answer { has_ink: chars.any(is_visible), text: comparable(text_from(chars)) }
+}
+
+fn Answer.meets(self, values: [Text]) -> Bool {
+  if values.is_empty() { @has_ink } else { values.any(value => comparable(value) == @text) }
+}
+
+fn shows(showing: [Bool], wording: WordingId?) -> Bool {
+  id = wording else return true
+  showing[id]
+}
+
+// Whether a piece shows wherever its blank does.
+pub fn Draft.shows(self, piece: Piece) -> Bool { shows(@showing, piece.wording) }
 
 pub fn Draft.can_apply(self, splice: Splice) -> Bool {
   splice.blank < @blanks.size
@@ -105,7 +231,7 @@ pub spec fn is_spliced(before: [Blank], splice: Splice, after: [Blank]) -> Bool 
 // Returns the splice that undoes this one.
 pub fn Draft.apply(edit self, take splice: Splice) -> Splice {
   require @can_apply(splice)
-  claim is_spliced(old @blanks, old splice, @blanks)
+  claim is_spliced(old @blanks, old splice, @blanks) and @wordings == old @wordings
 
   // Applying the result is allowed, and puts every blank back exactly.
   claim @can_apply(result) and is_spliced(@blanks, result, old @blanks)
@@ -114,6 +240,9 @@ pub fn Draft.apply(edit self, take splice: Splice) -> Splice {
   removed = copy @blanks[blank].pieces[start..end]
   new_end = start + pieces.size
   @blanks[blank].pieces.replace_range(start, end, pieces)
+
+  // No section follows the body.
+  if blank != body { settle(@blanks, @wordings, edit @showing) }
   Splice { blank, start, end: new_end, pieces: removed }
 }
 
@@ -150,43 +279,60 @@ pub fn Draft.blank_around(self, place: [Size]) -> BlankId {
   id
 }
 
+pub fn Draft.home_of(self, place: [Size]) -> Home {
+  blank = @blank_around(place)
+  Home { blank, wording: wording_at(@blanks[blank].pieces, place[place.size - 1]) }
+}
+
+// Returns the wording that the gap before a piece is in.
+pub fn wording_at(pieces: [Piece], gap: Size) -> WordingId? { pieces[..gap].last()?.wording }
+
 // What some pieces of the blank `outer` show. Each copy shows all that its blank holds, in the
 // copy's own case. So linked copies agree in every draft, whatever edits and undos led to it.
-pub spec fn shown(blanks: [Blank], outer: Int, pieces: [Piece]) -> [Char] {
+// Hidden wording shows nothing.
+pub spec fn shown(blanks: [Blank], showing: [Bool], outer: Int, pieces: [Piece]) -> [Char] {
   decreases (max(blanks.size - outer, 0), pieces.size)
 
   last = pieces.last() else return []
-  shown(blanks, outer, pieces[..pieces.size - 1]) + match last.content {
+  before = shown(blanks, showing, outer, pieces[..pieces.size - 1])
+  if not is_showing(showing, last.wording) { return before }
+  before + match last.content {
     :char(char) => [char]
     :blank(id, letter_case) if outer < id < blanks.size =>
-      letter_case.shown(shown(blanks, id, blanks[id].pieces))
-    :blank(_, _) => []
+      letter_case.shown(shown(blanks, showing, id, blanks[id].pieces))
+    :blank(_, _) | :opening | :closing => []
   }
 }
 
-pub spec fn message(blanks: [Blank]) -> [u8] {
-  first = blanks.first() else return []
-  encoded(shown(blanks, body, first.pieces))
+pub spec fn message(draft: Draft) -> [u8] {
+  first = draft.blanks.first() else return []
+  encoded(shown(draft.blanks, draft.showing, body, first.pieces))
 }
 
 pub fn Draft.text(self) -> Text {
-  claim result == message(@blanks)
+  claim result == message(self)
 
   @text_of(@blanks[body].pieces)
 }
 
 pub fn Draft.text_of(self, pieces: [Piece]) -> Text { text_from(@chars_of(pieces)) }
 
-pub fn Draft.chars_of(self, pieces: [Piece]) -> List<Char> {
-  claim every outer in 0..@blanks.size {
-    if are_newer(pieces, outer, @blanks.size) { result == shown(@blanks, outer, pieces) }
+pub fn Draft.chars_of(self, pieces: [Piece]) -> List<Char> { chars_in(@blanks, @showing, pieces) }
+
+fn chars_in(blanks: [Blank], showing: [Bool], pieces: [Piece]) -> List<Char> {
+  proved require every id, blank in blanks { are_newer(blank.pieces, id, blanks.size) }
+  claim every outer in 0..blanks.size {
+    if are_newer(pieces, outer, blanks.size) { result == shown(blanks, showing, outer, pieces) }
   }
 
   var chars = List<Char>()
   for piece in pieces {
+    if not shows(showing, piece.wording) { continue }
     match piece.content {
       :char(char) => chars.push(char)
-      :blank(id, letter_case) => chars.append(letter_case.apply(@chars_of(@blanks[id].pieces)))
+      :blank(id, letter_case) =>
+        chars.append(letter_case.apply(chars_in(blanks, showing, blanks[id].pieces)))
+      :opening | :closing => {}
     }
   }
 

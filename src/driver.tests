@@ -3,6 +3,7 @@ import io
 import extra/term_ui as ui
 import extra/tui { Frame }
 import ./app { App, Files }
+import ./layout { Layout }
 import ./library { Library }
 import ./view
 
@@ -70,6 +71,11 @@ pub fn Driver.press(edit self, keys: Str) {
 pub fn Driver.shows(edit self, text: Str) -> Bool { @frame().text().contains(text) }
 
 pub fn Driver.text(self) -> Text { @app.editor.draft.text() }
+
+// Returns the whole message as it's drawn, with its marks.
+pub fn Driver.drawn(self) -> Text {
+  Layout.new(@app.editor.draft, [0], 1000, 80).cells.map(cell => copy cell.text).join("")
+}
 
 pub fn Driver.selected(self) -> Text { @app.editor.selected_text() }
 

@@ -2,8 +2,8 @@
 part proofs/editor
 
 import ./draft {
-  Blank, Draft, Piece, Place, Splice, blank_along, body, copy_at, is_spliced, message, pieces_of,
-  shown,
+  Blank, Draft, Home, Piece, Place, Splice, blank_along, body, copy_at, is_spliced, message,
+  pieces_of, shown,
 }
 import ./excerpt
 import ./layout { Layout }
@@ -73,8 +73,10 @@ pub type Editor {
     @edit_count > old @edit_count or (@edit_count == old @edit_count and @draft == old @draft)
   }
 
-// Blanks are never removed, so a draft that has come back may have more of them, which don't show.
-spec fn is_back(earlier: Draft, draft: Draft) -> Bool { earlier.blanks.is_prefix_of(draft.blanks) }
+// A draft that has come back may have more blanks and wordings, which aren't in the message.
+spec fn is_back(earlier: Draft, draft: Draft) -> Bool {
+  earlier.blanks.is_prefix_of(draft.blanks) and earlier.wordings.is_prefix_of(draft.wordings)
+}
 
 pub fn Editor.new(text: Str) -> Editor { Editor { draft: Draft.new(text) } }
 
@@ -90,6 +92,13 @@ pub fn Editor.current_blank(self) -> read Blank {
 pub fn Editor.selected_pieces(self) -> [Piece] {
   span = @selection.span()
   @current_blank().pieces[span.start..span.end]
+}
+
+fn Editor.home_of(self, span: Span) -> Home { @draft.home_of(span.first_place()) }
+
+// Returns the pieces for some text that's to take the selection's place.
+fn Editor.pieces_for(self, text: Str) -> List<Piece> {
+  pieces_of(text, @home_of(@selection.span()).wording)
 }
 
 pub fn Editor.selected_text(self) -> Text { @draft.text_of(@selected_pieces()) }
@@ -135,7 +144,7 @@ pub fn Editor.move(edit self, motion: Motion, is_selecting: Bool, page: Page) {
 // Puts the text in place of the selection, as one step for undo.
 pub fn Editor.insert(edit self, text: Str) {
   if text.is_empty() and @selection.is_empty() { return }
-  @replace(@selection.span(), pieces_of(text))
+  @replace(@selection.span(), @pieces_for(text))
 }
 
 pub fn Editor.copy_selection(edit self) {
@@ -162,7 +171,7 @@ pub fn Editor.paste(edit self) {
   span = @selection.span()
   if @pieces_moved_to(span) is some(moved) { return @replace(span, moved) }
   if @clipboard.template.parts.is_empty() { return }
-  pieces = @draft.add_passage(@clipboard.template)
+  pieces = @draft.add_passage(@clipboard.template, @home_of(span))
   @replace(span, pieces)
 }
 
@@ -185,7 +194,7 @@ fn leaving_passages(pieces: [Piece]) -> List<Piece> {
   pieces.map(piece => if kept.has(piece.passage) {
     piece
   } else {
-    Piece { content: piece.content }
+    Piece { ..piece, passage: none }
   })
 }
 
@@ -197,7 +206,7 @@ pub fn Editor.type_char(edit self, char: Char) {
   continues_word = @last_action is :typed
     and @current_blank().pieces[span.start - 1].content is :char(previous)
     and not previous.is_space()
-  @replace(span, pieces_of("{char}"))
+  @replace(span, @pieces_for("{char}"))
   if continues_word { @join_last_steps() }
   @last_action = :typed
 }
@@ -300,7 +309,7 @@ fn Editor.span_before(self, size: Size) -> Span {
 
 // Puts a passage in place of the span, and selects its first blank.
 fn Editor.expand(edit self, span: Span, template: Template) {
-  pieces = @draft.add_passage(template)
+  pieces = @draft.add_passage(template, @home_of(span))
   at = pieces.find_where(piece => piece.content is :blank(_, _)) else return @replace(span, pieces)
   :blank(id, _) = pieces[at].content else panic("it was found as a blank")
   first_blank = Span.of_blank(@draft, id, span.path + [span.start + at])
@@ -350,7 +359,7 @@ fn Editor.replace(edit self, span: Span, take pieces: List<Piece>, selection: Se
 pub fn Editor.undo(edit self) {
   claim if (old @past).last() is some(earlier) {
     is_back(earlier, @draft)
-      and message(@draft.blanks) == message(earlier.blanks)
+      and message(@draft) == message(earlier)
       and @past + [earlier] == old @past
       and @future == old @future + [old @draft]
   } else {
@@ -369,7 +378,7 @@ pub fn Editor.undo(edit self) {
 pub fn Editor.redo(edit self) {
   claim if (old @future).last() is some(later) {
     is_back(later, @draft)
-      and message(@draft.blanks) == message(later.blanks)
+      and message(@draft) == message(later)
       and @future + [later] == old @future
       and @past == old @past + [old @draft]
   } else {

@@ -75,6 +75,7 @@ fn runs_in_context(draft: Draft, outer: BlankId, span: Span) -> List<Run> {
 
 fn runs_of(draft: Draft, pieces: [Piece]) -> List<Run> {
   pieces.flat_map(piece => match piece.content {
+    :opening | :closing => []
     :char(char) => [:text("{char}")]
     :blank(id, letter_case) => runs_of_copy(draft, id, letter_case)
   })

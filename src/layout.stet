@@ -7,8 +7,9 @@ import ./letter_case { has_word_char }
 const tab_width = 4
 
 // Each copy of a blank is drawn between two marks, so that every place has a cell of its own. An
-// `empty` cell stands for both a blank's missing text and its closing mark.
-pub type Role = text | opening | closing | empty | end_of_message
+// `empty` cell stands for both a blank's missing text and its closing mark. A section has two
+// marks as well.
+pub type Role = text | opening | closing | empty | section_mark | end_of_message
 
 pub data Cell {
   role: Role,
@@ -33,10 +34,10 @@ pub type Layout { pub readonly cells: List<Cell> } where cells.size > 0
 // as long in a long message as in a short one.
 pub fn Layout.new(draft: Draft, center: Place, reach: Size, columns: Size) -> Layout {
   pieces = draft.blanks[body].pieces
-  var start = line_start(pieces, center[0]), end = line_end(pieces, center[0])
+  var start = line_start(draft, center[0]), end = line_end(draft, center[0])
   for _ in 0..reach {
-    if start > 0 { start = line_start(pieces, start - 1) }
-    end = line_end(pieces, end)
+    if start > 0 { start = line_start(draft, start - 1) }
+    end = line_end(draft, end)
   }
 
   var cells = List<Cell>()
@@ -49,15 +50,20 @@ pub fn Layout.new(draft: Draft, center: Place, reach: Size, columns: Size) -> La
   Layout { cells }
 }
 
-fn is_line_break(piece: Piece) -> Bool { piece.content == :char('\n') }
+fn is_line_break(draft: Draft, piece: Piece) -> Bool {
+  piece.content == :char('\n') and draft.shows(piece)
+}
 
-fn line_start(pieces: [Piece], index: Size) -> Size {
-  if pieces[..index].find_last_where(is_line_break) is some(at) { at + 1 } else { 0 }
+fn line_start(draft: Draft, index: Size) -> Size {
+  before = draft.blanks[body].pieces[..index]
+  if before.find_last_where(piece => is_line_break(draft, piece)) is some(at) { at + 1 } else { 0 }
 }
 
 // Returns the position after the line's break.
-fn line_end(pieces: [Piece], index: Size) -> Size {
-  if pieces[index..].find_where(is_line_break) is some(at) { index + at + 1 } else { pieces.size }
+fn line_end(draft: Draft, index: Size) -> Size {
+  rest = draft.blanks[body].pieces[index..]
+  at = rest.find_where(piece => is_line_break(draft, piece)) else return index + rest.size
+  index + at + 1
 }
 
 // Adds the cells for the pieces from `start` to `end` of a blank, whose copy is at `path`.
@@ -72,7 +78,14 @@ fn add_cells(
   pieces = draft.blanks[id].pieces
   var at = start
   while at < end {
-    if pieces[at].content is :blank(inner, letter_case) {
+    // Only a section's mark can come after hidden pieces, and its place is before those.
+    hidden_size = pieces[at..end].find_where(piece => draft.shows(piece)) else return
+    content = pieces[at + hidden_size].content
+    if content is :opening | :closing {
+      text = if content is :opening { "«" } else { "»" }
+      cells.push(Cell { role: :section_mark, text, place: path + [at], blank: id })
+      at += hidden_size + 1
+    } else if content is :blank(inner, letter_case) {
       first = cells.size
       add_copy(edit cells, draft, inner, path + [at])
 
@@ -90,7 +103,7 @@ fn add_cells(
 
       at += 1
     } else {
-      run_size = pieces[at..end].find_where(piece => piece.content is :blank(_, _)) else (end - at)
+      run_size = pieces[at..end].find_where(piece => piece.content is not :char(_)) else (end - at)
       for grapheme in unicode.graphemes(draft.text_of(pieces[at..at + run_size])) {
         cells.push(Cell { role: :text, text: grapheme, place: path + [at], blank: id })
         at += grapheme.char_count()

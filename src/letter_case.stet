@@ -12,6 +12,10 @@ pub fn is_word_char(char: Char) -> Bool {
 
 pub fn has_word_char(text: Str) -> Bool { text.chars.any(char => is_word_char(char)) }
 
+pub fn is_visible(char: Char) -> Bool {
+  not char.is_space() and not unicode.is_default_ignorable(char)
+}
+
 // The form in which a section compares values, which ignores case and spaces at either end.
 pub fn comparable(text: Str) -> Text { unicode.fold_full(unicode.trim(text)) }
 

@@ -305,6 +305,7 @@ test "any selection becomes a snippet with its text and its empty blanks" (
   shown = blanks[body].pieces.map(piece => match piece.content {
     :char(char) => Shown.char(char)
     :blank(id, _) => :blank(id - 1, blanks[id].prompt.is_required)
+    :opening | :closing => panic("a new snippet has no sections")
   })
 
   tokens = model.sheet.tokens

@@ -29,6 +29,7 @@ spec fn has_ink(draft: Draft, id: BlankId) -> Bool {
     match piece.content {
       :char(char) => not char.is_space() and not unicode.is_default_ignorable(char)
       :blank(inner, _) => has_ink(draft, inner)
+      :opening | :closing => false
     }
   }
 }
@@ -88,6 +89,7 @@ pub fn is_filled(draft: Draft, id: BlankId) -> Bool {
         return true
       }
       :blank(inner, _) => if is_filled(draft, inner) { return true }
+      :opening | :closing => {}
     }
   }
 

@@ -55,7 +55,7 @@ fn first_row(layout: Layout, previous: Size, cursor_row: Size, height: Size) -> 
 
 // All the copies of the current blank light up, to show what typing will change.
 fn cell_style(editor: Editor, cell: Cell, is_current: Bool) -> Style {
-  if cell.blank == body { return Style {} }
+  if cell.blank == body { return Style { dim: cell.role is :section_mark } }
   if is_current {
     return Style { color: :cyan, bold: true, italic: cell.role is :empty }
   }

@@ -9,7 +9,7 @@
 // the earliest are repeats, which Tab passes unless the user has gone to work in one.
 part stop_rules, proofs/stops
 
-import ./draft { BlankId, Draft, Piece, Place, blank_along, body, copy_at }
+import ./draft { BlankId, Draft, PassageId, Piece, Place, blank_along, body, copy_at }
 import ./selection { Span, shared_depth }
 
 pub fn next(draft: Draft, cursor: Place) -> Span? {
@@ -159,7 +159,7 @@ fn passage_ends(draft: Draft) -> List<Span> {
   claim every stop in result { is_end_stop(draft, stop) }
 
   pieces = draft.blanks[body].pieces
-  var ends = Map<BlankId, Size>()
+  var ends = Map<PassageId, Size>()
   for index, piece in pieces {
     invariant every at in 0..index {
       if pieces[at].passage is some(passage) { ends.get(passage) is some(end) and at < end }

@@ -1,7 +1,7 @@
 // Finds the trigger that ends at the cursor.
 part proofs/trigger
 
-import ./draft { Blank, BlankId, Draft, Piece, Place, body, shown }
+import ./draft { BlankId, Draft, Piece, Place, body, shown }
 import ./letter_case { encoded, is_word_char, text_from }
 import ./library { Library, Snippet }
 
@@ -18,18 +18,18 @@ spec fn sides_of(draft: Draft, outer: Int, place: [Size]) -> Sides {
   index = place.first() else return nothing
   if index > pieces.size { return nothing }
 
-  before = shown(draft.blanks, outer, pieces[..index])
+  before = shown(draft.blanks, draft.showing, outer, pieces[..index])
   if place.size == 1 {
     return Sides {
       before,
-      after: shown(draft.blanks, outer, pieces[index..]),
+      after: shown(draft.blanks, draft.showing, outer, pieces[index..]),
       own: pieces[..index],
     }
   }
 
   some(:blank(id, _)) = pieces.get(index)?.content else return nothing
   inner = sides_of(draft, id, place[1..])
-  after = shown(draft.blanks, outer, pieces[index + 1..])
+  after = shown(draft.blanks, draft.showing, outer, pieces[index + 1..])
   Sides { before: before + inner.before, after: inner.after + after, own: inner.own }
 }
 
@@ -136,20 +136,23 @@ fn chars_around(draft: Draft, outer: BlankId, place: [Size]) -> Nearby {
 }
 
 fn chars_before(draft: Draft, id: BlankId, index: Size) -> List<Char> {
-  claim is_end_of(result, shown(draft.blanks, id, draft.blanks[id].pieces[..index]))
+  claim is_end_of(result, shown(draft.blanks, draft.showing, id, draft.blanks[id].pieces[..index]))
 
   left = draft.blanks[id].pieces[..index]
   start = left.find_last_where(is_space) else 0
   proof {
-    shown_in_parts(draft.blanks, id, left, start)
-    if start < left.size { shown_in_parts(draft.blanks, id, left[start..], 1) }
+    shown_in_parts(draft, id, left, start)
+    if start < left.size { shown_in_parts(draft, id, left[start..], 1) }
   }
 
   draft.chars_of(left[start..])
 }
 
 fn chars_after(draft: Draft, id: BlankId, index: Size) -> List<Char> {
-  claim is_start_of(result, shown(draft.blanks, id, draft.blanks[id].pieces[index..]))
+  claim is_start_of(
+    result,
+    shown(draft.blanks, draft.showing, id, draft.blanks[id].pieces[index..]),
+  )
 
   right = draft.blanks[id].pieces[index..]
   end = if right.find_where(is_space) is some(at) { at + 1 } else { right.size }

@@ -57,6 +57,7 @@ fn runs_of(draft: Draft, pieces: [Piece]) -> List<Run> {
   var runs = List<Run>()
   for piece in pieces {
     match piece.content {
+      :opening | :closing => {}
       :char(char) => runs.push(Run { text: "{char}" })
       :blank(id, _) if draft.blanks[id].prompt.is_required and not is_filled(draft, id) =>
         runs.push(Run { text: draft.text_of([piece]), mark: "‹{draft.blanks[id].prompt.name}…›" })

@@ -11,11 +11,12 @@ spec fn leads_back(draft: Draft, steps: [Step], drafts: [Draft]) -> Bool {
 spec fn restores(later: Draft, splice: Splice, earlier: Draft) -> Bool {
   splice.blank < earlier.blanks.size <= later.blanks.size
     and is_spliced(later.blanks[..earlier.blanks.size], splice, earlier.blanks)
+    and earlier.wordings.is_prefix_of(later.wordings)
 }
 
 proof fn same_message(earlier: Draft, draft: Draft) {
   require is_back(earlier, draft)
-  claim message(draft.blanks) == message(earlier.blanks)
+  claim message(draft) == message(earlier)
 
   same_shown(earlier, draft, body, earlier.blanks[body].pieces.size)
 }
@@ -26,7 +27,8 @@ proof fn same_shown(earlier: Draft, draft: Draft, id: Int, count: Int) {
   decreases (earlier.blanks.size - id, count)
 
   spec pieces = earlier.blanks[id].pieces[..count]
-  claim shown(draft.blanks, id, pieces) == shown(earlier.blanks, id, pieces)
+  claim shown(draft.blanks, draft.showing, id, pieces)
+    == shown(earlier.blanks, earlier.showing, id, pieces)
 
   if count > 0 {
     same_shown(earlier, draft, id, count - 1)

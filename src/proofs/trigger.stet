@@ -35,19 +35,20 @@ spec fn is_trigger(library: Library, nearby: Nearby, size: Int) -> Bool {
     and stands_alone(nearby.before, size, nearby.after)
 }
 
-proof fn shown_in_parts(blanks: [Blank], outer: Int, pieces: [Piece], at: Int) {
+proof fn shown_in_parts(draft: Draft, outer: Int, pieces: [Piece], at: Int) {
   require 0 <= at <= pieces.size
-  claim shown(blanks, outer, pieces)
-    == shown(blanks, outer, pieces[..at]) + shown(blanks, outer, pieces[at..])
+  claim shown(draft.blanks, draft.showing, outer, pieces)
+    == shown(draft.blanks, draft.showing, outer, pieces[..at])
+      + shown(draft.blanks, draft.showing, outer, pieces[at..])
 
-  if at < pieces.size { shown_in_parts(blanks, outer, pieces[..pieces.size - 1], at) }
+  if at < pieces.size { shown_in_parts(draft, outer, pieces[..pieces.size - 1], at) }
 }
 
 proof fn word_is_shown(draft: Draft, outer: Int, pieces: [Piece], size: Int) {
   require 0 <= size <= pieces.size,
     every at in pieces.size - size..pieces.size { is_in_word(pieces[at]) }
 
-  spec chars = shown(draft.blanks, outer, pieces)
+  spec chars = shown(draft.blanks, draft.showing, outer, pieces)
   claim size <= chars.size
     and every at in chars.size - size..chars.size { not chars[at].is_space() }
 
