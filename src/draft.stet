@@ -261,6 +261,12 @@ pub spec fn copy_at(draft: Draft, outer: Int, index: Int) -> Int? {
   id
 }
 
+// The same, unless that copy is hidden.
+pub spec fn shown_copy_at(draft: Draft, outer: Int, index: Int) -> Int? {
+  id = try copy_at(draft, outer, index)
+  if is_showing(draft.showing, draft.blanks[outer].pieces[index].wording) { id } else { none }
+}
+
 // The blank that a path leads to.
 pub spec fn blank_along(draft: Draft, outer: Int, path: [Int]) -> Int? {
   decreases path.size

@@ -310,7 +310,8 @@ fn Editor.span_before(self, size: Size) -> Span {
 // Puts a passage in place of the span, and selects its first blank.
 fn Editor.expand(edit self, span: Span, template: Template) {
   pieces = @draft.add_passage(template, @home_of(span))
-  at = pieces.find_where(piece => piece.content is :blank(_, _)) else return @replace(span, pieces)
+  at = pieces.find_where(piece => piece.content is :blank(_, _) and @draft.shows(piece))
+    else return @replace(span, pieces)
   :blank(id, _) = pieces[at].content else panic("it was found as a blank")
   first_blank = Span.of_blank(@draft, id, span.path + [span.start + at])
   @replace(span, pieces, first_blank.selected())

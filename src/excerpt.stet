@@ -9,7 +9,8 @@ import ./template { Mention, Template }
 type Run = text(Text) | empty(BlankId, LetterCase)
 
 // Returns a template that expands to the text that's shown in the span. Blanks that are still empty
-// stay blanks, at any depth, and are linked only if they were.
+// stay blanks, at any depth, and are linked only if they were. A section becomes the wording that
+// it shows.
 pub fn template_of(draft: Draft, span: Span) -> Template {
   runs = runs_in_context(draft, body, span)
   template_from(draft, runs[1..runs.size - 1])
@@ -75,6 +76,7 @@ fn runs_in_context(draft: Draft, outer: BlankId, span: Span) -> List<Run> {
 
 fn runs_of(draft: Draft, pieces: [Piece]) -> List<Run> {
   pieces.flat_map(piece => match piece.content {
+    _ if not draft.shows(piece) => []
     :opening | :closing => []
     :char(char) => [:text("{char}")]
     :blank(id, letter_case) => runs_of_copy(draft, id, letter_case)

@@ -177,6 +177,29 @@ test "the next run tells of the unsaved text, and adds its own with the empty bl
   expect unsaved_text() == "{earlier}=== reply.txt\nDear ‹name…›,\nRe ‹name…›, by post.\n"
 }
 
+test "hidden wording isn't kept in unsaved.txt or printed" {
+  run_as_written()
+  io.save(
+    "snippets.txt",
+    `
+      === fix
+      Dear {name:title},
+      We offer a {remedy=refund|swap}.
+      {#if remedy=refund}
+      We'll pay {sum} to {name:upper}.
+      {#else}
+      It ships on {day=Friday}.
+      {#end}
+      Bye
+      `,
+  )
+
+  run_until_stopped("fix\t\tvoucher{select_all}{new_snippet}vch\r", :term)
+  expect unsaved_text()
+    == "=== reply.txt\nDear ‹name…›,\nWe offer a voucher.\nIt ships on Friday.\nBye\n"
+  expect Stderr.bytes.contains("Dear ,\nWe offer a voucher.\nIt ships on Friday.\nBye")
+}
+
 test "nothing is added after a save, or after choosing not to save" {
   run_as_written()
   run_until_stopped("x{save}")

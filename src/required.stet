@@ -1,8 +1,9 @@
-// Finds the required blanks that are still empty.
+// Finds the required blanks that show and are still empty.
 import unicode
-import ./draft { BlankId, Draft, body }
+import ./draft { BlankId, Draft, body, is_showing }
+import ./letter_case { is_visible }
 
-// `path` leads to the blank's first copy.
+// `path` leads to the blank's first copy that shows.
 pub data EmptyBlank { id: BlankId, path: List<Size> }
 
 // Every required blank that shows in `outer`, at any depth, has something visible in it.
@@ -11,7 +12,9 @@ pub spec fn is_complete(draft: Draft, outer: BlankId) -> Bool {
   decreases draft.blanks.size - outer
 
   every piece in draft.blanks[outer].pieces {
-    if piece.content is :blank(id, _) { not is_missing(draft, id) and is_complete(draft, id) }
+    if piece.content is :blank(id, _) and is_showing(draft.showing, piece.wording) {
+      not is_missing(draft, id) and is_complete(draft, id)
+    }
   }
 }
 
@@ -26,7 +29,7 @@ spec fn has_ink(draft: Draft, id: BlankId) -> Bool {
   decreases draft.blanks.size - id
 
   any piece in draft.blanks[id].pieces {
-    match piece.content {
+    is_showing(draft.showing, piece.wording) and match piece.content {
       :char(char) => not char.is_space() and not unicode.is_default_ignorable(char)
       :blank(inner, _) => has_ink(draft, inner)
       :opening | :closing => false
@@ -54,7 +57,9 @@ fn empty_blanks_in(draft: Draft, outer: BlankId, path: [Size]) -> List<EmptyBlan
   var found = List<EmptyBlank>(), seen = Set<BlankId>()
   for index, piece in draft.blanks[outer].pieces {
     invariant every earlier in draft.blanks[outer].pieces[..index] {
-      if earlier.content is :blank(id, _) { seen.has(id) }
+      if earlier.content is :blank(id, _) and is_showing(draft.showing, earlier.wording) {
+        seen.has(id)
+      }
     }
 
     invariant if found.is_empty() {
@@ -66,7 +71,7 @@ fn empty_blanks_in(draft: Draft, outer: BlankId, path: [Size]) -> List<EmptyBlan
     }
 
     :blank(id, _) = piece.content else continue
-    if seen.has(id) { continue }
+    if seen.has(id) or not draft.shows(piece) { continue }
     seen.add(id)
 
     if draft.blanks[id].prompt.is_required and not is_filled(draft, id) {
@@ -84,10 +89,9 @@ pub fn is_filled(draft: Draft, id: BlankId) -> Bool {
   claim result == has_ink(draft, id)
 
   for piece in draft.blanks[id].pieces {
+    if not draft.shows(piece) { continue }
     match piece.content {
-      :char(char) => if not char.is_space() and not unicode.is_default_ignorable(char) {
-        return true
-      }
+      :char(char) => if is_visible(char) { return true }
       :blank(inner, _) => if is_filled(draft, inner) { return true }
       :opening | :closing => {}
     }

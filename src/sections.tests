@@ -1,10 +1,13 @@
 // Wording that shows only when it applies.
+import io
 import system { FakeDisk }
 import ./app { App }
 import ./driver {
-  Driver, backspace, ctrl_end, ctrl_home, down, left, redo, right, save, saved_message, undo, up,
+  Driver, backspace, ctrl_end, ctrl_home, down, left, new_snippet, redo, right, save, saved_message,
+  select_all, shift_tab, undo, up,
 }
 import ./library { Library }
+import ./unsaved { marked_text }
 
 with Fs, Disk, FileInfo, FileControl = FakeDisk.new()
 
@@ -25,6 +28,8 @@ const snippets = `
   === cc
   {who?}{#if who} ({who}){#end}
   `
+
+const warning = "Required blanks are still empty"
 
 // The trigger `x` gives `extra`.
 fn after(keys: Str, extra: Str = "") -> Driver {
@@ -93,4 +98,84 @@ test "the cursor passes over hidden lines" {
   expect driver.drawn() == "Dear ‹Ann›,\nWe offe!r a ‹swap›.\n«It ships on ‹Friday›.\n»Bye"
   driver.press("{ctrl_end}{left.repeat(4)}?")
   expect driver.text().ends_with("Friday.\n?Bye")
+}
+
+test "a hidden blank isn't counted or warned of until it shows again" {
+  var driver = after("fix\tann\t")
+  expect driver.shows("1 blank to fill")
+  driver.press(down)
+  expect not driver.shows("to fill")
+  driver.press(save)
+  expect saved_message() == "Dear Ann,\nWe offer a swap.\nIt ships on Friday.\nBye"
+  driver.press(undo)
+  expect driver.text() == "Dear Ann,\nWe offer a refund.\nWe'll pay  to ANN.\nBye"
+  driver.press(save)
+  expect driver.shows(warning) and driver.shows("│  sum  ")
+}
+
+test "wording that shows again has its edits, and what its blanks hold now" {
+  _ = after("fix\tann\t\t£5{right} today{shift_tab}{shift_tab}{down}{shift_tab}bo\t{up}{save}")
+  expect saved_message() == "Dear Bo,\nWe offer a refund.\nWe'll pay £5 today to BO.\nBye"
+}
+
+test "a snippet opens in a blank that's in a section, and Tab passes the hidden blanks" {
+  _ = after("fix\tann\tREFUND\tord\t7\t\t!{save}")
+  expect saved_message() == "Dear Ann,\nWe offer a REFUND.\nWe'll pay order 7 to ANN.\nBye!"
+}
+
+test "a snippet opens in a wording, and then Tab goes to the outer one's next blank" {
+  expect after("ord\t12{right}{right} cc\tb\tMay").text() == "order 12 of May"
+  expect after("ord\t12{right}{right} cc\tb\t\t!").text() == "order 12 b (b)!"
+}
+
+test "a blank is visited at its first copy that shows" {
+  var driver = after("x\t1", `{#if a}{c}{#end}{b}{a?}{c}`)
+  expect driver.drawn() == "«»‹1›‹a?›‹c…›"
+  driver.press("\t\t3{shift_tab}2{shift_tab}")
+  expect driver.selected() == "1"
+  driver.press(shift_tab)
+  expect driver.selected() == "3"
+}
+
+test "Tab passes a section that ends its passage, whichever wording shows" {
+  expect after("cc\t{each("", "b")}\t!").drawn().ends_with("»!")
+}
+
+test "hidden wording doesn't fill a blank" {
+  var driver = after("x\tcc\t{save}", `{a}`)
+  expect driver.shows(warning)
+}
+
+test "hidden wording isn't part of a word, and doesn't end one" {
+  expect after("x\t\tcc\t", `{#if a}word{#end}{a?}`).drawn() == "«»‹a?›‹who?›«»"
+  expect after("x\t\tcc\t", `word{#if a} {#end}{a?}`).text() == "wordcc"
+}
+
+test "a trigger has to be all in one wording, and its word is read across the edges" {
+  section = `{a?}{#if a}{#end}`
+  expect after("x\t{right}{right}cc\t", section).drawn() == "‹a?›«‹who?›«»»"
+  expect after("x\t{right}c{right}c\t", section).drawn() == "‹a?›c«c»"
+  expect after("x\t{right}a{right}cc\t", section).drawn() == "‹a?›a«cc»"
+}
+
+test "a new snippet and unsaved.txt have only the wording that shows" {
+  var driver = after("fix\t\tvoucher{select_all}{new_snippet}vch\r")
+  expect io.read_text("snippets.txt")
+    == "=== vch\nDear \{name:title},\nWe offer a voucher.\nIt ships on Friday.\nBye\n"
+  expect marked_text(driver.app.editor.draft)
+    == "Dear ‹name…›,\nWe offer a voucher.\nIt ships on Friday.\nBye"
+}
+
+test "marks that were typed become sections only if braces are to be blanks" {
+  typed = "\{a?}\n\{#if a}\n\nyes\n\{#end}\n."
+  var driver = after("{typed}{select_all}{new_snippet}plain\r{new_snippet}marks\t\t \r")
+  driver.press("{select_all}plain\t")
+  expect driver.drawn() == typed
+  driver.press("{select_all}marks\tb")
+  expect driver.drawn() == "‹b›\n«\nyes\n»."
+}
+
+test "a mistake in marks that were typed is shown in the form" {
+  var driver = after("\{a}\{#if a}{select_all}{new_snippet}new\t\t \r")
+  expect driver.shows(`Not added: an {#if} has no {#end}`) and not io.exists("snippets.txt")
 }

@@ -2,13 +2,14 @@
 part of stops
 
 spec fn is_first_copy(draft: Draft, outer: Int, index: Int) -> Bool {
-  copy_at(draft, outer, index) is some(id)
-    and every earlier in 0..index { copy_at(draft, outer, earlier) != id }
+  shown_copy_at(draft, outer, index) is some(id)
+    and every earlier in 0..index { shown_copy_at(draft, outer, earlier) != id }
 }
 
 spec fn has_blanks(draft: Draft, id: Int) -> Bool {
-  draft.blanks.get(id) is some(blank)
-    and any piece in blank.pieces { piece.content is :blank(_, _) }
+  draft.blanks.get(id) is some(blank) and any piece in blank.pieces {
+    piece.content is :blank(_, _) and is_showing(draft.showing, piece.wording)
+  }
 }
 
 // The path leads through first copies, to a blank with no others in it.
@@ -46,7 +47,9 @@ spec fn first_path(draft: Draft, outer: Int, path: [Int]) -> [Int] {
   id = copy_at(draft, outer, index) else return path
   [
     draft.blanks[outer].pieces.find_where(
-      piece => piece.content is :blank(shown, _) and shown == id
+      piece => piece.content is :blank(shown, _)
+        and shown == id
+        and is_showing(draft.showing, piece.wording)
     ) else index,
   ] + first_path(draft, id, path[1..])
 }
@@ -60,19 +63,25 @@ spec fn selects_stop(draft: Draft, here: [Int], span: Span) -> Bool {
     and span.end == blank.pieces.size
 }
 
+spec fn passage_of(draft: Draft, piece: Piece) -> PassageId? {
+  if is_showing(draft.showing, piece.wording) { piece.passage } else { none }
+}
+
 // A passage ends here, and none runs across this gap in the body.
-spec fn is_passage_end(pieces: [Piece], end: Int) -> Bool {
-  0 < end <= pieces.size and pieces[end - 1].passage is not none and every before in 0..end {
-    every after in end..pieces.size {
-      pieces[before].passage is none or pieces[before].passage != pieces[after].passage
+spec fn is_passage_end(draft: Draft, end: Int) -> Bool {
+  pieces = draft.blanks[body].pieces
+  0 < end <= pieces.size
+    and passage_of(draft, pieces[end - 1]) is not none
+    and every before in 0..end {
+      every after in end..pieces.size {
+        passage_of(draft, pieces[before]) is none
+          or passage_of(draft, pieces[before]) != passage_of(draft, pieces[after])
+      }
     }
-  }
 }
 
 spec fn is_end_stop(draft: Draft, span: Span) -> Bool {
-  span.path.is_empty()
-    and span.start == span.end
-    and is_passage_end(draft.blanks[body].pieces, span.end)
+  span.path.is_empty() and span.start == span.end and is_passage_end(draft, span.end)
 }
 
 // The same place in the first copy of each blank that it's inside.
@@ -134,8 +143,9 @@ spec fn has_no_stop_between(draft: Draft, here: [Int], depth: Int, index: Int) -
 // The body's piece at `index` is in a passage that began no later than `start`.
 spec fn is_in_same_passage(draft: Draft, start: Int, index: Int) -> Bool {
   pieces = draft.blanks[body].pieces
-  pieces.get(index)?.passage is some(passage)
-    and any at in 0..index { at <= start and pieces[at].passage == passage }
+  pieces.get(index) is some(piece)
+    and passage_of(draft, piece) is some(passage)
+    and any at in 0..index { at <= start and passage_of(draft, pieces[at]) == passage }
 }
 
 // The span selects a stop in the blank at `index`, beside the cursor's own at `depth`.

@@ -3,13 +3,15 @@
 // The stops are the first copy of each blank, in reading order, and the end of each passage that
 // isn't inside another. A blank in which a snippet has opened gives way to that snippet's blanks.
 // So the stop after an inner snippet's last blank is the outer one's next, with no stack of open
-// snippets for an edit or an undo to get out of step with.
+// snippets for an edit or an undo to get out of step with. Hidden pieces count for nothing.
 //
 // A blank can have copies both inside another and outside it, and so have several stops. All but
 // the earliest are repeats, which Tab passes unless the user has gone to work in one.
 part stop_rules, proofs/stops
 
-import ./draft { BlankId, Draft, PassageId, Piece, Place, blank_along, body, copy_at }
+import ./draft {
+  BlankId, Draft, PassageId, Piece, Place, blank_along, body, copy_at, is_showing, shown_copy_at,
+}
 import ./selection { Span, shared_depth }
 
 pub fn next(draft: Draft, cursor: Place) -> Span? {
@@ -125,11 +127,11 @@ fn blank_stops(draft: Draft, outer: BlankId, path: [Size]) -> List<Span> {
   var stops = List<Span>(), seen = Set<BlankId>()
   for index, piece in draft.blanks[outer].pieces {
     invariant every earlier in 0..index {
-      if copy_at(draft, outer, earlier) is some(id) { seen.has(id) and stops.size > 0 }
+      if shown_copy_at(draft, outer, earlier) is some(id) { seen.has(id) and stops.size > 0 }
     }
 
     invariant every id in seen {
-      any earlier in 0..index { copy_at(draft, outer, earlier) == id }
+      any earlier in 0..index { shown_copy_at(draft, outer, earlier) == id }
     }
 
     // All that's been found is a stop, and below, no stop so far has been missed.
@@ -144,7 +146,7 @@ fn blank_stops(draft: Draft, outer: BlankId, path: [Size]) -> List<Span> {
     }
 
     :blank(id, _) = piece.content else continue
-    if seen.has(id) { continue }
+    if seen.has(id) or not draft.shows(piece) { continue }
     seen.add(id)
 
     inner_stops = blank_stops(draft, id, path + [index])
@@ -162,20 +164,25 @@ fn passage_ends(draft: Draft) -> List<Span> {
   var ends = Map<PassageId, Size>()
   for index, piece in pieces {
     invariant every at in 0..index {
-      if pieces[at].passage is some(passage) { ends.get(passage) is some(end) and at < end }
+      if passage_of(draft, pieces[at]) is some(passage) {
+        ends.get(passage) is some(end) and at < end
+      }
     }
 
-    if piece.passage is some(passage) { ends[passage] = index + 1 }
+    if piece.passage is some(passage) and draft.shows(piece) { ends[passage] = index + 1 }
   }
 
   // `reach` is the end of all the passages that have begun.
   var stops = List<Span>(), reach = 0
   for index, piece in pieces {
     invariant every at in 0..index {
-      if pieces[at].passage is some(passage) { ends.get(passage) is some(end) and end <= reach }
+      if passage_of(draft, pieces[at]) is some(passage) {
+        ends.get(passage) is some(end) and end <= reach
+      }
     }
 
     passage = piece.passage else continue
+    if not draft.shows(piece) { continue }
     reach = max(reach, ends.get(passage) else panic("each passage has an end"))
     if reach == index + 1 { stops.push(Span { path: [], start: reach, end: reach }) }
   }
@@ -195,16 +202,17 @@ fn in_first_copies(draft: Draft, place: Place) -> Place {
     invariant blank_along(draft, body, path) == blank_along(draft, outer, path[depth..])
 
     id = draft.blank_at(outer, index)
-    first.push(
-      draft.blanks[outer].pieces.find_where(piece => is_copy(piece, id)) else panic("it has a copy")
-    )
+    found = draft.blanks[outer].pieces.find_where(piece => is_copy(draft, piece, id))
+    first.push(found else panic("it has a copy"))
     outer = id
   }
 
   first + place.last_items(1)
 }
 
-fn is_copy(piece: Piece, id: BlankId) -> Bool { piece.content is :blank(shown, _) and shown == id }
+fn is_copy(draft: Draft, piece: Piece, id: BlankId) -> Bool {
+  piece.content is :blank(shown, _) and shown == id and draft.shows(piece)
+}
 
 // Keeps the user in the copy that they're working in, for as long as the stops are inside it.
 fn near_cursor(stop: Span, here: Place, cursor: Place) -> Span {

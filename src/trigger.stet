@@ -55,11 +55,12 @@ spec fn has_trigger(library: Library, chars: [Char]) -> Bool {
   any trigger, _ in library.snippets { trigger == encoded(chars) }
 }
 
-// The last `size` characters are a trigger that's all in the place's own blank, and stands alone.
-spec fn ends_trigger(library: Library, sides: Sides, size: Int) -> Bool {
+// The last `size` characters are a trigger that's all in the place's own blank and wording, and
+// stands alone.
+spec fn ends_trigger(library: Library, draft: Draft, sides: Sides, size: Int) -> Bool {
   0 < size <= sides.before.size
     and size <= sides.own.size
-    and (every piece in sides.own[sides.own.size - size..] { is_in_word(piece) })
+    and (every piece in sides.own[sides.own.size - size..] { is_in_word(draft, piece) })
     and has_trigger(library, sides.before[sides.before.size - size..])
     and stands_alone(sides.before, size, sides.after)
 }
@@ -73,14 +74,14 @@ pub fn snippet_at(library: Library, draft: Draft, cursor: Place) -> read Snippet
   spec sides = sides_of(draft, body, cursor)
   claim if result is some(snippet) {
     any size in 1..=sides.before.size {
-      ends_trigger(library, sides, size)
+      ends_trigger(library, draft, sides, size)
         and snippet.trigger == encoded(sides.before[sides.before.size - size..])
         and every longer in size + 1..=sides.before.size {
-          not ends_trigger(library, sides, longer)
+          not ends_trigger(library, draft, sides, longer)
         }
     }
   } else {
-    every size in 1..=sides.before.size { not ends_trigger(library, sides, size) }
+    every size in 1..=sides.before.size { not ends_trigger(library, draft, sides, size) }
   }
 
   nearby = chars_around(draft, body, cursor)
@@ -88,7 +89,7 @@ pub fn snippet_at(library: Library, draft: Draft, cursor: Place) -> read Snippet
 
   // What's past the nearest spaces makes no difference.
   prove every size in 1..=sides.before.size {
-    ends_trigger(library, sides, size) == is_trigger(library, nearby, size)
+    ends_trigger(library, draft, sides, size) == is_trigger(library, nearby, size)
   }
 
   size = try found
@@ -107,14 +108,14 @@ fn snippet_for(library: Library, chars: [Char]) -> read Snippet? {
 // `own_size` characters before it are in its own blank, with no space among them.
 data Nearby { before: List<Char>, after: List<Char>, own_size: Size }
 
-// A word doesn't end at the edge of a blank.
+// A word doesn't end at the edge of a blank or a section.
 fn chars_around(draft: Draft, outer: BlankId, place: [Size]) -> Nearby {
-  claim is_near(result, sides_of(draft, outer, place))
+  claim is_near(draft, result, sides_of(draft, outer, place))
 
   index = place[0]
   if place.size == 1 {
     left = draft.blanks[outer].pieces[..index]
-    own_size = index - 1 - (left.find_last_where(piece => not is_in_word(piece)) else -1)
+    own_size = index - 1 - (left.find_last_where(piece => not is_in_word(draft, piece)) else -1)
     proof word_is_shown(draft, outer, left, own_size)
     return Nearby {
       before: chars_before(draft, outer, index),
@@ -139,7 +140,7 @@ fn chars_before(draft: Draft, id: BlankId, index: Size) -> List<Char> {
   claim is_end_of(result, shown(draft.blanks, draft.showing, id, draft.blanks[id].pieces[..index]))
 
   left = draft.blanks[id].pieces[..index]
-  start = left.find_last_where(is_space) else 0
+  start = left.find_last_where(piece => is_space(draft, piece)) else 0
   proof {
     shown_in_parts(draft, id, left, start)
     if start < left.size { shown_in_parts(draft, id, left[start..], 1) }
@@ -155,13 +156,22 @@ fn chars_after(draft: Draft, id: BlankId, index: Size) -> List<Char> {
   )
 
   right = draft.blanks[id].pieces[index..]
-  end = if right.find_where(is_space) is some(at) { at + 1 } else { right.size }
+  end = if right.find_where(piece => is_space(draft, piece)) is some(at) {
+    at + 1
+  } else {
+    right.size
+  }
+
   draft.chars_of(right[..end])
 }
 
-fn is_space(piece: Piece) -> Bool { piece.content is :char(char) and char.is_space() }
+fn is_space(draft: Draft, piece: Piece) -> Bool {
+  piece.content is :char(char) and char.is_space() and draft.shows(piece)
+}
 
-fn is_in_word(piece: Piece) -> Bool { piece.content is :char(char) and not char.is_space() }
+fn is_in_word(draft: Draft, piece: Piece) -> Bool {
+  piece.content is :char(char) and not char.is_space() and draft.shows(piece)
+}
 
 // Returns the size of the longest trigger that ends at the place.
 fn trigger_size(nearby: Nearby, library: Library) -> Size? {

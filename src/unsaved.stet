@@ -56,6 +56,7 @@ pub fn marked_text(draft: Draft) -> Text {
 fn runs_of(draft: Draft, pieces: [Piece]) -> List<Run> {
   var runs = List<Run>()
   for piece in pieces {
+    if not draft.shows(piece) { continue }
     match piece.content {
       :opening | :closing => {}
       :char(char) => runs.push(Run { text: "{char}" })

@@ -13,11 +13,13 @@ spec fn is_start_of(part: [Char], whole: [Char]) -> Bool {
     and (part.size == whole.size or (part.size > 0 and part[part.size - 1].is_space()))
 }
 
-spec fn is_near(nearby: Nearby, sides: Sides) -> Bool {
+spec fn is_near(draft: Draft, nearby: Nearby, sides: Sides) -> Bool {
   is_end_of(nearby.before, sides.before)
     and is_start_of(nearby.after, sides.after)
     and nearby.own_size
-      == sides.own.size - 1 - (sides.own.find_last_where(piece => not is_in_word(piece)) else -1)
+      == sides.own.size
+        - 1
+        - (sides.own.find_last_where(piece => not is_in_word(draft, piece)) else -1)
     and has_own_word(nearby)
 }
 
@@ -46,7 +48,7 @@ proof fn shown_in_parts(draft: Draft, outer: Int, pieces: [Piece], at: Int) {
 
 proof fn word_is_shown(draft: Draft, outer: Int, pieces: [Piece], size: Int) {
   require 0 <= size <= pieces.size,
-    every at in pieces.size - size..pieces.size { is_in_word(pieces[at]) }
+    every at in pieces.size - size..pieces.size { is_in_word(draft, pieces[at]) }
 
   spec chars = shown(draft.blanks, draft.showing, outer, pieces)
   claim size <= chars.size
