@@ -161,7 +161,7 @@ pub fn App.start_snippet(edit self) {
     return
   }
 
-  template = excerpt.template_of(@editor.draft, @editor.selection.span())
+  template = excerpt.template_of(@editor.draft, @editor.span())
   @dialog = :new_snippet(NewSnippet { template })
 }
 

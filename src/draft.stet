@@ -293,6 +293,15 @@ pub fn Draft.home_of(self, place: [Size]) -> Home {
 // Returns the wording that the gap before a piece is in.
 pub fn wording_at(pieces: [Piece], gap: Size) -> WordingId? { pieces[..gap].last()?.wording }
 
+// Returns the innermost wording that holds both of these, or is one and holds the other.
+pub fn Draft.shared_wording(self, first: WordingId?, second: WordingId?) -> WordingId? {
+  var a = try first, b = try second
+
+  // A wording is newer than those around it.
+  while a != b { (a, b) = (min(a, b), try @wordings[max(a, b)].home.wording) }
+  a
+}
+
 // What some pieces of the blank `outer` show. Each copy shows all that its blank holds, in the
 // copy's own case. So linked copies agree in every draft, whatever edits and undos led to it.
 // Hidden wording shows nothing.

@@ -13,12 +13,14 @@ pub const right = "\x1b[C"
 pub const left = "\x1b[D"
 pub const home = "\x1b[H"
 pub const shift_left = "\x1b[1;2D"
+pub const shift_right = "\x1b[1;2C"
 pub const ctrl_home = "\x1b[1;5H"
 pub const ctrl_end = "\x1b[1;5F"
 pub const shift_home = "\x1b[1;2H"
 pub const shift_tab = "\x1b[Z"
 pub const escape = "\x1b"
 pub const backspace = "\x7f"
+pub const delete = "\x1b[3~"
 pub const select_all = "\x01"
 pub const copy_key = "\x03"
 pub const new_snippet = "\x0e"

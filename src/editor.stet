@@ -84,22 +84,22 @@ pub fn Editor.layout(self, page: Page) -> Layout {
   Layout.new(@draft, @selection.cursor, page.rows, page.columns)
 }
 
+pub fn Editor.span(self) -> Span { @selection.span(@draft) }
+
 // Returns the innermost blank that holds the whole selection, which may be the body.
 pub fn Editor.current_blank(self) -> read Blank {
-  @draft.blanks[@draft.blank_around(@selection.span().first_place())]
+  @draft.blanks[@draft.blank_around(@span().first_place())]
 }
 
 pub fn Editor.selected_pieces(self) -> [Piece] {
-  span = @selection.span()
+  span = @span()
   @current_blank().pieces[span.start..span.end]
 }
 
 fn Editor.home_of(self, span: Span) -> Home { @draft.home_of(span.first_place()) }
 
 // Returns the pieces for some text that's to take the selection's place.
-fn Editor.pieces_for(self, text: Str) -> List<Piece> {
-  pieces_of(text, @home_of(@selection.span()).wording)
-}
+fn Editor.pieces_for(self, text: Str) -> List<Piece> { pieces_of(text, @home_of(@span()).wording) }
 
 pub fn Editor.selected_text(self) -> Text { @draft.text_of(@selected_pieces()) }
 
@@ -117,8 +117,8 @@ pub fn Editor.move(edit self, motion: Motion, is_selecting: Bool, page: Page) {
   column = if @last_action is :changed_row(kept) { kept } else { here.column }
   leaves_selection = not is_selecting and not @selection.is_empty()
   target: Place = match motion {
-    :left if leaves_selection => @selection.span().first_place()
-    :right if leaves_selection => @selection.span().last_place()
+    :left if leaves_selection => @span().first_place()
+    :right if leaves_selection => @span().last_place()
     :left => layout.place_before(cursor)
     :right => layout.place_after(cursor)
     :word_left => layout.word_start_before(cursor)
@@ -144,7 +144,7 @@ pub fn Editor.move(edit self, motion: Motion, is_selecting: Bool, page: Page) {
 // Puts the text in place of the selection, as one step for undo.
 pub fn Editor.insert(edit self, text: Str) {
   if text.is_empty() and @selection.is_empty() { return }
-  @replace(@selection.span(), @pieces_for(text))
+  @replace(@span(), @pieces_for(text))
 }
 
 pub fn Editor.copy_selection(edit self) {
@@ -155,7 +155,7 @@ pub fn Editor.cut(edit self) {
   claim @is_just_cut_from(old @draft)
 
   spec before = @draft
-  span = @selection.span()
+  span = @span()
   @copy_selection()
   @replace(span, [])
   proof same_path(before, @draft, body, span.path)
@@ -168,7 +168,7 @@ pub fn Editor.paste(edit self) {
     if (old self).is_just_cut_from(before) { @draft.blanks == before.blanks }
   }
 
-  span = @selection.span()
+  span = @span()
   if @pieces_moved_to(span) is some(moved) { return @replace(span, moved) }
   if @clipboard.template.parts.is_empty() { return }
   pieces = @draft.add_passage(@clipboard.template, @home_of(span))
@@ -202,7 +202,7 @@ fn leaving_passages(pieces: [Piece]) -> List<Piece> {
 pub fn Editor.type_char(edit self, char: Char) {
   claim @past == old @past + [old @draft] or (@past == old @past and (old @last_action) is :typed)
 
-  span = @selection.span()
+  span = @span()
   continues_word = @last_action is :typed
     and @current_blank().pieces[span.start - 1].content is :char(previous)
     and not previous.is_space()
@@ -294,16 +294,14 @@ pub fn Editor.choose(edit self, is_next: Bool) {
   choices = @choices()
   position = if is_next { (@chosen() else -1) + 1 } else { (@chosen() else 0) - 1 }
   pieces = pieces_of(choices[position.floor_mod(choices.size)])
-  span = @selection.span()
+  span = @span()
   @replace(span, pieces, Span { ..span, end: pieces.size }.selected())
 }
 
-pub fn Editor.insert_snippet(edit self, snippet: Snippet) {
-  @expand(@selection.span(), snippet.template)
-}
+pub fn Editor.insert_snippet(edit self, snippet: Snippet) { @expand(@span(), snippet.template) }
 
 fn Editor.span_before(self, size: Size) -> Span {
-  span = @selection.span()
+  span = @span()
   Span { ..span, start: span.start - size }
 }
 
@@ -317,17 +315,17 @@ fn Editor.expand(edit self, span: Span, template: Template) {
   @replace(span, pieces, first_blank.selected())
 }
 
-// Deletes the selection, or else the grapheme on one side of the cursor. From inside a blank it
-// stops at the edge. From outside it selects the blank first, since that may hold a lot.
+// Deletes the selection, or else the grapheme on one side of the cursor. From inside a blank or a
+// section it stops at the edge. From outside it selects that first, since it may hold a lot.
 pub fn Editor.erase(edit self, is_forward: Bool, page: Page) {
-  var span = @selection.span()
+  var span = @span()
   if @selection.is_empty() {
     layout = @layout(page)
     cursor = @selection.cursor
     neighbor = if is_forward { layout.place_after(cursor) } else { layout.place_before(cursor) }
-    if neighbor == cursor or neighbor.size < cursor.size { return }
-    span = Selection { anchor: neighbor, cursor }.span()
-    if neighbor.size > cursor.size { return @select(span.selected()) }
+    span = Selection { anchor: neighbor, cursor }.span(@draft)
+    if neighbor == cursor or not span.has_end_at(cursor) { return }
+    if not span.has_end_at(neighbor) { return @select(span.selected()) }
   }
 
   @replace(span, [])

@@ -3,8 +3,8 @@ import io
 import system { FakeDisk }
 import ./app { App }
 import ./driver {
-  Driver, backspace, ctrl_end, ctrl_home, down, left, new_snippet, redo, right, save, saved_message,
-  select_all, shift_tab, undo, up,
+  Driver, backspace, ctrl_end, ctrl_home, delete, down, left, new_snippet, redo, right, save,
+  saved_message, select_all, shift_left, shift_right, shift_tab, undo, up,
 }
 import ./library { Library }
 import ./unsaved { marked_text }
@@ -178,4 +178,31 @@ test "marks that were typed become sections only if braces are to be blanks" {
 test "a mistake in marks that were typed is shown in the form" {
   var driver = after("\{a}\{#if a}{select_all}{new_snippet}new\t\t \r")
   expect driver.shows(`Not added: an {#if} has no {#end}`) and not io.exists("snippets.txt")
+}
+
+const either = `{a?}{#if a}yes{#else}no{#end}.`
+
+test "erasing stops at a section's edge from inside" {
+  (answer, drawn) = each(("1", "‹1›«»."), ("", "‹a?›«»."))
+  keys = each(delete.repeat(5), "{ctrl_end}{left}{left}{backspace.repeat(5)}")
+  expect after("x\t{answer}{right}{right}{keys}", either).drawn() == drawn
+}
+
+test "erasing from outside selects a section first, and then takes both of its wordings" {
+  (keys, erase) = each((right, delete), ("{ctrl_end}{left}", backspace))
+  var driver = after("x\t{keys}{erase}", either)
+  expect driver.selected() == "no" and driver.drawn() == "‹a?›«no»."
+  driver.press("{erase}{shift_tab}1")
+  expect driver.drawn() == "‹1›."
+}
+
+test "a selection that crosses a section's edge takes in all of it" {
+  (answer, drawn) = each(("1", "‹1›-."), ("", "‹a?›-."))
+  selecting = each("{shift_right}{shift_right}", "{right}{right}{shift_left}{shift_left}")
+  expect after("x\t{answer}{right}{selecting}-", either).drawn() == drawn
+}
+
+test "a selection from one section into another takes in both, and no more" {
+  nested = `{a=1}{#if a}<{#if a}p{#end}{#if a}q{#end}>{#end}`
+  expect after("x\t{right.repeat(5)}{shift_right.repeat(3)}-", nested).drawn() == "‹1›«<->»"
 }

@@ -1,5 +1,5 @@
 // The cursor, and the pieces that it has selected.
-import ./draft { BlankId, Draft, Place }
+import ./draft { BlankId, Draft, Place, wording_at }
 
 // With nothing selected, the anchor is at the cursor.
 pub data Selection { anchor: Place, cursor: Place }
@@ -11,13 +11,24 @@ pub fn Selection.at(place: Place) -> Selection { Selection { anchor: place, curs
 
 pub fn Selection.is_empty(self) -> Bool { @anchor == @cursor }
 
-// A selection that crosses the edge of a blank takes in that whole copy. So deleting it can't
-// change the blank's other copies, which the user may not be looking at.
-pub fn Selection.span(self) -> Span {
+// A selection that crosses the edge of a section takes in all of it, with its hidden wording.
+pub fn Selection.span(self, draft: Draft) -> Span {
   claim if @anchor == @cursor {
     result.path + [result.start] == @cursor and result.end == result.start
   }
 
+  var span = @with_whole_copies()
+  if span.start == span.end { return span }
+  pieces = draft.blanks[draft.blank_around(span.first_place())].pieces
+  shared = draft.shared_wording(wording_at(pieces, span.start), wording_at(pieces, span.end))
+  while wording_at(pieces, span.start) != shared { span.start -= 1 }
+  while wording_at(pieces, span.end) != shared { span.end += 1 }
+  span
+}
+
+// A selection that crosses the edge of a blank takes in that whole copy. So deleting it can't
+// change the blank's other copies, which the user may not be looking at.
+fn Selection.with_whole_copies(self) -> Span {
   (low, high) = if @anchor <= @cursor { (@anchor, @cursor) } else { (@cursor, @anchor) }
   depth = shared_depth(low, high)
   ends_inside = high.size > depth + 1
@@ -47,14 +58,22 @@ pub fn Span.first_place(self) -> Place { @path + [@start] }
 
 pub fn Span.last_place(self) -> Place { @path + [@end] }
 
+pub fn Span.has_end_at(self, place: Place) -> Bool {
+  place == @first_place() or place == @last_place()
+}
+
 pub fn Span.selected(self) -> Selection {
   Selection { anchor: @first_place(), cursor: @last_place() }
 }
 
-expect Selection { anchor: [2, 4], cursor: [2, 1] }.span() == Span { path: [2], start: 1, end: 4 }
-expect Selection { anchor: [2, 4], cursor: [5] }.span() == Span { path: [], start: 2, end: 5 }
-
-expect Selection { anchor: [2, 1, 0], cursor: [2, 3, 0] }.span()
+expect Selection { anchor: [2, 4], cursor: [2, 1] }.with_whole_copies()
   == Span { path: [2], start: 1, end: 4 }
 
-expect Selection { anchor: [2], cursor: [2, 0] }.span() == Span { path: [], start: 2, end: 3 }
+expect Selection { anchor: [2, 4], cursor: [5] }.with_whole_copies()
+  == Span { path: [], start: 2, end: 5 }
+
+expect Selection { anchor: [2, 1, 0], cursor: [2, 3, 0] }.with_whole_copies()
+  == Span { path: [2], start: 1, end: 4 }
+
+expect Selection { anchor: [2], cursor: [2, 0] }.with_whole_copies()
+  == Span { path: [], start: 2, end: 3 }

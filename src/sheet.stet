@@ -12,7 +12,7 @@ pub fn draw(edit frame: Frame, editor: Editor, edit top: Place) {
   top_row = first_row(layout, layout.cell_at(top).row, cursor.row, frame.rows)
   top = layout.place_near(top_row, 0)
 
-  span = editor.selection.span()
+  span = editor.span()
   (first, last) = (span.first_place(), span.last_place())
   current_blank = editor.draft.blank_around(first)
   for cell in layout.cells[layout.find(top)..] {
