@@ -37,8 +37,8 @@ type Step { splice: Splice, before: Selection, after: Selection }
 type LastAction = typed | erased | changed_row(Size) | other
 
 // `template` has no links to the message. If it was cut, `cut_step` is that edit's position among
-// the steps of undo, where the pieces themselves are.
-type Clipboard { template: Template, cut_step: Size? = none }
+// the steps of undo, where the pieces themselves are, and `cut_path` leads to the copy they left.
+type Clipboard { template: Template, cut_step: Size? = none, cut_path: List<Size> = [] }
 
 pub type Editor {
   pub readonly draft: Draft,
@@ -159,7 +159,7 @@ pub fn Editor.cut(edit self) {
   @copy_selection()
   @replace(span, [])
   proof same_path(before, @draft, body, span.path)
-  @clipboard.cut_step = @undo_steps.size - 1
+  (@clipboard.cut_step, @clipboard.cut_path) = (@undo_steps.size - 1, span.path)
 }
 
 pub fn Editor.paste(edit self) {
@@ -168,11 +168,20 @@ pub fn Editor.paste(edit self) {
     if (old self).is_just_cut_from(before) { @draft.blanks == before.blanks }
   }
 
-  span = @span()
+  span = @hidden_cut() else @span()
   if @pieces_moved_to(span) is some(moved) { return @replace(span, moved) }
   if @clipboard.template.parts.is_empty() { return }
   pieces = @draft.add_passage(@clipboard.template, @home_of(span))
   @replace(span, pieces)
+}
+
+// Returns the gap that the last edit left, if it was a cut which hid every copy of its own blank,
+// and the cursor is still where that sent it. A paste has to be able to put that cut straight back.
+fn Editor.hidden_cut(self) -> Span? {
+  cut = try @undo_steps.last()
+  if @clipboard.cut_step != @undo_steps.size - 1 or @selection != cut.before { return none }
+  if @draft.blank_around(@selection.cursor) == cut.splice.blank { return none }
+  Span { path: @clipboard.cut_path, start: cut.splice.start, end: cut.splice.end }
 }
 
 // Returns the pieces that were cut, unless that has been undone or they can't move to this span.
@@ -247,12 +256,15 @@ pub fn Editor.end_word(edit self, char: Char, library: Library) {
   }
 
   snippet = @triggered(library) else return @type_char(char)
+
+  // The word is found first, since typing may hide its copy and take the cursor elsewhere.
+  word = @span_before(snippet.trigger.char_count())
   @type_char(char)
 
   // With no blank to go to, the user is still in the middle of a sentence.
   var template = copy snippet.template
   if template.prompts().is_empty() { template.add_text("{char}") }
-  @expand(@span_before(snippet.trigger.char_count() + 1), template)
+  @expand(Span { ..word, end: word.end + 1 }, template)
 }
 
 // Expands the trigger that has just been typed, or else goes to the next stop.
@@ -295,7 +307,7 @@ pub fn Editor.choose(edit self, is_next: Bool) {
   position = if is_next { (@chosen() else -1) + 1 } else { (@chosen() else 0) - 1 }
   pieces = pieces_of(choices[position.floor_mod(choices.size)])
   span = @span()
-  @replace(span, pieces, Span { ..span, end: pieces.size }.selected())
+  @replace(span, pieces, Span { ..span, end: pieces.size })
 }
 
 pub fn Editor.insert_snippet(edit self, snippet: Snippet) { @expand(@span(), snippet.template) }
@@ -311,8 +323,7 @@ fn Editor.expand(edit self, span: Span, template: Template) {
   at = pieces.find_where(piece => piece.content is :blank(_, _) and @draft.shows(piece))
     else return @replace(span, pieces)
   :blank(id, _) = pieces[at].content else panic("it was found as a blank")
-  first_blank = Span.of_blank(@draft, id, span.path + [span.start + at])
-  @replace(span, pieces, first_blank.selected())
+  @replace(span, pieces, Span.of_blank(@draft, id, span.path + [span.start + at]))
 }
 
 // Deletes the selection, or else the grapheme on one side of the cursor. From inside a blank or a
@@ -333,7 +344,7 @@ pub fn Editor.erase(edit self, is_forward: Bool, page: Page) {
 }
 
 // Makes an edit that can be undone. By default the cursor ends up after the new pieces.
-fn Editor.replace(edit self, span: Span, take pieces: List<Piece>, selection: Selection? = none) {
+fn Editor.replace(edit self, span: Span, take pieces: List<Piece>, selected: Span? = none) {
   claim @past == old @past + [old @draft] and @future.is_empty()
   claim blank_along(old @draft, body, span.path) is some(id)
     and is_spliced(
@@ -342,7 +353,7 @@ fn Editor.replace(edit self, span: Span, take pieces: List<Piece>, selection: Se
       @draft.blanks,
     )
 
-  after = selection else Selection.at(span.path + [span.start + pieces.size])
+  end = span.start + pieces.size
   blank = @draft.blank_around(span.first_place())
   splice = Splice { blank, start: span.start, end: span.end, pieces }
 
@@ -350,7 +361,11 @@ fn Editor.replace(edit self, span: Span, take pieces: List<Piece>, selection: Se
   if @clipboard.cut_step is some(at) and at >= @undo_steps.size { @clipboard.cut_step = none }
 
   (@past, @future) = (proof_only(@past + [@draft]), proof_only([]))
-  @undo_steps.push(perform(edit @draft, Step { splice, before: @selection, after }))
+
+  // allow(slow-guard): the check only loops over the pieces that are being inserted.
+  undo = @draft.apply(splice)
+  after = (selected else Span { path: span.path, start: end, end }).in_sight(@draft).selected()
+  @undo_steps.push(Step { splice: undo, before: after, after: @selection })
   @redo_steps.clear()
   @finish_edit(after)
 }

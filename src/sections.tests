@@ -3,8 +3,8 @@ import io
 import system { FakeDisk }
 import ./app { App }
 import ./driver {
-  Driver, backspace, ctrl_end, ctrl_home, delete, down, left, new_snippet, redo, right, save,
-  saved_message, select_all, shift_left, shift_right, shift_tab, undo, up,
+  Driver, backspace, ctrl_end, ctrl_home, cut, delete, down, left, new_snippet, paste, redo, right,
+  save, saved_message, select_all, shift_left, shift_right, shift_tab, undo, up,
 }
 import ./library { Library }
 import ./unsaved { marked_text }
@@ -205,4 +205,62 @@ test "a selection that crosses a section's edge takes in all of it" {
 test "a selection from one section into another takes in both, and no more" {
   nested = `{a=1}{#if a}<{#if a}p{#end}{#if a}q{#end}>{#end}`
   expect after("x\t{right.repeat(5)}{shift_right.repeat(3)}-", nested).drawn() == "‹1›«<->»"
+}
+
+test "if an edit hides the copy that it's made in, typing goes on in the first that shows" {
+  var driver = after("cc\ta{ctrl_end}{left.repeat(3)}{backspace}")
+  expect driver.shows("‹who?›«»")
+  driver.press("b{save}")
+  expect saved_message() == "b (b)"
+}
+
+test "typing goes on at the same place in that copy, and is undone as one word" {
+  var driver = after("x\t{left}{right}12", `{#if a=pq}{a}{#end}{b=z}{a=pq}`)
+  expect driver.drawn() == "«»‹z›‹p12q›"
+  driver.press(undo)
+  expect driver.drawn() == "«‹pq›»‹z›‹pq›"
+}
+
+test "a choice that hides its copy can still be changed" {
+  var driver = after("x\t{down}", `{#if a=p}{a}{#end}{a=p|q|r}`)
+  expect driver.drawn() == "«»‹q›"
+  driver.press(down)
+  expect driver.drawn() == "«»‹r›"
+}
+
+test "in a snippet inside the hidden copy, typing goes on in the same copy of its blank" {
+  var driver = after("x\tcc\t1{ctrl_end}{left.repeat(5)}2", `{a}{#if a=1 (1)}{a}{#end}`)
+  expect driver.drawn() == "‹‹12›« (‹12›)»›«»" and driver.app.editor.selection.cursor == [0, 4, 2]
+}
+
+// Opens a snippet, erases the copy of `a` that's outside its sections, and selects the one inside.
+fn with_only_copy(value: Str) -> Driver {
+  nested = "\{a={value}}\{#if a={value}}\{#if b}\{a}\{#end}\{#else}\{#if b}no\{#end}\{#end}. \{b=z}"
+  after("x\t{ctrl_home}{delete}{delete}\t", nested)
+}
+
+test "if no copy is left showing, the cursor goes just after the section" {
+  var driver = with_only_copy("p")
+  driver.press("q!")
+  expect driver.drawn() == "««no»»!. ‹z›"
+  driver.press("{undo}{undo}")
+  expect driver.drawn() == "««‹p›»». ‹z›" and driver.selected() == "p"
+  driver.press("{redo}?")
+  expect driver.drawn() == "««no»»?. ‹z›"
+}
+
+test "a trigger expands where it was typed, even if its space hides that copy" {
+  var driver = with_only_copy("c.|cc.|.")
+  driver.press("{right}{left}c ")
+  expect driver.drawn() == "««‹‹who?›«».›»». ‹z›"
+  driver.press(undo)
+  expect driver.drawn() == "««no»». ‹z›"
+}
+
+test "a cut that hides the last copy can be pasted straight back" {
+  var driver = with_only_copy("p")
+  driver.press("{cut}{paste}")
+  expect driver.drawn() == "««‹p›»». ‹z›"
+  driver.press("{undo}{right}{paste}")
+  expect driver.drawn() == "««no»».p ‹z›"
 }

@@ -1,5 +1,5 @@
 // The cursor, and the pieces that it has selected.
-import ./draft { BlankId, Draft, Place, wording_at }
+import ./draft { BlankId, Draft, Place, body, wording_at }
 
 // With nothing selected, the anchor is at the cursor.
 pub data Selection { anchor: Place, cursor: Place }
@@ -64,6 +64,55 @@ pub fn Span.has_end_at(self, place: Place) -> Bool {
 
 pub fn Span.selected(self) -> Selection {
   Selection { anchor: @first_place(), cursor: @last_place() }
+}
+
+// If an edit has hidden a copy that the span is in, this is the same span in that blank's first
+// copy that shows. If there's none, it's the gap after the section.
+pub fn Span.in_sight(self, draft: Draft) -> Span {
+  var ids: List<BlankId> = [body], hidden_depth: Size? = none
+  for depth, index in @path {
+    is_hidden = not draft.shows(draft.blanks[ids[depth]].pieces[index])
+    if is_hidden and hidden_depth is none { hidden_depth = depth }
+    ids.push(draft.blank_at(ids[depth], index))
+  }
+
+  hidden = hidden_depth else return self
+  for depth in hidden + 1..ids.size {
+    var searched = Set<BlankId>()
+    if first_copy(draft, body, ids[depth], edit searched) is some(path) {
+      return Span { ..self, path: path + @path[depth..] }.in_sight(draft)
+    }
+  }
+
+  gap = gap_after_section(draft, ids[hidden], @path[hidden])
+  Span { path: @path[..hidden], start: gap, end: gap }
+}
+
+// Returns the path from `outer` to the first copy of a blank that shows there.
+fn first_copy(
+  draft: Draft,
+  outer: BlankId,
+  id: BlankId,
+  edit searched: Set<BlankId>,
+) -> List<Size>? {
+  for index, piece in draft.blanks[outer].pieces {
+    :blank(inner, _) = piece.content else continue
+    if searched.has(inner) or not draft.shows(piece) { continue }
+    if inner == id { return [index] }
+    searched.add(inner)
+    if first_copy(draft, inner, id, edit searched) is some(path) { return [index] + path }
+  }
+
+  none
+}
+
+// Returns the gap after the section that shows, and has the hidden piece at `index` inside it.
+fn gap_after_section(draft: Draft, outer: BlankId, index: Size) -> Size {
+  pieces = draft.blanks[outer].pieces
+  var around = pieces[index].wording
+  while around is some(id) and not draft.showing[id] { around = draft.wordings[id].home.wording }
+  closing = pieces[index..].find_where(piece => piece.wording == around) else panic("it's closed")
+  index + closing + 1
 }
 
 expect Selection { anchor: [2, 4], cursor: [2, 1] }.with_whole_copies()

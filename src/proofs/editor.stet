@@ -38,17 +38,22 @@ proof fn same_shown(earlier: Draft, draft: Draft, id: Int, count: Int) {
   }
 }
 
-// The last edit cut the clipboard's pieces out of that draft, and the cursor is where they were.
+// The last edit cut the clipboard's pieces out of that draft. The cursor is where they were, or
+// else where the cut sent it, outside their blank.
 spec fn Editor.is_just_cut_from(self, before: Draft) -> Bool {
-  cut = @undo_steps.last()?.splice else return false
-  cursor = @selection.cursor
+  step = @undo_steps.last() else return false
+  (cut, cursor) = (step.splice, @selection.cursor)
   @clipboard.cut_step == @undo_steps.size - 1
     and is_spliced(@draft.blanks, cut, before.blanks)
+    and @draft.wordings == before.wordings
     and @selection.anchor == cursor
     and cursor.size > 0
-    and cursor[cursor.size - 1] == cut.start
     and cut.end == cut.start
-    and blank_along(@draft, body, cursor[..cursor.size - 1]) == cut.blank
+    and if blank_along(@draft, body, cursor[..cursor.size - 1]) == cut.blank {
+      cursor[cursor.size - 1] == cut.start
+    } else {
+      @selection == step.before and blank_along(@draft, body, @clipboard.cut_path) == cut.blank
+    }
 }
 
 // An edit of the blank that a path leads to leaves the way there as it was.
