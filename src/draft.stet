@@ -163,6 +163,30 @@ fn Passage.current_wording(self) -> read Wording {
   @wordings[(@home.wording else panic("a section is open")) - @first_wording]
 }
 
+// Returns pieces that were cut, as they're to be in a new home. Each section among them gets
+// wordings of its own, which follow the same blank.
+pub fn Draft.add_moved(edit self, take pieces: List<Piece>, home: Home) -> List<Piece> {
+  claim @blanks == old @blanks and (old @wordings).is_prefix_of(@wordings)
+
+  var new_ids = Map<WordingId, WordingId>(), wordings = List<Wording>()
+  for edit piece in pieces {
+    if piece.content is :opening and piece.wording is some(id) {
+      outer = renamed(@wordings[id].home.wording, new_ids) else home.wording
+      new_ids[id] = WordingId(@wordings.size + wordings.size)
+      wordings.push(Wording { ..@wordings[id], home: Home { ..home, wording: outer } })
+    }
+
+    piece.wording = renamed(piece.wording, new_ids) else home.wording
+  }
+
+  @add_wordings(wordings)
+  pieces
+}
+
+fn renamed(wording: WordingId?, new_ids: Map<WordingId, WordingId>) -> WordingId? {
+  new_ids.get(try wording)
+}
+
 // They aren't in the message until a splice puts their pieces there.
 fn Draft.add_wordings(edit self, wordings: [Wording]) {
   @wordings.extend(wordings)

@@ -169,9 +169,17 @@ pub fn Editor.paste(edit self) {
   }
 
   span = @hidden_cut() else @span()
-  if @pieces_moved_to(span) is some(moved) { return @replace(span, moved) }
+  home = @home_of(span)
+  if @cut_that_moves_to(home) is some(cut) {
+    is_straight_back = @clipboard.cut_step == @undo_steps.size - 1
+      and (home.blank, span.start, span.end) == (cut.blank, cut.start, cut.end)
+    if is_straight_back { return @replace(span, cut.pieces) }
+    moved = @draft.add_moved(leaving_passages(cut.pieces), home)
+    return @replace(span, moved)
+  }
+
   if @clipboard.template.parts.is_empty() { return }
-  pieces = @draft.add_passage(@clipboard.template, @home_of(span))
+  pieces = @draft.add_passage(@clipboard.template, home)
   @replace(span, pieces)
 }
 
@@ -184,16 +192,10 @@ fn Editor.hidden_cut(self) -> Span? {
   Span { path: @clipboard.cut_path, start: cut.splice.start, end: cut.splice.end }
 }
 
-// Returns the pieces that were cut, unless that has been undone or they can't move to this span.
-fn Editor.pieces_moved_to(self, span: Span) -> List<Piece>? {
-  cut_step = try @clipboard.cut_step
-  cut = (try @undo_steps.get(cut_step)).splice
-  blank = @draft.blank_around(span.first_place())
-  if blank != body and blank != cut.blank { return none }
-
-  is_straight_back = cut_step == @undo_steps.size - 1
-    and (blank, span.start, span.end) == (cut.blank, cut.start, cut.end)
-  if is_straight_back { cut.pieces } else { leaving_passages(cut.pieces) }
+// Returns the splice that undoes the cut, unless that's been done or its pieces can't move there.
+fn Editor.cut_that_moves_to(self, home: Home) -> Splice? {
+  cut = (try @undo_steps.get(try @clipboard.cut_step)).splice
+  if home.blank == body or home.blank == cut.blank { cut } else { none }
 }
 
 // Text leaves its passage unless one of that passage's blanks goes with it. Otherwise moving a word

@@ -3,8 +3,8 @@ import io
 import system { FakeDisk }
 import ./app { App }
 import ./driver {
-  Driver, backspace, ctrl_end, ctrl_home, cut, delete, down, left, new_snippet, paste, redo, right,
-  save, saved_message, select_all, shift_left, shift_right, shift_tab, undo, up,
+  Driver, backspace, copy_key, ctrl_end, ctrl_home, cut, delete, down, left, new_snippet, paste,
+  redo, right, save, saved_message, select_all, shift_left, shift_right, shift_tab, undo, up,
 }
 import ./library { Library }
 import ./unsaved { marked_text }
@@ -263,4 +263,49 @@ test "a cut that hides the last copy can be pasted straight back" {
   expect driver.drawn() == "««‹p›»». ‹z›"
   driver.press("{undo}{right}{paste}")
   expect driver.drawn() == "««no»».p ‹z›"
+}
+
+test "a section that's moved still follows its blank" {
+  _ = after("ord\t12{select_all}{cut}Re {paste}{shift_tab}May{save}")
+  expect saved_message() == "Re order 12 of May"
+}
+
+test "a section that's pasted twice gives two that are edited apart, each with both wordings" {
+  var driver = after("x\t{right}{shift_right}{cut}{ctrl_end}{paste}{paste}{left}t", either)
+  expect driver.drawn() == "‹a?›.«no»«not»"
+  driver.press("{shift_tab}1")
+  expect driver.drawn() == "‹1›.«yes»«yes»"
+}
+
+test "a copy that's moved into a wording keeps its link, and is hidden with it" {
+  var driver = after("ord\t12{right}{shift_left}{cut}{right}{paste}")
+  expect driver.drawn() == "order «‹12›»‹date?›"
+  driver.press("\tMay")
+  expect driver.drawn() == "order « of »‹May›"
+}
+
+test "a copy that's moved out of a wording keeps its link, and is no longer hidden with it" {
+  var driver = after("cc\ta{ctrl_end}{left}{left}{shift_left}{cut}{ctrl_end}{paste}{shift_tab}")
+  driver.press(backspace)
+  expect driver.drawn() == "‹who?›«»‹who?›"
+}
+
+test "a section that's moved into another is hidden with it, and still follows its own blank" {
+  two = `{a=1}{#if a}A{#end}{b=2}{#if b}B{#else}b{#end}`
+  var driver = after("x\t{ctrl_end}{shift_left}{cut}{left.repeat(4)}{paste}\t{backspace}", two)
+  expect driver.drawn() == "‹1›«A«b»»‹b…›"
+  driver.press("{shift_tab}{backspace}")
+  expect driver.drawn() == "‹a…›«»‹b…›"
+}
+
+test "a section that's moved out of a blank still follows the blank that's left inside" {
+  var driver = after("x\tord\t{ctrl_end}{left.repeat(3)}{shift_left}{cut}{ctrl_end}{paste}", `{a}`)
+  driver.press("{shift_tab}May")
+  expect driver.drawn() == "‹order ‹no…›‹May››« of »"
+}
+
+test "in a paste with no links, a section is just the wording that it showed" {
+  var driver = after("fix\tann{select_all}{each(copy_key, "{cut}{undo}")}{paste}")
+  expect driver.drawn() == "Dear Ann,\nWe offer a refund.\nWe'll pay ‹sum…› to ANN.\nBye"
+  expect after("x\t{right}{shift_right}{cut}{shift_tab}{paste}", either).drawn() == "‹no›."
 }
