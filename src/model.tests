@@ -1,7 +1,8 @@
 // A slow, plain editor, written from README.md and NOTES.md, for the real one to be compared with.
 //
-// It shares no code with it. The message is one flat list in which every copy is written out, an
-// edit is made in each copy, and undo keeps whole messages.
+// It shares no code with it. The message is one flat list of all that shows, in which every copy is
+// written out again after each edit. A section's opening mark carries the wording that's hidden,
+// and undo keeps whole messages.
 import unicode
 
 pub type Case = as_typed | upper | lower | title | capital
@@ -15,7 +16,15 @@ pub data Field {
   values: List<Text> = [],
 }
 
-pub type Mark = letter(Char) | opening(Field) | closing
+// What the opening mark of a section knows. `is_else` says which of its wordings comes next.
+pub data Section {
+  link: Int,
+  values: List<Text> = [],
+  is_else: Bool = false,
+  hidden: List<Token> = [],
+}
+
+pub type Mark = letter(Char) | opening(Field) | closing | section(Section) | section_end
 
 // `passage` counts the snippets, and is 0 for what no snippet with blanks made.
 pub data Token { mark: Mark, passage: Int = 0, is_selected: Bool = false }
@@ -23,11 +32,18 @@ pub data Token { mark: Mark, passage: Int = 0, is_selected: Bool = false }
 // The link of the blank that a position is in, if any, and how far into it that is.
 data Spot { link: Int?, offset: Int }
 
-// What was last cut. Edits are made in its copies too, and undoing the cut takes it away.
+// What was last cut. Undoing the cut takes it away.
 data Cut { number: Int, tokens: List<Token>, from: Spot, is_last_edit: Bool = true }
 
-// The anchor and the cursor count the tokens before them.
-pub data Sheet { tokens: List<Token> = [], anchor: Int = 0, cursor: Int = 0, cut: Cut? = none }
+// The anchor and the cursor count the tokens before them. `held` has what each blank holds, by its
+// link, even if no copy shows.
+pub data Sheet {
+  tokens: List<Token> = [],
+  anchor: Int = 0,
+  cursor: Int = 0,
+  cut: Cut? = none,
+  held: Map<Int, List<Token>> = Map(),
+}
 
 type LastKey = typed | erased | changed_row | other
 
@@ -55,14 +71,22 @@ pub const snippets = `
   {a:capital}{b=q|R} {a} m{c?}
   === ;3
   no blanks
+  === 4
+  {a?}{#if a}({a:upper}{b}){#end}
+  === 5
+  {#if b=q|XY}
+  {b}{#if a} {a}{#else}-{#end}
+  {#else}
+  {c}s{#end}{b=q|R|xY} {a?}
   `
 
-type Part = words(Text) | field(Field)
+type Part = words(Text) | field(Field) | section(Section, first: List<Part>, second: List<Part>)
 
 // The same snippets, read by hand.
 fn parts_of(trigger: Str) -> List<Part>? {
   a = Field { link: 0, name: "a" }
   b = Field { link: 1, name: "b" }
+  optional = Field { ..a, is_required: false }
   match trigger {
     "1" => [:words("("), :field(a), :words(")")]
     "2" => [
@@ -82,6 +106,28 @@ fn parts_of(trigger: Str) -> List<Part>? {
       :field(Field { link: 2, name: "c", is_required: false }),
     ]
     ";3" => [:words("no blanks")]
+    "4" => [
+      :field(optional),
+      :section(
+        Section { link: 0 },
+        [:words("("), :field(Field { ..optional, letter_case: :upper }), :field(b), :words(")")],
+        [],
+      ),
+    ]
+    "5" => {
+      choice = Field { ..b, values: ["q", "R", "xY"] }
+      inner = Part.section(Section { link: 0 }, [:words(" "), :field(optional)], [:words("-")])
+      [
+        :section(
+          Section { link: 1, values: ["q", "xy"] },
+          [:field(choice), inner, :words("\n")],
+          [:field(Field { link: 2, name: "c" }), :words("s")],
+        ),
+        :field(choice),
+        :words(" "),
+        :field(optional),
+      ]
+    }
     else => none
   }
 }
@@ -113,6 +159,29 @@ pub fn closing_of(tokens: [Token], opening: Int) -> Int {
     if tokens[at].mark is :opening(_) { depth += 1 }
     if tokens[at].mark is :closing { depth -= 1 }
     if depth == 0 { return at }
+  }
+
+  panic("it wasn't closed")
+}
+
+// Returns the opening marks of both the copies and the sections that a position is inside.
+fn edges_around(tokens: [Token], position: Int) -> List<Int> {
+  var edges = List<Int>()
+  for at, token in tokens[..position] {
+    if token.mark is :opening(_) | :section(_) { edges.push(at) }
+    if token.mark is :closing | :section_end { _ = edges.pop() }
+  }
+
+  edges
+}
+
+// Returns the position after the letter, the copy or the section that begins here.
+fn end_of(tokens: [Token], start: Int) -> Int {
+  var depth = 0
+  for at in start..tokens.size {
+    if tokens[at].mark is :opening(_) | :section(_) { depth += 1 }
+    if tokens[at].mark is :closing | :section_end { depth -= 1 }
+    if depth == 0 { return at + 1 }
   }
 
   panic("it wasn't closed")
@@ -212,6 +281,8 @@ pub fn Model.screen(self) -> Text {
         "‹{field.name}{if field.is_required { "…" } else { "?" }}"
       :opening(_) => "‹"
       :closing => "›"
+      :section(_) => "«"
+      :section_end => "»"
     })
   }
 
@@ -259,18 +330,19 @@ pub fn Model.blanks_to_fill(self) -> Int {
 // Whether the copy that opens here is still a blank once it's taken out of the message.
 pub fn stays_blank(tokens: [Token], opening: Int) -> Bool {
   inside = tokens[opening + 1..closing_of(tokens, opening)]
-  inside.is_empty() or (is_unfilled(tokens, opening) and not has_unfilled(inside))
+  inside.all(token => token.mark is :section(_) | :section_end)
+    or (is_unfilled(tokens, opening) and not has_unfilled(inside))
 }
 
-// Returns the selection, widened to take in each copy whose edge it crosses.
+// Returns the selection, widened to take in each copy or section whose edge it crosses.
 pub fn Sheet.selected(self) -> (Int, Int) {
   (low, high) = (min(@anchor, @cursor), max(@anchor, @cursor))
-  (around_low, around_high) = (openings_around(@tokens, low), openings_around(@tokens, high))
+  (around_low, around_high) = (edges_around(@tokens, low), edges_around(@tokens, high))
   (
     around_low.first_where(opening => not around_high.has(opening)) else low,
     around_high
         .first_where(opening => not around_low.has(opening))
-        .map(opening => closing_of(@tokens, opening) + 1)
+        .map(opening => end_of(@tokens, opening))
       else high,
   )
 }
@@ -292,32 +364,103 @@ fn Model.select_inside(edit self, opening: Int) {
   @select(opening + 1, closing_of(@sheet.tokens, opening))
 }
 
-// Makes the edit in each linked copy, and puts the cursor after it.
-fn Model.replace(edit self, low: Int, high: Int, tokens: [Token]) {
+// Makes the edit, and selects some of the new tokens, or else puts the cursor after them.
+fn Model.replace(edit self, low: Int, high: Int, tokens: [Token], selected: (Int, Int)? = none) {
   before = @sheet
-  if edit @sheet.cut is some(cut) { cut.follow(spot_of(before.tokens, low), high - low, tokens) }
-
-  var shifts: List<Int> = [0]
-  if openings_around(@sheet.tokens, low).last() is some(opening) {
-    shifts = linked_to(@sheet.tokens, opening).map(other => other - opening)
+  edited = before.tokens[..low] + tokens + before.tokens[high..]
+  if openings_around(edited, low).last() is some(opening) {
+    @sheet.held[field_at(edited, opening).link] = edited[opening + 1..closing_of(edited, opening)]
   }
 
-  for shift in reverse shifts {
-    @sheet.tokens.replace_range(low + shift, high + shift, tokens)
+  // A blank only holds those that were made after it.
+  for link in reverse @sheet.held.keys() {
+    @sheet.held[link] = @sheet.written_out(@sheet.contents(link))
   }
 
-  end = low + shifts.count(shift => shift < 0) * (tokens.size - (high - low)) + tokens.size
-  @select(end, end)
+  @sheet.tokens = @sheet.written_out(edited)
+  (anchor, cursor) = selected else (tokens.size, tokens.size)
+  @select(@sheet.carried_over(edited, low + anchor), @sheet.carried_over(edited, low + cursor))
+  @finish_step(before)
+}
+
+fn Model.finish_step(edit self, before: Sheet) {
+  if edit @sheet.cut is some(cut) { cut.is_last_edit = false }
   @done.push(Change { before, after: @sheet })
   @undone.clear()
 }
 
-fn Cut.follow(edit self, spot: Spot, size: Int, tokens: [Token]) {
-  @is_last_edit = false
-  link = spot.link else return
-  for opening in reverse copies_of(@tokens, link) {
-    @tokens.replace_range(opening + spot.offset, opening + spot.offset + size, tokens)
+// Gives each copy what its blank holds now, and each section the wording that's called for.
+fn Sheet.written_out(self, tokens: [Token]) -> List<Token> {
+  var written = List<Token>(), at = 0
+  while at < tokens.size {
+    end = end_of(tokens, at)
+    written.append(match tokens[at].mark {
+      :opening(field) => [tokens[at]] + @contents(field.link) + [tokens[end - 1]]
+      :section(section) => {
+        var wording = copy tokens[at + 1..end - 1], turned = copy section
+        turned.is_else = not @is_met(section)
+        if turned.is_else != section.is_else { swap(edit wording, edit turned.hidden) }
+        [Token { ..tokens[at], mark: :section(turned) }] + @written_out(wording) + [tokens[end - 1]]
+      }
+      else => [tokens[at]]
+    })
+
+    at = end
   }
+
+  written
+}
+
+fn Sheet.contents(self, link: Int) -> [Token] { @held.get(link) else panic("it was made") }
+
+fn Sheet.is_met(self, section: Section) -> Bool {
+  text = text_of(@contents(section.link)).trim().lower_ascii()
+  if section.values.is_empty() { not text.is_empty() } else { section.values.has(text) }
+}
+
+// Returns how many tokens there would be if every wording showed.
+pub fn Model.full_size(self) -> Int { @sheet.full_size(@sheet.tokens) }
+
+fn Sheet.full_size(self, tokens: [Token]) -> Int {
+  tokens.sum(token => if token.mark is :section(section) {
+    1 + @full_size(@written_out(section.hidden))
+  } else {
+    1
+  })
+}
+
+// Returns where a position among some earlier tokens is, now that they've been written out again.
+fn Sheet.carried_over(self, earlier: [Token], position: Int) -> Int {
+  var earlier_start = 0, start = 0, section_end: Int? = none
+  for edge in edges_around(earlier, position) {
+    if section_end is none {
+      at = as_far_along(earlier[earlier_start..edge], @tokens, start)
+      if earlier[edge].mark is :section(was)
+          and @tokens[at].mark is :section(section)
+          and section.is_else != was.is_else {
+        section_end = end_of(@tokens, at)
+      }
+
+      start = at + 1
+    } else if earlier[edge].mark is :opening(field)
+        and copies_of(@tokens, field.link).first() is some(first) {
+      (start, section_end) = (first + 1, none)
+    }
+
+    earlier_start = edge + 1
+  }
+
+  section_end else as_far_along(earlier[earlier_start..position], @tokens, start)
+}
+
+// Goes on from `start` by as many letters, copies and sections as there are in `passed`.
+fn as_far_along(passed: [Token], tokens: [Token], start: Int) -> Int {
+  var at = 0, position = start
+  while at < passed.size {
+    (at, position) = (end_of(passed, at), end_of(tokens, position))
+  }
+
+  position
 }
 
 // Makes the selection part of the last edit, for redo to bring back.
@@ -398,25 +541,52 @@ fn taken_out(tokens: [Token]) -> List<Part> {
 pub fn Model.paste(edit self) {
   (low, high) = @sheet.selected()
   spot = spot_of(@sheet.tokens, low)
-  if @sheet.cut is some(cut)
-      and cut.number == @clipboard_number
-      and (spot.link is none or spot.link == cut.from.link) {
-    is_straight_back = cut.is_last_edit and low == high and spot == cut.from
-    @replace(low, high, if is_straight_back { cut.tokens } else { moved(cut.tokens) })
-  } else if not @clipboard.is_empty() {
-    @replace(low, high, @new_passage(@clipboard))
+  if @sheet.cut is some(cut) and cut.number == @clipboard_number {
+    if cut.is_last_edit and spot.link != cut.from.link and @is_where_last_edit_ended() {
+      return @put_back()
+    }
+
+    if spot.link is none or spot.link == cut.from.link {
+      is_straight_back = cut.is_last_edit and low == high and spot == cut.from
+      tokens = if is_straight_back {
+        cut.tokens
+      } else {
+        moved(cut.tokens, passages_of_copies(cut.tokens))
+      }
+
+      return @replace(low, high, tokens)
+    }
   }
+
+  if not @clipboard.is_empty() { @replace(low, high, @new_passage(@clipboard)) }
 }
 
-// Letters leave their passage, unless one of its blanks goes with them.
-fn moved(take tokens: List<Token>) -> List<Token> {
-  positions = outermost(tokens)
-  for at in positions {
-    if not positions.any(
-      other => tokens[other].mark is :opening(_) and tokens[other].passage == tokens[at].passage
-    ) {
-      tokens[at].passage = 0
-    }
+fn Model.is_where_last_edit_ended(self) -> Bool {
+  @sheet.anchor == @sheet.cursor and @done.last()?.after.cursor == @sheet.cursor
+}
+
+// Brings back the message from before the cut, as a new step.
+fn Model.put_back(edit self) {
+  before = @sheet
+  @sheet = Sheet { ..@done[@done.size - 1].before, cut: before.cut }
+  end = @sheet.selected().1
+  @select(end, end)
+  @finish_step(before)
+}
+
+fn passages_of_copies(tokens: [Token]) -> List<Int> {
+  outermost(tokens).flat_map(at => match tokens[at].mark {
+    :opening(_) => [tokens[at].passage]
+    :section(section) => passages_of_copies(section.hidden)
+    else => []
+  })
+}
+
+// Letters and sections leave their passage, unless one of its blanks goes with them.
+fn moved(take tokens: List<Token>, kept: [Int]) -> List<Token> {
+  for at in outermost(tokens) {
+    if not kept.has(tokens[at].passage) { tokens[at].passage = 0 }
+    if edit tokens[at].mark is :section(section) { section.hidden = moved(section.hidden, kept) }
   }
 
   tokens
@@ -432,6 +602,7 @@ pub fn Model.type_char(edit self, char: Char) {
   is_in_word = @last_key is :typed
     and @sheet.tokens[@sheet.cursor - 1].mark is :letter(last)
     and not last.is_space()
+  untyped = @sheet
   @insert("{char}")
   if is_in_word {
     _ = @done.pop()
@@ -439,7 +610,12 @@ pub fn Model.type_char(edit self, char: Char) {
   }
 
   @last_key = :typed
-  if trigger is some(word) { @expand(word, "{char}") }
+
+  // The snippet goes where its trigger was typed, wherever the space has taken the cursor.
+  word = trigger else return
+  typed = replace(edit @sheet, untyped)
+  @expand(word, "{char}")
+  @done[@done.size - 1].before = typed
 }
 
 // Returns the longest trigger that has just been typed, with no other letter or digit in its word.
@@ -461,34 +637,40 @@ fn Model.trigger(self) -> Text? {
 
 fn Model.new_passage(edit self, parts: [Part]) -> List<Token> {
   @passage_count += 1
+  has_blanks = parts.any(part => part is :field(_))
+  tokens = @tokens_for(parts, if has_blanks { @passage_count } else { 0 })
+  @sheet.written_out(tokens)
+}
+
+fn Model.tokens_for(edit self, parts: [Part], passage: Int) -> List<Token> {
   var tokens = List<Token>()
   for part in parts {
     match part {
       :words(text) => tokens.append(letters(text))
       :field(field) => {
-        tokens.push(Token {
-          mark: :opening(Field { ..field, link: 10_000 * @passage_count + field.link }),
-        })
-
-        tokens.append(letters(field.values.first() else ""))
-        tokens.push(Token { mark: :closing })
+        link = 10_000 * passage + field.link
+        @sheet.held[link] = letters(field.values.first() else "")
+        tokens.extend([Token { mark: :opening(Field { ..field, link }) }, Token { mark: :closing }])
+      }
+      :section(section, first, second) => {
+        (link, hidden) = (10_000 * passage + section.link, @tokens_for(second, passage))
+        tokens.push(Token { mark: :section(Section { ..section, link, hidden }) })
+        tokens.append(@tokens_for(first, passage))
+        tokens.push(Token { mark: :section_end })
       }
     }
   }
 
-  if parts.all(part => part is :words(_)) { return tokens }
-  tokens.map(token => Token { ..token, passage: @passage_count })
+  tokens.map(token => Token { ..token, passage })
 }
 
-// `ending` is the space or the line break that has been typed after the trigger.
+// `ending` is the space or the line break that ends the trigger.
 fn Model.expand(edit self, trigger: Str, ending: Str) {
   tokens = @new_passage(parts_of(trigger) else panic("it's a trigger"))
-  start = @sheet.cursor - trigger.size - ending.size
+  start = @sheet.cursor - trigger.size
   first = tokens.find_where(token => token.mark is :opening(_))
     else return @replace(start, @sheet.cursor, tokens + letters(ending))
-  @replace(start, @sheet.cursor, tokens)
-  @select_inside(@sheet.cursor - tokens.size + first)
-  @keep_selection()
+  @replace(start, @sheet.cursor, tokens, (first + 1, closing_of(tokens, first)))
 }
 
 pub fn Model.tab(edit self) {
@@ -526,7 +708,7 @@ fn Sheet.blank_stops(self) -> List<Int> {
   var stops = List<Int>()
   for at, token in @tokens {
     if token.mark is :opening(_)
-        and @tokens[at + 1..closing_of(@tokens, at)].all(each => each.mark is :letter(_)) {
+        and @tokens[at + 1..closing_of(@tokens, at)].all(each => each.mark is not :opening(_)) {
       if @in_first_copy(at + 1) == at + 1 { stops.push(at) }
     }
   }
@@ -579,9 +761,7 @@ pub fn Model.choose(edit self, is_next: Bool) {
   choices = if is_next { @choices() } else { @choices().reversed() }
   held = text_of(in_shown_case(@sheet.tokens[low..high]))
   choice = choices[((choices.find(held) else -1) + 1) % choices.size]
-  @insert(choice)
-  @select(@sheet.cursor - choice.size, @sheet.cursor)
-  @keep_selection()
+  @replace(low, high, letters(choice), (0, choice.size))
 }
 
 // Returns the next position to one side of the cursor. An accent goes with the letter before it.
@@ -606,8 +786,8 @@ pub fn Model.step(edit self, is_forward: Bool, is_selecting: Bool) {
 pub fn Model.erase(edit self, is_forward: Bool) {
   if @sheet.anchor == @sheet.cursor {
     wider = Sheet { ..@sheet, anchor: @sheet.neighbor(is_forward) }
-    depth_change = openings_around(wider.tokens, wider.anchor).size
-      - openings_around(wider.tokens, wider.cursor).size
+    depth_change =
+      edges_around(wider.tokens, wider.anchor).size - edges_around(wider.tokens, wider.cursor).size
     (low, high) = wider.selected()
     if low == high or depth_change < 0 { return }
     if depth_change > 0 { return @select(low, high) }

@@ -6,12 +6,12 @@ import extra/term_ui as ui
 import extra/tui
 import ./app { App, Files, NewSnippet }
 import ./driver { Driver, ctrl_end, ctrl_home, cut, paste, save, saved_message }
-import ./draft { Place, body }
+import ./draft { Draft, Piece, Place, body }
 import ./editor { Page }
 import ./keys
 import ./layout { Layout }
 import ./library { Library }
-import ./model { Model, Sheet, Token, closing_of, has_unfilled, snippets, stays_blank }
+import ./model { Model, Sheet, Token, has_unfilled, snippets, stays_blank }
 import ./required { empty_blanks }
 import ./selection { Selection }
 import ./unsaved { marked_text }
@@ -37,6 +37,8 @@ table Stroke     | bytes: Str {
   bare_three     | "3"
   spaced_two     | " 2\t"
   spaced_three   | " 3\t"
+  spaced_four    | " 4\t"
+  spaced_five    | " 5 "
   tab            | "\t"
   two_tabs       | "\t\t"
   shift_tab      | "\x1b[Z"
@@ -100,22 +102,31 @@ fn Run.press_in_model(edit self, event: tui.Event) {
 
     // The model has no rows or words to move by, so it follows the program's cursor.
     else => {
-      cursor = position_of(@app.editor.selection.cursor, @model.sheet.tokens)
+      cursor = position_of(@app.editor.selection.cursor, @app.editor.draft)
       anchor = if mods.has_shift { @model.sheet.anchor } else { cursor }
       @model.select(anchor, cursor, has_changed_row: key is :up | :down)
     }
   }
 }
 
-// Returns the number of the model's tokens that come before a place.
-fn position_of(place: Place, tokens: [Token]) -> Int {
+// Returns the number of letters and marks that show before a place, which mustn't be hidden.
+fn position_of(place: Place, draft: Draft) -> Int {
   var at = -1
-  for index in place {
-    at += 1
-    for _ in 0..index { at = closing_of(tokens, at) + 1 }
+  for depth, index in place {
+    passed = draft.blanks[draft.blank_around(place[..depth + 1])].pieces[..index]
+    expect passed.last_items(1).all(piece => draft.shows(piece))
+    at += 1 + token_count(passed, draft)
   }
 
   at
+}
+
+fn token_count(pieces: [Piece], draft: Draft) -> Int {
+  pieces.filter(piece => draft.shows(piece)).sum(piece => if piece.content is :blank(id, _) {
+    2 + token_count(draft.blanks[id].pieces, draft)
+  } else {
+    1
+  })
 }
 
 fn Run.compare(self) {
@@ -126,20 +137,21 @@ fn Run.compare(self) {
     == @model.screen()
   expect marked_text(editor.draft) == @model.marked_text()
   expect empty_blanks(editor.draft).size == @model.blanks_to_fill()
-  expect position_of(editor.selection.anchor, sheet.tokens) == sheet.anchor
-  expect position_of(editor.selection.cursor, sheet.tokens) == sheet.cursor
+  expect position_of(editor.selection.anchor, editor.draft) == sheet.anchor
+  expect position_of(editor.selection.cursor, editor.draft) == sheet.cursor
 }
 
 // Each snippet may double the text around it, so a run stops once the message is this long.
+// Hidden wording counts, since one key can show all of it.
 const max_tokens = 300
 
 type Strokes = List<Stroke> where it.size <= 60
 
 fn run_of(strokes: Strokes) -> Run {
   var run = Run.new()
-  run.press("2\t")
+  run.press(each("2\t", "5\t4\t"))
   for stroke in strokes {
-    if run.model.sheet.tokens.size <= max_tokens { run.press(stroke.bytes) }
+    if run.model.full_size() <= max_tokens { run.press(stroke.bytes) }
   }
 
   run
@@ -165,6 +177,8 @@ type Action =
   | cut(from: u8, size: u8)
   | paste(at: u8)
   | walk(at: u8, is_forward: Bool)
+  | edit_at(at: u8, is_typing: Bool)
+  | cut_and_paste_back(from: u8)
 
 type Actions = List<Action> where it.size <= 16
 
@@ -174,7 +188,7 @@ fn Run.select(edit self, from: u8, size: Int) {
   first = from % cells.size
   (anchor, cursor) = (cells[first].place, cells[min(first + size, cells.size - 1)].place)
   @app.editor.select(Selection { anchor, cursor })
-  @model.select(position_of(anchor, @model.sheet.tokens), position_of(cursor, @model.sheet.tokens))
+  @model.select(position_of(anchor, @app.editor.draft), position_of(cursor, @app.editor.draft))
 }
 
 test "wherever text is moved, its copies, Tab and undo do what they do in the model" (
@@ -186,27 +200,50 @@ test "wherever text is moved, its copies, Tab and undo do what they do in the mo
   // Two blanks of an inner snippet are cut, and pasted both back there and outside it.
   run.press("2\t3\t{Stroke.left.bytes}{Stroke.shift_right.bytes.repeat(4)}{cut}{paste}")
   run.press("{each(ctrl_home, ctrl_end)}{paste}")
+  run.act(actions, :spaced_three)
+}
+
+test "wherever text is edited or moved, sections do what they do in the model" (actions: Actions) {
+  set_time_limit(120s)
+  var run = Run.new()
+
+  // In the second, the only copies of `b` and `a` are inside the sections that follow them.
+  erase_copy = Stroke.two_backspaces.bytes
+  run.press(each("4\t5\t\tx\t", "5\t\tx{ctrl_end}{erase_copy}\x7f{erase_copy}"))
+  run.act(actions, each(Stroke.spaced_four, Stroke.spaced_five))
+}
+
+// Takes the actions, and then undoes them.
+fn Run.act(edit self, actions: Actions, snippet: Stroke) {
   for action in actions {
-    if run.model.sheet.tokens.size > max_tokens { break }
+    if @model.full_size() > max_tokens { break }
     match action {
-      :press(stroke) => run.press(stroke.bytes)
-      :open_snippet => run.press(Stroke.spaced_three.bytes)
+      :press(stroke) => @press(stroke.bytes)
+      :open_snippet => @press(snippet.bytes)
       :cut(from, size) => {
-        run.select(from, 1 + size % 12)
-        run.press(cut)
+        @select(from, 1 + size % 12)
+        @press(cut)
       }
       :paste(at) => {
-        run.select(at, 0)
-        run.press(paste)
+        @select(at, 0)
+        @press(paste)
       }
       :walk(at, is_forward) => {
-        run.select(at, 0)
-        run.press((if is_forward { Stroke.tab } else { Stroke.shift_tab }).bytes.repeat(6))
+        @select(at, 0)
+        @press((if is_forward { Stroke.tab } else { Stroke.shift_tab }).bytes.repeat(6))
+      }
+      :edit_at(at, is_typing) => {
+        @select(at, 0)
+        @press((if is_typing { Stroke.word } else { Stroke.backspace }).bytes)
+      }
+      :cut_and_paste_back(from) => {
+        @select(from, 1)
+        @press("{cut}{paste}")
       }
     }
   }
 
-  while run.model.can_undo() { run.press(Stroke.undo.bytes) }
+  while @model.can_undo() { @press(Stroke.undo.bytes) }
 }
 
 // A terminal puts an accent on whatever is before it, so those are left out along with the spaces.
@@ -308,8 +345,13 @@ test "any selection becomes a snippet with its text and its empty blanks" (
     :opening | :closing => panic("a new snippet has no sections")
   })
 
-  tokens = model.sheet.tokens
-  sheet = Sheet { tokens, anchor: position_of(anchor, tokens), cursor: position_of(cursor, tokens) }
+  draft = app.editor.draft
+  sheet = Sheet {
+    ..model.sheet,
+    anchor: position_of(anchor, draft),
+    cursor: position_of(cursor, draft),
+  }
+
   expect empty_blanks(next_day.editor.draft).is_empty() != has_unfilled(sheet.highlighted())
   expect shown == shown_in_model(sheet.highlighted())
   expect blanks[1..].all(blank => blank.pieces.is_empty())

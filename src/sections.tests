@@ -309,3 +309,11 @@ test "in a paste with no links, a section is just the wording that it showed" {
   expect driver.drawn() == "Dear Ann,\nWe offer a refund.\nWe'll pay ‹sum…› to ANN.\nBye"
   expect after("x\t{right}{shift_right}{cut}{shift_tab}{paste}", either).drawn() == "‹no›."
 }
+
+test "Tab stops at the last part of a passage that shows" {
+  var driver = after("x\t{ctrl_end}{shift_left}{cut} cc\tw{ctrl_end}{left}{paste}", `{a}.{b}`)
+  driver.press("{ctrl_home}\t\t{backspace}{shift_tab}")
+  expect driver.drawn() == "‹a…›. ‹who?›«»"
+  driver.press("\t!")
+  expect driver.drawn() == "‹a…›.! ‹who?›«»"
+}
