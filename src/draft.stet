@@ -1,11 +1,13 @@
 // The message that's being written.
 //
 // A blank's text is stored once, and the message holds only references to it. So its copies can't
-// disagree, and there's nothing to bring up to date after an edit or an undo. A blank holds pieces
-// just as the message does, which is how one snippet opens inside another.
+// disagree, whatever is edited or undone. A blank holds pieces just as the message does, which is
+// how one snippet opens inside another.
 //
 // A section isn't a blank. Its marks and both of its wordings lie among the pieces around it, and
 // each piece says which wording it's in. So hiding a wording changes no piece.
+part passage, wordings, proofs/draft
+
 import ./letter_case { LetterCase, comparable, encoded, is_visible, text_from }
 import ./template { Part, Prompt, Template }
 
@@ -55,27 +57,11 @@ pub type Draft {
   // Every copy is of a blank that exists, and no blank is ever inside itself.
   claim every id, blank in @blanks { are_newer(blank.pieces, id, @blanks.size) }
 
+  claim are_in_order(@wordings, @blanks.size)
+  claim every id, blank in @blanks { are_at_home(blank.pieces, id, @wordings) }
+
   // Each section shows just the wording that its blank calls for.
-  claim @showing.size == @wordings.size
-  claim every id, wording in @wordings { @showing[id] == is_called_for(@blanks, @showing, wording) }
-
-pub spec fn is_showing(showing: [Bool], wording: WordingId?) -> Bool {
-  id = wording else return true
-  showing.get(id) == true
-}
-
-// A wording inside another is hidden with it.
-pub spec fn is_called_for(blanks: [Blank], showing: [Bool], wording: Wording) -> Bool {
-  subject = blanks.get(wording.subject) else return false
-  chars = shown(blanks, showing, wording.subject, subject.pieces)
-  is_met = if wording.values.is_empty() {
-    any char in chars { is_visible(char) }
-  } else {
-    any value in wording.values { comparable(value) == comparable(text_from(chars)) }
-  }
-
-  is_showing(showing, wording.home.wording) and is_met != wording.is_else
-}
+  claim is_settled(@blanks, @wordings, @showing)
 
 fn are_newer(pieces: [Piece], id: BlankId, blank_count: Size) -> Bool {
   pieces.all(piece => if piece.content is :blank(inner, _) {
@@ -83,6 +69,10 @@ fn are_newer(pieces: [Piece], id: BlankId, blank_count: Size) -> Bool {
   } else {
     true
   })
+}
+
+fn are_at_home(pieces: [Piece], id: BlankId, wordings: [Wording]) -> Bool {
+  pieces.all(piece => is_wording_of(wordings, piece.wording, id))
 }
 
 pub fn pieces_of(text: Str, wording: WordingId? = none) -> List<Piece> {
@@ -100,142 +90,17 @@ pub fn Draft.new(text: Str) -> Draft {
 // Makes a blank that holds its default. It isn't in the message until a splice puts a copy there.
 pub fn Draft.add_blank(edit self, take prompt: Prompt) -> BlankId {
   pieces = pieces_of(prompt.values.first() else "")
+  spec before = @blanks
   @blanks.push(Blank { prompt, pieces })
+  proof stays_settled(before, @blanks, @wordings, @showing)
   @blanks.size - 1
 }
-
-// Makes a template's blanks and wordings, and returns the pieces of a passage that shows them.
-pub fn Draft.add_passage(edit self, template: Template, home: Home) -> List<Piece> {
-  claim (old @blanks).is_prefix_of(@blanks) and (old @wordings).is_prefix_of(@wordings)
-
-  var ids = Map<Text, BlankId>()
-  for name, prompt in template.prompts() { ids[name] = @add_blank(prompt) }
-
-  var passage = Passage { home, first_wording: @wordings.size }
-  for part in template.parts { passage.add(part, ids) }
-  @add_wordings(passage.wordings)
-
-  id = ids.values().first().map(first => PassageId(first))
-  for edit piece in passage.pieces { piece.passage = id }
-  passage.pieces
-}
-
-// A passage that's being made. Its next piece goes in `home`, and its wordings will have the ids
-// from `first_wording` on.
-type Passage {
-  home: Home,
-  first_wording: Size,
-  pieces: List<Piece> = [],
-  wordings: List<Wording> = [],
-}
-
-fn Passage.add(edit self, part: Part, ids: Map<Text, BlankId>) {
-  match part {
-    :text(text) => @pieces.append(pieces_of(text, @home.wording))
-    :mention(mention) => {
-      id = ids.get(mention.name) else panic("each mention has a prompt")
-      @push(:blank(id, mention.letter_case))
-    }
-    :mark(:if_mark(condition)) => {
-      subject = ids.get(condition.name) else panic("each section's blank is mentioned")
-      @open(Wording { home: @home, subject, values: condition.values })
-    }
-    :mark(:else_mark) => @open(Wording { ..@current_wording(), is_else: true })
-    :mark(:end_mark) => {
-      if not @current_wording().is_else { @add(:mark(:else_mark), ids) }
-      @home = @current_wording().home
-      @push(:closing)
-    }
-  }
-}
-
-fn Passage.push(edit self, content: Content) {
-  @pieces.push(Piece { content, wording: @home.wording })
-}
-
-fn Passage.open(edit self, take wording: Wording) {
-  @home.wording = WordingId(@first_wording + @wordings.size)
-  @wordings.push(wording)
-  @push(:opening)
-}
-
-fn Passage.current_wording(self) -> read Wording {
-  @wordings[(@home.wording else panic("a section is open")) - @first_wording]
-}
-
-// Returns pieces that were cut, as they're to be in a new home. Each section among them gets
-// wordings of its own, which follow the same blank.
-pub fn Draft.add_moved(edit self, take pieces: List<Piece>, home: Home) -> List<Piece> {
-  claim @blanks == old @blanks and (old @wordings).is_prefix_of(@wordings)
-
-  var new_ids = Map<WordingId, WordingId>(), wordings = List<Wording>()
-  for edit piece in pieces {
-    if piece.content is :opening and piece.wording is some(id) {
-      outer = renamed(@wordings[id].home.wording, new_ids) else home.wording
-      new_ids[id] = WordingId(@wordings.size + wordings.size)
-      wordings.push(Wording { ..@wordings[id], home: Home { ..home, wording: outer } })
-    }
-
-    piece.wording = renamed(piece.wording, new_ids) else home.wording
-  }
-
-  @add_wordings(wordings)
-  pieces
-}
-
-fn renamed(wording: WordingId?, new_ids: Map<WordingId, WordingId>) -> WordingId? {
-  new_ids.get(try wording)
-}
-
-// They aren't in the message until a splice puts their pieces there.
-fn Draft.add_wordings(edit self, wordings: [Wording]) {
-  @wordings.extend(wordings)
-  @showing.grow_by(wordings.size, false)
-  settle(@blanks, @wordings, edit @showing)
-}
-
-// Shows the wordings that are called for. That may change what a blank holds, and so what its own
-// sections call for. It comes to an end, since no section is inside the blank that it follows.
-fn settle(blanks: [Blank], wordings: [Wording], edit showing: List<Bool>) {
-  loop {
-    before = copy showing
-    var answers = Map<BlankId, Answer>()
-    for id, wording in wordings {
-      answer = answers.get_or_insert_by(wording.subject, () => {
-        Answer.of(chars_in(blanks, before, blanks[wording.subject].pieces))
-      })
-
-      showing[id] =
-        shows(showing, wording.home.wording) and answer.meets(wording.values) != wording.is_else
-    }
-
-    if showing == before { return }
-  }
-}
-
-// What a blank holds, as its sections see it.
-data Answer { has_ink: Bool, text: Text }
-
-fn Answer.of(chars: [Char]) -> Answer {
-  Answer { has_ink: chars.any(is_visible), text: comparable(text_from(chars)) }
-}
-
-fn Answer.meets(self, values: [Text]) -> Bool {
-  if values.is_empty() { @has_ink } else { values.any(value => comparable(value) == @text) }
-}
-
-fn shows(showing: [Bool], wording: WordingId?) -> Bool {
-  id = wording else return true
-  showing[id]
-}
-
-// Whether a piece shows wherever its blank does.
-pub fn Draft.shows(self, piece: Piece) -> Bool { shows(@showing, piece.wording) }
 
 pub fn Draft.can_apply(self, splice: Splice) -> Bool {
   splice.blank < @blanks.size
     and splice.start <= splice.end <= @blanks[splice.blank].pieces.size
     and are_newer(splice.pieces, splice.blank, @blanks.size)
+    and are_at_home(splice.pieces, splice.blank, @wordings)
 }
 
 // The splice, and nothing else, turns one list of blanks into the other.
@@ -260,13 +125,19 @@ pub fn Draft.apply(edit self, take splice: Splice) -> Splice {
   // Applying the result is allowed, and puts every blank back exactly.
   claim @can_apply(result) and is_spliced(@blanks, result, old @blanks)
 
+  spec before = @blanks
   Splice { blank, start, end, pieces } = take splice
   removed = copy @blanks[blank].pieces[start..end]
   new_end = start + pieces.size
   @blanks[blank].pieces.replace_range(start, end, pieces)
 
   // No section follows the body.
-  if blank != body { settle(@blanks, @wordings, edit @showing) }
+  if blank == body {
+    proof stays_settled(before, @blanks, @wordings, @showing)
+  } else {
+    settle(@blanks, @wordings, edit @showing)
+  }
+
   Splice { blank, start, end: new_end, pieces: removed }
 }
 
@@ -312,18 +183,6 @@ pub fn Draft.blank_around(self, place: [Size]) -> BlankId {
 pub fn Draft.home_of(self, place: [Size]) -> Home {
   blank = @blank_around(place)
   Home { blank, wording: wording_at(@blanks[blank].pieces, place[place.size - 1]) }
-}
-
-// Returns the wording that the gap before a piece is in.
-pub fn wording_at(pieces: [Piece], gap: Size) -> WordingId? { pieces[..gap].last()?.wording }
-
-// Returns the innermost wording that holds both of these, or is one and holds the other.
-pub fn Draft.shared_wording(self, first: WordingId?, second: WordingId?) -> WordingId? {
-  var a = try first, b = try second
-
-  // A wording is newer than those around it.
-  while a != b { (a, b) = (min(a, b), try @wordings[max(a, b)].home.wording) }
-  a
 }
 
 // What some pieces of the blank `outer` show. Each copy shows all that its blank holds, in the

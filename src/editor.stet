@@ -163,9 +163,15 @@ pub fn Editor.cut(edit self) {
 }
 
 pub fn Editor.paste(edit self) {
-  // Pasting a cut straight back leaves every blank as it was, with its text, links and choices.
+  // Pasting a cut straight back leaves every blank and section as it was, with its text and links.
   claim every before: Draft {
-    if (old self).is_just_cut_from(before) { @draft.blanks == before.blanks }
+    if (old self).is_just_cut_from(before) {
+      @draft.blanks == before.blanks
+        and @draft.wordings == before.wordings
+        and message(@draft) == message(before)
+    }
+  } by {
+    if is_back(before, @draft) { same_message(before, @draft) }
   }
 
   span = @hidden_cut() else @span()

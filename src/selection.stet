@@ -1,5 +1,5 @@
 // The cursor, and the pieces that it has selected.
-import ./draft { BlankId, Draft, Place, body, wording_at }
+import ./draft { BlankId, Draft, Place, blank_along, body, copy_at, wording_at }
 
 // With nothing selected, the anchor is at the cursor.
 pub data Selection { anchor: Place, cursor: Place }
@@ -21,8 +21,18 @@ pub fn Selection.span(self, draft: Draft) -> Span {
   if span.start == span.end { return span }
   pieces = draft.blanks[draft.blank_around(span.first_place())].pieces
   shared = draft.shared_wording(wording_at(pieces, span.start), wording_at(pieces, span.end))
-  while wording_at(pieces, span.start) != shared { span.start -= 1 }
-  while wording_at(pieces, span.end) != shared { span.end += 1 }
+  while wording_at(pieces, span.start) != shared {
+    decreases span.start
+
+    span.start -= 1
+  }
+
+  while wording_at(pieces, span.end) != shared {
+    decreases pieces.size - span.end
+
+    span.end += 1
+  }
+
   span
 }
 
@@ -69,8 +79,22 @@ pub fn Span.selected(self) -> Selection {
 // If an edit has hidden a copy that the span is in, this is the same span in that blank's first
 // copy that shows. If there's none, it's the gap after the section.
 pub fn Span.in_sight(self, draft: Draft) -> Span {
+  claim if blank_along(draft, body, result.path) == blank_along(draft, body, @path) {
+    result.start == @start and result.end == @end
+  } else {
+    result.start == result.end
+  }
+
   var ids: List<BlankId> = [body], hidden_depth: Size? = none
   for depth, index in @path {
+    invariant ids.size == depth + 1 and (hidden_depth else -1) < depth
+    invariant every at, id in ids {
+      blank_along(draft, body, @path[..at]) == id
+        and blank_along(draft, id, @path[at..]) == blank_along(draft, body, @path)
+        and (at == depth or id < ids[depth])
+    }
+
+    proof along_both(draft, body, @path[..depth], [index])
     is_hidden = not draft.shows(draft.blanks[ids[depth]].pieces[index])
     if is_hidden and hidden_depth is none { hidden_depth = depth }
     ids.push(draft.blank_at(ids[depth], index))
@@ -80,6 +104,7 @@ pub fn Span.in_sight(self, draft: Draft) -> Span {
   for depth in hidden + 1..ids.size {
     var searched = Set<BlankId>()
     if first_copy(draft, body, ids[depth], edit searched) is some(path) {
+      proof along_both(draft, body, path, @path[depth..])
       return Span { ..self, path: path + @path[depth..] }.in_sight(draft)
     }
   }
@@ -95,6 +120,8 @@ fn first_copy(
   id: BlankId,
   edit searched: Set<BlankId>,
 ) -> List<Size>? {
+  claim if result is some(path) { blank_along(draft, outer, path) == id }
+
   for index, piece in draft.blanks[outer].pieces {
     :blank(inner, _) = piece.content else continue
     if searched.has(inner) or not draft.shows(piece) { continue }
@@ -113,6 +140,17 @@ fn gap_after_section(draft: Draft, outer: BlankId, index: Size) -> Size {
   while around is some(id) and not draft.showing[id] { around = draft.wordings[id].home.wording }
   closing = pieces[index..].find_where(piece => piece.wording == around) else panic("it's closed")
   index + closing + 1
+}
+
+proof fn along_both(draft: Draft, outer: Int, first: [Int], second: [Int]) {
+  decreases first.size
+  claim if blank_along(draft, outer, first) is some(id) {
+    blank_along(draft, outer, first + second) == blank_along(draft, id, second)
+  }
+
+  if first.size > 0 and copy_at(draft, outer, first[0]) is some(inner) {
+    along_both(draft, inner, first[1..], second)
+  }
 }
 
 expect Selection { anchor: [2, 4], cursor: [2, 1] }.with_whole_copies()

@@ -1,7 +1,7 @@
 // Finds the trigger that ends at the cursor.
 part proofs/trigger
 
-import ./draft { BlankId, Draft, Piece, Place, body, shown }
+import ./draft { BlankId, Draft, Piece, Place, body, is_showing, shown }
 import ./letter_case { encoded, is_word_char, text_from }
 import ./library { Library, Snippet }
 
@@ -55,12 +55,16 @@ spec fn has_trigger(library: Library, chars: [Char]) -> Bool {
   any trigger, _ in library.snippets { trigger == encoded(chars) }
 }
 
+spec fn shows_word_part(draft: Draft, piece: Piece) -> Bool {
+  piece.content is :char(char) and not char.is_space() and is_showing(draft.showing, piece.wording)
+}
+
 // The last `size` characters are a trigger that's all in the place's own blank and wording, and
 // stands alone.
 spec fn ends_trigger(library: Library, draft: Draft, sides: Sides, size: Int) -> Bool {
   0 < size <= sides.before.size
     and size <= sides.own.size
-    and (every piece in sides.own[sides.own.size - size..] { is_in_word(draft, piece) })
+    and (every piece in sides.own[sides.own.size - size..] { shows_word_part(draft, piece) })
     and has_trigger(library, sides.before[sides.before.size - size..])
     and stands_alone(sides.before, size, sides.after)
 }

@@ -24,7 +24,7 @@ proof fn same_message(earlier: Draft, draft: Draft) {
 proof fn same_shown(earlier: Draft, draft: Draft, id: Int, count: Int) {
   require is_back(earlier, draft), 0 <= id < earlier.blanks.size
   require 0 <= count <= earlier.blanks[id].pieces.size
-  decreases (earlier.blanks.size - id, count)
+  decreases (earlier.blanks.size - id, 1, count)
 
   spec pieces = earlier.blanks[id].pieces[..count]
   claim shown(draft.blanks, draft.showing, id, pieces)
@@ -32,10 +32,22 @@ proof fn same_shown(earlier: Draft, draft: Draft, id: Int, count: Int) {
 
   if count > 0 {
     same_shown(earlier, draft, id, count - 1)
+    if pieces[count - 1].wording is some(wording) { same_wording(earlier, draft, wording) }
     if pieces[count - 1].content is :blank(inner, _) {
       same_shown(earlier, draft, inner, earlier.blanks[inner].pieces.size)
     }
   }
+}
+
+// What a section shows depends only on the blanks, and not on how they came to be so.
+proof fn same_wording(earlier: Draft, draft: Draft, id: Int) {
+  require is_back(earlier, draft), 0 <= id < earlier.wordings.size
+  decreases (earlier.blanks.size - earlier.wordings[id].home.blank, 0, id)
+  claim draft.showing[id] == earlier.showing[id]
+
+  spec wording = earlier.wordings[id]
+  same_shown(earlier, draft, wording.subject, earlier.blanks[wording.subject].pieces.size)
+  if wording.home.wording is some(outer) { same_wording(earlier, draft, outer) }
 }
 
 // The last edit cut the clipboard's pieces out of that draft. The cursor is where they were, or

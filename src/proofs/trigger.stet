@@ -19,7 +19,7 @@ spec fn is_near(draft: Draft, nearby: Nearby, sides: Sides) -> Bool {
     and nearby.own_size
       == sides.own.size
         - 1
-        - (sides.own.find_last_where(piece => not is_in_word(draft, piece)) else -1)
+        - (sides.own.find_last_where(piece => not shows_word_part(draft, piece)) else -1)
     and has_own_word(nearby)
 }
 
@@ -48,7 +48,7 @@ proof fn shown_in_parts(draft: Draft, outer: Int, pieces: [Piece], at: Int) {
 
 proof fn word_is_shown(draft: Draft, outer: Int, pieces: [Piece], size: Int) {
   require 0 <= size <= pieces.size,
-    every at in pieces.size - size..pieces.size { is_in_word(draft, pieces[at]) }
+    every at in pieces.size - size..pieces.size { shows_word_part(draft, pieces[at]) }
 
   spec chars = shown(draft.blanks, draft.showing, outer, pieces)
   claim size <= chars.size
