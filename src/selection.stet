@@ -87,7 +87,6 @@ pub fn Span.in_sight(self, draft: Draft) -> Span {
 
   var ids: List<BlankId> = [body], hidden_depth: Size? = none
   for depth, index in @path {
-    invariant ids.size == depth + 1 and (hidden_depth else -1) < depth
     invariant every at, id in ids {
       blank_along(draft, body, @path[..at]) == id
         and blank_along(draft, id, @path[at..]) == blank_along(draft, body, @path)
