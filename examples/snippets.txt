@@ -16,6 +16,15 @@ order {number} of {date}
 === delay Apologize for a delay
 {item:capital} is running late, and we're sorry. We now expect {item} by {day=Friday}.
 
+=== fix Put a faulty order right
+We're sorry about order {number}{#if date} of {#end}{date?}. We can offer a {remedy=refund|credit|swap}.
+{#if remedy=refund|credit}
+You'll have {sum} back within a week.
+{#else}
+The replacement ships on {day=Friday}.
+{#end}
+Thank you for your patience.
+
 === mtg Offer a meeting
 Could we meet on {day=Monday|Tuesday|Wednesday|Thursday|Friday} at {time=10:00}?
 

@@ -141,10 +141,7 @@ test "Tab passes a section that ends its passage, whichever wording shows" {
   expect after("cc\t{each("", "b")}\t!").drawn().ends_with("»!")
 }
 
-test "hidden wording doesn't fill a blank" {
-  var driver = after("x\tcc\t{save}", `{a}`)
-  expect driver.shows(warning)
-}
+test "hidden wording doesn't fill a blank" { expect after("x\tcc\t{save}", `{a}`).shows(warning) }
 
 test "hidden wording isn't part of a word, and doesn't end one" {
   expect after("x\t\tcc\t", `{#if a}word{#end}{a?}`).drawn() == "«»‹a?›‹who?›«»"
@@ -316,4 +313,15 @@ test "Tab stops at the last part of a passage that shows" {
   expect driver.drawn() == "‹a…›. ‹who?›«»"
   driver.press("\t!")
   expect driver.drawn() == "‹a…›.! ‹who?›«»"
+}
+
+const samples: [u8] = embed "../examples/snippets.txt"
+
+test "the sample snippet uses both kinds of section" {
+  var driver = Driver.new()
+  driver.app = App.new("reply.txt", Library.read(samples.utf8() else panic("it's text")))
+  driver.press("fix\t12\t3 May\t{down}\t£5")
+  expect driver.text().contains("order 12 of 3 May. We can offer a credit.\nYou'll have £5 back")
+  driver.press("{shift_tab}{down}{shift_tab}{backspace}")
+  expect driver.text().contains("order 12. We can offer a swap.\nThe replacement ships on Friday.")
 }
