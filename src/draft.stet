@@ -215,7 +215,13 @@ pub fn Draft.text(self) -> Text {
 
 pub fn Draft.text_of(self, pieces: [Piece]) -> Text { text_from(@chars_of(pieces)) }
 
-pub fn Draft.chars_of(self, pieces: [Piece]) -> List<Char> { chars_in(@blanks, @showing, pieces) }
+pub fn Draft.chars_of(self, pieces: [Piece]) -> List<Char> {
+  claim every outer in 0..@blanks.size {
+    if are_newer(pieces, outer, @blanks.size) { result == shown(@blanks, @showing, outer, pieces) }
+  }
+
+  chars_in(@blanks, @showing, pieces)
+}
 
 fn chars_in(blanks: [Blank], showing: [Bool], pieces: [Piece]) -> List<Char> {
   proved require every id, blank in blanks { are_newer(blank.pieces, id, blanks.size) }

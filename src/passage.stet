@@ -10,6 +10,8 @@ pub fn Draft.add_passage(edit self, template: Template, home: Home) -> List<Piec
 
   var passage = Passage { home, first_wording: @wordings.size }
   for part in template.parts { passage.add(part, ids) }
+
+  // allow(slow-guard): the check costs less than working out which wordings show.
   @add_wordings(passage.wordings)
 
   id = ids.values().first().map(first => PassageId(first))
@@ -76,6 +78,7 @@ pub fn Draft.add_moved(edit self, take pieces: List<Piece>, home: Home) -> List<
     piece.wording = renamed(piece.wording, new_ids) else home.wording
   }
 
+  // allow(slow-guard): as above.
   @add_wordings(wordings)
   pieces
 }
