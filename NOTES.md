@@ -19,6 +19,8 @@ None.
 11. After every keystroke and every undo, each section shows just the wording that its blank calls
     for, even if no copy of that blank is left showing.
 12. Hidden wording never leaves the editor, and comes back as I left it.
+13. No part of a note in the file of snippets ever gets into a message.
+14. A snippet expands just as it would if the lines of its notes were deleted from the file.
 
 ## Other rules that a user would notice
 - A trigger expands at the Tab, Space or Enter that ends it, and not at its last letter.
@@ -76,10 +78,16 @@ None.
   blanks without their choices, even inside a filled one. Two that only shared a name become `name`
   and `name 2`. Typed braces, and the marks of sections among them, are plain text unless the box to
   turn them into blanks is ticked.
+- A line of my selection that looks like a note is text in a new snippet, which keeps rule 7. It's
+  written with `{}` in front, even if that box is ticked, so the editor never makes a note.
 - A new snippet can't reuse a trigger, or be added while the file of snippets is the open message. If
   that file is new and has two different paths, the snippet is added, and saving then asks.
 - The file of snippets is read at the start, and again when one is added. A mistake in it stops the
-  program from starting, and names the line. A missing file has no snippets.
+  program from starting, and names the line, counting notes. A missing file has no snippets.
+- A note is a line that's only `#`, or begins with `#` and a plain space. After `#`, a tab or a
+  no-break space makes it text. Above the first snippet, any line that begins with `#` is a note.
+- The list of snippets neither shows notes nor searches them, and adding a snippet leaves them as
+  they are.
 - A message is UTF-8, keeps CR LF endings if it had only those, and gets no added final line break.
   A byte-order mark stays at the start of its file.
 - If another program has changed, made or removed the message's file meanwhile, saving asks before
