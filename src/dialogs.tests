@@ -50,6 +50,18 @@ test "braces are plain text unless the user says that they're blanks" {
   expect io.read_text("snippets.txt") == "=== plain\n\{\{x}}\n\n=== blank\n\{x}\n"
 }
 
+test "lines that look like notes are text in a new snippet" {
+  var driver = after("# of items\r#\r#1{select_all}{new_snippet}new\r")
+  expect io.read_text("snippets.txt") == "=== new\n\{}# of items\n\{}#\n#1\n"
+  driver.press("{select_all}new\t")
+  expect driver.text() == "# of items\n#\n#1"
+}
+
+test "they're text even if braces are to be blanks" {
+  _ = after("# of \{items}{select_all}{new_snippet}new\t\t \r")
+  expect io.read_text("snippets.txt") == "=== new\n\{}# of \{items}\n"
+}
+
 test "an open brace in front of a blank is refused, if braces are to be blanks" {
   var driver = after("ord\t{left}\{{select_all}{new_snippet}new\t\t \r")
   expect driver.shows("isn't closed") and not io.exists("snippets.txt")

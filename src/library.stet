@@ -105,12 +105,13 @@ fn with_snippet(source: Str, trigger: Str, description: Str, body: Str) -> Text 
 }
 
 // Splits a snippet's text into lines that read back as they are. Empty braces shield a line that
-// would otherwise be trimmed or taken for a heading.
+// would otherwise be trimmed, or taken for a heading or a note.
 fn body_lines(body: Str) -> List<Text> {
   var lines = body.split('\n').map(line => copy line)
   last = lines.size - 1
   for at, edit line in lines {
-    if is_heading(line) or (line.is_blank() and (at == 0 or at == last)) { line.insert(0, `{}`) }
+    is_trimmed = line.is_blank() and (at == 0 or at == last)
+    if is_trimmed or is_heading(line) or is_note(line) { line.insert(0, `{}`) }
     if line.ends_with("\r") { line.add(`{}`) }
   }
 
@@ -129,6 +130,9 @@ fn Library.objection_to(self, trigger: Str) -> Problem? {
 fn is_heading(line: Str) -> Bool {
   line.strip_prefix(heading_mark) is some(rest) and not rest.starts_with("=")
 }
+
+// Any other # is text, as in "#4471" or "## Terms".
+fn is_note(line: Str) -> Bool { line == "#" or line.starts_with("# ") }
 
 fn next_heading(lines: [Str], from: Size) -> Size {
   if lines[from..].find_where(line => is_heading(line)) is some(at) {

@@ -41,6 +41,8 @@ table Scrap | text: Str {
   open      | `{`
   close     | `}`
   equals    | "==="
+  hash      | "#"
+  note      | "\n# "
   line_feed | "\n"
   carriage  | "\r"
   space     | " "
