@@ -1,6 +1,7 @@
 // The file of snippets. Each begins with a heading, and runs until the next:
 //
 //     === trigger What it's for
+//     # A note, which can go anywhere.
 //     Dear {name},
 import io
 import unicode
@@ -37,6 +38,24 @@ pub fn Library.load(path: Path) -> Library {
 
 pub fn Library.read(source: Str) -> Library {
   lines = source.trim_prefix("\u{feff}").lines()
+  Library.from_lines(lines.filter(line => not is_note(line))) catch bad_line {
+    fail BadLine { ..bad_line, number: number_counting_notes(lines, bad_line.number) }
+  }
+}
+
+// Takes a line's number among those that aren't notes, and returns its number among them all.
+fn number_counting_notes(lines: [Str], number: Int) -> Int {
+  var count = 0
+  for at, line in lines {
+    if not is_note(line) { count += 1 }
+    if count == number { return at + 1 }
+  }
+
+  panic("a mistake is on one of the file's lines")
+}
+
+// Reads the lines that are left without the notes. Above the first snippet, any # begins a note.
+fn Library.from_lines(lines: [Str]) -> Library {
   var library = Library {}, at = next_heading(lines, 0)
   if lines[..at].find_where(line => not line.is_blank() and not line.starts_with("#"))
       is some(stray) {

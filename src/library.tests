@@ -10,9 +10,9 @@ fn plain(trigger: Str, description: Str, text: Str) -> Snippet {
 }
 
 test "a snippet runs from its heading to the next, without the blank lines around it" {
-  source = "# A note\n\n=== a  The first one \n\nOne\n\n# Two\n=====\n \n===;b\nThree"
+  source = "# A note\n\n=== a  The first one \n\nOne\n\n#Two\n=====\n \n===;b\nThree"
   expect Library.read(source).snippets.values()
-    == [plain("a", "The first one", "One\n\n# Two\n====="), plain(";b", "", "Three")]
+    == [plain("a", "The first one", "One\n\n#Two\n====="), plain(";b", "", "Three")]
 }
 
 test "a file from Windows reads the same" {

@@ -92,6 +92,17 @@ test "a mistake in the snippets is reported with its line" {
   expect main() == 1 and has_logged("can't read the snippets: line 2: a \{ isn't closed")
 }
 
+test "a mistake's line counts the notes above it" {
+  run_as_written()
+  (source, expected) = each(
+    ("=== x\n# one\n# two\n\{a\n", "line 4: a \{ isn't closed"),
+    ("=== x\n# one\n\{a?}\{#if a}\n# \{#end}\nyes\n", `line 3: an {#if} has no {#end}`),
+  )
+
+  io.save("snippets.txt", source)
+  expect main() == 1 and has_logged("can't read the snippets: {expected}")
+}
+
 test "a mistake in a section stops the program from starting" {
   run_as_written()
   line = each(
