@@ -109,3 +109,57 @@ test "a crash or a failing disk never damages the file" {
   source = io.read_text("snippets.txt")
   expect source == old_source or source == "{old_source}\n=== b\nTwo\n"
 }
+
+// Lines that mean something in the file, and some that only look like notes.
+table Line  | text: Str {
+  heading_a | "=== a"
+  heading_b | "=== b"
+  blank     | ""
+  word      | "a"
+  number    | "#1"
+  indented  | " # a"
+  mention   | `{a?}`
+  if_mark   | `{#if a}`
+  end_mark  | `{#end}`
+  unclosed  | `{a`
+}
+
+// A note may hold any such line, and any scraps but a line break.
+type Entry = line(Line) | bare_note | note(Line, List<Scrap>)
+
+// Returns a file, the same without its notes, and each other line's number in the first.
+fn with_and_without_notes(entries: [Entry], ending: Str) -> (Text, Text, List<Int>) {
+  var noted = "", bare = "", numbers = List<Int>()
+  for at, entry in entries {
+    noted.add(match entry {
+      :line(line) => "{line.text}{ending}"
+      :bare_note => "#{ending}"
+      :note(line, scraps) =>
+        "# {line.text}{scraps.map(scrap => scrap.text).join("").replace("\n", "")}{ending}"
+    })
+
+    if entry is :line(line) {
+      bare.add("{line.text}{ending}")
+      numbers.push(at + 1)
+    }
+  }
+
+  (noted, bare, numbers)
+}
+
+test "any file reads as it would without its notes, but for a mistake's line" (
+  entries: List<Entry>,
+) {
+  start: List<Entry> = each([], [:bare_note, :line(:heading_a), :line(:mention)])
+  (noted, bare, numbers) = with_and_without_notes(start + entries, each("\n", "\r\n"))
+  expected = Library.read(bare) catch bad_line {
+    _ = Library.read(noted) catch found {
+      expect found == BadLine { ..bad_line, number: numbers[bad_line.number - 1] }
+      return
+    }
+
+    panic("the notes hid a mistake")
+  }
+
+  expect Library.read(noted).snippets.values() == expected.snippets.values()
+}

@@ -1,14 +1,16 @@
 #!/usr/bin/env python3
-# Fills in a snippet at the top of a 1 MB message, with 10,000 snippets loaded, moves all of the
-# message, and checks the file.
+# Fills in a snippet at the top of a 1 MB message, with 10,000 snippets and 100,000 notes loaded,
+# moves all of the message, and checks the file.
 import fcntl, os, pty, select, struct, termios, time
 
 thread = "> An earlier message, quoted at some length, with an accent in café.\n" * 15_000
+notes = "# Ask before changing {this, or its {#end}.\n" * 5
 with open("reply.txt", "w", encoding="utf-8") as file:
     file.write(thread)
 with open("mine.txt", "w") as file:
     for number in range(10_000):
-        file.write(f"=== s{number} Number {number}\nDear {{name}}, re {{name:upper}} {number}.\n\n")
+        file.write(f"=== s{number} Number {number}\n{notes}")
+        file.write(f"Dear {{name}}, re {{name:upper}} {number}.\n{notes}\n")
 
 pid, terminal = pty.fork()
 if pid == 0:
