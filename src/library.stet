@@ -37,6 +37,12 @@ pub fn Library.load(path: Path) -> Library {
 }
 
 pub fn Library.read(source: Str) -> Library {
+  // Only the other lines are read, so a note can't add to a snippet, change it or be a mistake.
+  spec others = without_notes(source.trim_prefix("\u{feff}").lines())
+  claim before Library.from_lines(given) { given == others }
+  claim Library.from_lines called and succeeds == (Library.from_lines returned _)
+  claim if succeeds { identical(result, Library.from_lines(others)) }
+
   lines = source.trim_prefix("\u{feff}").lines()
   Library.from_lines(lines.filter(line => not is_note(line))) catch bad_line {
     fail BadLine { ..bad_line, number: number_counting_notes(lines, bad_line.number) }
@@ -45,8 +51,14 @@ pub fn Library.read(source: Str) -> Library {
 
 // Takes a line's number among those that aren't notes, and returns its number among them all.
 fn number_counting_notes(lines: [Str], number: Int) -> Int {
+  require number >= 1
+  claim 1 <= result <= lines.size and not is_written_as_note(lines[result - 1])
+  claim without_notes(lines[..result]).size == number
+
   var count = 0
   for at, line in lines {
+    invariant count == without_notes(lines[..at]).size and count < number
+
     if not is_note(line) { count += 1 }
     if count == number { return at + 1 }
   }
@@ -126,6 +138,9 @@ fn with_snippet(source: Str, trigger: Str, description: Str, body: Str) -> Text 
 // Splits a snippet's text into lines that read back as they are. Empty braces shield a line that
 // would otherwise be trimmed, or taken for a heading or a note.
 fn body_lines(body: Str) -> List<Text> {
+  // None of the user's text is lost as a note.
+  claim every line in result { not is_written_as_note(line) }
+
   var lines = body.split('\n').map(line => copy line)
   last = lines.size - 1
   for at, edit line in lines {
@@ -151,7 +166,17 @@ fn is_heading(line: Str) -> Bool {
 }
 
 // Any other # is text, as in "#4471" or "## Terms".
-fn is_note(line: Str) -> Bool { line == "#" or line.starts_with("# ") }
+fn is_note(line: Str) -> Bool {
+  claim result == is_written_as_note(line)
+
+  line == "#" or line.starts_with("# ")
+}
+
+spec fn is_written_as_note(line: Str) -> Bool {
+  line.size >= 1 and line[0] == '#' and (line.size == 1 or line[1] == ' ')
+}
+
+spec fn without_notes(lines: [Str]) -> [Str] { lines.filter(line => not is_written_as_note(line)) }
 
 fn next_heading(lines: [Str], from: Size) -> Size {
   if lines[from..].find_where(line => is_heading(line)) is some(at) {
