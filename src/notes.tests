@@ -90,3 +90,11 @@ test "adding a snippet leaves the notes as they are" {
   driver.press("{select_all}soon\tty\t")
   expect driver.text() == "Thanks"
 }
+
+const samples: [u8] = embed "../examples/snippets.txt"
+
+test "the notes that group the sample snippets are in none of them" {
+  library = Library.read(samples.utf8() else panic("it's text"))
+  expect library.snippets.keys() == ["thx", "ord", "delay", "fix", "mtg", "addr"]
+  expect library.snippets.all((_, snippet) => not snippet.template.source().contains("# "))
+}
