@@ -58,3 +58,69 @@ I saw each of these. They follow the rules as written, but could hurt someone.
   a whole entry back, README.md's way of getting it back misses all that's above that line.
 - **Saving breaks a hard link,** so the file's other name keeps the old text. Symbolic links work.
 - **Typing lags in or near a long blank:** 0.06 s a key with 100 KB in it, and 0.7 s with 1 MB.
+
+## 2027-01-07, of 84058c0
+
+A second review of the same code, through a pseudo-terminal and tmux. I looked where the first
+didn't, and didn't try its bugs again. I tried:
+- Erasing beside words that are triggers, and typing on into each dialog.
+- Pastes that stall, are cut short or aren't UTF-8, and keys whose bytes arrive apart.
+- A terminal that stops taking output, two signals in a row, suspending, and closing a window that
+  has a shell in it.
+- Read-only files and folders, a write that fails partway, a folder that's missing or renamed, odd
+  file names, and an unsaved.txt with no final line break. I didn't try another user's files.
+- 600 runs of up to 200 random keys in nested sections, while the window changed size. None
+  panicked. Moving all of the message and making it a snippet kept its text, and undoing everything
+  gave back the file that was opened.
+- A 1 MB line, a 1 MB new snippet, 10,000 snippets in the list, 10,000 choices and 5,000 blanks. The
+  slowest was the 1 MB line, at about 0.25 s a key.
+
+### Bugs
+
+All use examples/snippets.txt and an 80 by 24 terminal.
+
+**1. The unsaved message is lost if a signal comes while the terminal isn't taking output.** Unlike
+the first review's bug 1, this needs no long text and no waiting keys.
+- Input: either of these, then send SIGTERM, wait 7 s, and let the terminal read again.
+  - In a new message, type `hello`. Pause the terminal's output, by `tcflow(fd, TCOOFF)`. SIGHUP
+    does the same here.
+  - Open a message of 1,000 different lines (65 KB), and type `hello`. Stop reading the terminal, as
+    a frozen window or a stalled connection does, and press Page Down 10 times.
+- Right answer: unsaved.txt has an entry with the message. README.md ("Getting unsaved text back")
+  and NOTES.md promise that when a signal stops the program.
+- What it did: it wrote no unsaved.txt, saved nothing and printed none of the text. In the first
+  case it said `stopped: the grace period after a signal ran out`. The text is kept if output
+  resumes after 2 s, or if the stalled terminal is closed with no signal before that.
+
+**2. A word that was pasted, or was in the file, expands after something beside it is erased.**
+- Input: in a new message, paste `Sorry for the delay.`, press Backspace to take off the full stop,
+  type ` today.`, and press Ctrl-S.
+- Right answer: `Sorry for the delay today.` NOTES.md says "Only a trigger that has just been typed
+  or corrected expands, and not a pasted one or a default", and no letter of `delay` was touched.
+  Pasting it without the full stop and typing the same does give that.
+- What it did: it saved this, with no warning: `Sorry for the Today. is running late, and we're
+  sorry. We now expect today. by Friday.`
+- It's the same if what's erased lies after the cursor. Open `Sorry for the delay\n\nBye`, and press
+  End, Delete and Space or Enter. It also happens after deleting a selection that follows the word,
+  and to a word in a default or in a snippet's own text.
+
+**3. An entry in unsaved.txt can have CR LF endings.** This is slight, and loses nothing.
+- Input: open `a\r\nb\n`, type `x`, and close the terminal.
+- Right answer: `=== m.txt\nxa\nb\n\n`, since NOTES.md says that an entry has "the text with LF
+  endings". A file with only CR LF endings does give that.
+- What it did: it wrote `=== m.txt\nxa\r\nb\n\n`.
+
+### For the owner to decide
+
+I saw each of these. They follow the rules as written, but could hurt someone.
+- **Typing on after a stray Ctrl-Q or Ctrl-C can discard the whole message.** Type `thx`, Tab, `Ann`
+  and Ctrl-C, and carry on with Tab and `by phone`. The Tab moves to Discard, the letters are
+  ignored, and the space presses it. The program ends, with nothing saved and nothing in
+  unsaved.txt. Should Space press a button, and should Discard keep the text?
+- **The warning of empty blanks can be passed in the same way.** Type `thx`, Tab and Ctrl-S, and
+  then `Ann`, Tab and `by phone`. The space presses "Save anyway", and the file begins `Dear ,`.
+- **A save that's refused has no other way out.** With a read-only message or a mistyped folder,
+  nothing is said until Ctrl-S, and the text can't be saved under another name. Closing the window
+  keeps it in unsaved.txt, but the screen doesn't say so.
+- **On a slow connection, an arrow key can type text.** With 0.4 s after its first byte, Left typed
+  `[D`. With that pause after its second byte, it typed `D`.
