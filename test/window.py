@@ -60,11 +60,19 @@ class Window:
     def hang_up(self):
         self.program.send_signal(signal.SIGHUP)
 
-    def wait_for_end(self, takes_output=True):
+    # Gives up if the program ends without one, or is stuck.
+    def wait_for_entry(self, takes_output):
+        started = time.monotonic()
+        while not self.file("unsaved.txt") and self.program.poll() is None:
+            if time.monotonic() - started > 20:
+                return self.program.kill()
+            self.watch(0.01) if takes_output else time.sleep(0.01)
+
+    def wait_for_end(self):
         started = time.monotonic()
         while self.program.poll() is None:
             assert time.monotonic() - started < 40, "it didn't end"
-            self.watch(0.01) if takes_output else time.sleep(0.01)
+            self.watch(0.01)
 
     def file(self, name):
         if not os.path.exists(f"{self.folder}/{name}"):
