@@ -21,6 +21,8 @@ None.
 12. Hidden wording never leaves the editor, and comes back as I left it.
 13. No part of a note in the file of snippets ever gets into a message.
 14. A snippet expands just as it would if the lines of its notes were deleted from the file.
+15. Text that the screen has shown survives a closed window or SIGTERM, whatever the program was
+    doing, if unsaved.txt can be written.
 
 ## Other rules that a user would notice
 - A trigger expands at the Tab, Space or Enter that ends it, and not at its last letter.
@@ -96,6 +98,9 @@ None.
 - If the program stops with unsaved changes and can't ask, it adds the message to unsaved.txt in the
   working folder, prints it on standard error, and leaves the message's file alone. Any edit since
   the last save counts, even one that was undone. Choosing not to save adds nothing.
+- Once it's stopped, the program finishes the key in hand and drops those that are waiting. It keeps
+  the text, and then gives the terminal 5 seconds to take its last output, or else ends without
+  printing it. If all that takes over a minute, the signal ends the program anyway.
 - An entry is a line with `=== ` and the message's name as I gave it, the text with LF endings, and
   a line break. It begins on a new line. A new unsaved.txt can be read only by its owner.
 - In an entry, each copy of a required blank that's yet to be filled is `‹name…›`, in place of all

@@ -74,6 +74,9 @@ pub fn App.new(file_name: Str, take library: Library, opened: Opened = Opened {}
 
 pub fn App.is_modified(self) -> Bool { @editor.edit_count != @saved_edit_count }
 
+// Whether stopping now would lose edits that the user hasn't chosen to discard.
+pub fn App.has_unsaved_text(self) -> Bool { @is_modified() and not @has_quit }
+
 // Saves the message, or else warns of its empty blanks, or of someone else's change to the file. A
 // save from one of those warnings gets past it.
 pub fn App.save(edit self, files: Files, after: AfterSave) {

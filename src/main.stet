@@ -11,6 +11,7 @@ import terminal
 import unix { SignalKind }
 import extra/term_ui as ui
 import ./app { App, Files }
+import ./backlog { HeldOutput, PacedInput }
 import ./library { BadLine, Library, add_to_file }
 import ./message_file
 import ./unsaved
@@ -29,19 +30,29 @@ Options is cli.Cli { message as "MESSAGE", snippets as "--snippets" }
 claim never uses message_file.save except [App.save]
 claim never uses files except [files.read, message_file.save, add_to_file, unsaved.keep]
 
-// How long the program has to finish after a signal such as SIGTERM.
-const time_to_stop = 5s
+// How long the program has after a signal such as SIGTERM, to finish its key and keep the text.
+// Those may each take many seconds in a huge message.
+const time_to_keep = 1m
+
+// How long it then waits for a terminal that's taking no output.
+const time_for_output = 5s
+
+// The signals that `full_screen` catches, to cancel what it's running.
+const stop_signals: List<SignalKind> = [:term, :int, :hup, :quit]
 
 // Whether a signal would end the program at once, since `full_screen` doesn't catch it.
 fn is_abrupt(signal: SignalKind) -> Bool {
   signal.can_be_received
-    and signal is not :term | :int | :hup | :quit | :winch | :chld | :cont | :tstp
+    and not stop_signals.has(signal)
+    and signal is not :winch | :chld | :cont | :tstp
 }
 
 fn run_on_screen(edit app: App, files: Files) -> ui.Ending {
-  ((ending, abrupt), received) = terminal.full_screen(time_to_stop, screen => {
-    sockets.receive_signals(SignalKind.all.filter(is_abrupt), signals => {
-      tasks.race(() => run_view(edit app, files, screen), () => signals.next())
+  ((ending, abrupt), received) = terminal.full_screen(time_to_keep, screen => {
+    sockets.receive_signals(stop_signals, stops => {
+      outcome = run_and_keep(edit app, files, screen)
+      finish_output(stops, outcome.1)
+      outcome
     })
   })
 
@@ -50,13 +61,46 @@ fn run_on_screen(edit app: App, files: Files) -> ui.Ending {
   ending
 }
 
+// Also returns the abrupt signal that ended the view, if one did. The text is kept before the
+// screen is left, since that waits for the terminal.
+fn run_and_keep(edit app: App, files: Files, screen: terminal.Screen) -> (ui.Ending, SignalKind?) {
+  sockets.receive_signals(SignalKind.all.filter(is_abrupt), signals => {
+    outcome = tasks.race(() => run_view(edit app, files, screen), () => signals.next())
+
+    // Nobody can be asked whether to save, so the message's file is left alone.
+    if app.has_unsaved_text() {
+      tasks.uncanceled(forever, () => {
+        unsaved.keep(app.file_name, app.editor.draft, [files.message, files.snippets])
+      }) catch _ {}
+    }
+
+    outcome
+  })
+}
+
+// After a signal, this ends the program if the terminal doesn't soon take the last of the output.
+fn finish_output(stops: sockets.SignalQueue, abrupt: SignalKind?) {
+  if abrupt is none and backlog.send_output() { return }
+  if tasks.uncanceled(time_for_output, backlog.send_output) { return }
+  if (tasks.uncanceled(forever, () => stops.next(wait: 0s)) else abrupt) is some(signal) {
+    Signals.exit_with_signal(signal)
+  }
+
+  tasks.quit(1)
+}
+
 // The mouse is left to the terminal, so that its own way of copying text still works.
 fn run_view(edit app: App, files: Files, screen: terminal.Screen) -> ui.Ending {
   options = ui.Options { uses_mouse: false }
-  with ScreenIo = screen.io() {
-    ui.run(edit app, options, (edit draft, edit provider) => with ui.View = edit provider {
-      view.show(edit draft, files)
-    })
+  with Stdout = HeldOutput {} {
+    with ScreenIo = screen.io() {
+      with ScreenIo = PacedInput {} {
+        ui.run(edit app, options, (edit draft, edit provider) => with ui.View = edit provider {
+          // A signal is only noticed at a wait. After one, the keys that are left do nothing.
+          if tasks.yield_now() { view.show(edit draft, files) }
+        })
+      }
+    }
   }
 }
 
@@ -91,11 +135,9 @@ fn main() -> u8 {
   }
 
   if ending is :quit { return 0 }
-  if app.has_quit or not app.is_modified() { return 1 }
+  if not app.has_unsaved_text() { return 1 }
 
-  // Nobody can be asked whether to save, so the message's file is left alone. The text is printed
-  // last, since that may wait forever, and it's printed whether or not it could be kept.
-  unsaved.keep(app.file_name, app.editor.draft, [files.message, files.snippets]) catch _ {}
+  // It's printed whether or not it could be kept.
   io.print_error(app.editor.draft.text())
   io.report(1, "reply: stopped before the message was saved, so it's printed above")
 }

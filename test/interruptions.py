@@ -57,8 +57,7 @@ def loses_text(window):
     )
 
 
-def try_case(case):
-    doing, terminal, stop = case
+def try_case(doing, terminal, stop):
     with Window(thread) as window:
         window.press("w0. ", "w0. ")
         window.press(work[doing])
@@ -73,34 +72,43 @@ def try_case(case):
         return [f"{doing}, {terminal.__name__}, {stop.__name__}"] if loses_text(window) else []
 
 
-cases = itertools.product(work, [keep_reading, stop_reading, pause], stops)
-with concurrent.futures.ProcessPoolExecutor(4) as pool:
-    losses = sum(pool.map(try_case, cases), [])
-
 # One key takes over five seconds. Freezing the program makes that so on any machine.
-with Window(thread) as window:
-    window.press("w0. thx\tAnn\t\tw1. ", "w1. ")
-    window.press(f"\x1b[200~{long_line * 8_000}\x1b[201~")
-    window.watch(0.1)
-    window.terminate()
-    time.sleep(0.05)
-    window.program.send_signal(signal.SIGSTOP)
-    time.sleep(6)
-    window.program.send_signal(signal.SIGCONT)
-    window.wait_for_end()
-    losses += ["a slow key"] if loses_text(window) else []
+def try_slow_key():
+    with Window(thread) as window:
+        window.press("w0. thx\tAnn\t\tw1. ", "w1. ")
+        window.press(f"\x1b[200~{long_line * 8_000}\x1b[201~")
+        window.watch(0.1)
+        window.terminate()
+        time.sleep(0.05)
+        window.program.send_signal(signal.SIGSTOP)
+        time.sleep(6)
+        window.program.send_signal(signal.SIGCONT)
+        window.wait_for_end()
+        return ["a slow key"] if loses_text(window) else []
 
-assert not losses, f"text was lost in {len(losses)} cases: {losses}"
 
 # It doesn't wait long for a terminal that never takes output again, even after Discard.
-for keys in ["", "\x11\t\r"]:
+def try_dead_terminal(is_discarded):
     with Window() as window:
         window.press("hello", "hello")
-        window.press(keys[:-1])
-        window.watch(0.5)
+        if is_discarded:
+            window.press("\x11\t", "Discard")
+        window.watch(1)
         window.pause_output()
-        window.press(keys[-1:])
-        time.sleep(0.5)
+        if is_discarded:
+            window.press("\r")
+            time.sleep(2)
         window.terminate()
         assert window.program.wait(20) == -signal.SIGTERM
-        assert window.file("unsaved.txt") == (None if keys else "=== m.txt\nhello\n")
+        assert window.file("unsaved.txt") == (None if is_discarded else "=== m.txt\nhello\n")
+        return []
+
+
+cases = itertools.product(work, [keep_reading, stop_reading, pause], stops)
+with concurrent.futures.ProcessPoolExecutor(8) as pool:
+    runs = [pool.submit(try_slow_key)]
+    runs += [pool.submit(try_dead_terminal, is_discarded) for is_discarded in [False, True]]
+    runs += [pool.submit(try_case, *case) for case in cases]
+    losses = [loss for run in runs for loss in run.result()]
+
+assert not losses, f"text was lost in {len(losses)} cases: {losses}"

@@ -1,0 +1,117 @@
+// Stands between the terminal and term_ui, so that neither waiting keys nor a terminal that's
+// taking no output can keep the program from hearing that it has been stopped.
+//
+// By itself, term_ui reads thousands of keys and handles them all before it looks for a signal. It
+// also waits for its last output to be taken before it returns.
+import screen_io { ScreenIo }
+import tasks
+import extra/tui
+
+// Keys that are handed on together are drawn as one frame. After a stop, each of them still costs a
+// copy of the program's state.
+const keys_per_turn = 32
+
+// The parser here only finds where keys end, so it needn't hold a long paste in one piece.
+const max_sequence_bytes = 4096
+
+shared port Backlog = Queues {
+  has_input,
+  add_input,
+  next_keys,
+  end_sequence,
+  add_output,
+  take_output,
+}
+
+default Backlog = Queues {}
+
+type Queues {
+  input: List<u8> = [],
+  position: Size = 0,  // How much of the input has been handed on.
+  parser: tui.InputParser = tui.InputParser.new(max_sequence_bytes),
+  output: List<u8> = [],
+}
+
+fn Queues.has_input(self) -> Bool { @position < @input.size }
+
+fn Queues.add_input(edit self, bytes: [u8]) {
+  (@input, @position) = (@input[@position..] + bytes, 0)
+}
+
+// Returns the bytes of the next few keys and pastes, or as much of them as has come.
+fn Queues.next_keys(edit self) -> List<u8> {
+  start = @position
+  var count = 0
+  while count < keys_per_turn and @has_input() {
+    bytes = @input[@position..].first_items(@parser.bytes_to_end_paste() else 1)
+    @parser.push(bytes)
+    @position += bytes.size
+    while @parser.next() is not none { count += 1 }
+  }
+
+  @input[start..@position]
+}
+
+// Nothing more has come, so an Esc was a key by itself.
+fn Queues.end_sequence(edit self) {
+  @parser.flush()
+  while @parser.next() is not none {}
+}
+
+fn Queues.add_output(edit self, bytes: [u8]) { @output.extend(bytes) }
+
+fn Queues.take_output(edit self) -> List<u8> { replace(edit @output, []) }
+
+// Waits for the terminal to take the output that's held. Returns false if the task is canceled
+// first.
+pub fn send_output() -> Bool {
+  output = Backlog.take_output()
+  sent = match Stdout.write_unbuffered(output, 0) {
+    :done | :failed(_) => return true
+    :torn(count) => count
+    :canceled | :timed_out | :malformed => 0
+  }
+
+  Backlog.add_output(output[sent..])
+  false
+}
+
+// Gives a few keys at a time, and none after a stop.
+pub data PacedInput {}
+
+pub PacedInput is ScreenIo {
+  forward size, palette, is_full_screen, hold, release, draw, write, wait_for_resize
+
+  // Ctrl-Z is undo. It only gets this far after a stop, when the view takes no more keys.
+  fn suspend(self) -> ScreenIo.suspend { :unavailable }
+
+  fn read(self, max_bytes: Size) -> ScreenIo.read {
+    if not tasks.yield_now() { return :canceled }
+    if not Backlog.has_input() {
+      answer = ScreenIo.read(max_bytes)
+      :bytes(bytes) = answer else {
+        Backlog.end_sequence()
+        return answer
+      }
+
+      Backlog.add_input(bytes)
+    }
+
+    :bytes(Backlog.next_keys())
+  }
+}
+
+// Never blocks, and holds on to what the terminal hasn't taken. So follow it with `send_output`.
+pub data HeldOutput {}
+
+pub HeldOutput is Stdout {
+  fn write(self, data: [u8]) { Backlog.add_output(data) }
+
+  fn flush(self) -> Stdout.flush { :done }
+
+  fn write_unbuffered(self, data: [u8], _more_ms: Int) -> Stdout.write_unbuffered {
+    Backlog.add_output(data)
+    _ = send_output()
+    :done
+  }
+}
