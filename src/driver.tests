@@ -5,6 +5,7 @@ import extra/tui { Frame }
 import ./app { App, Files }
 import ./layout { Layout }
 import ./library { Library }
+import ./message_file
 import ./view
 
 pub const up = "\x1b[A"
@@ -47,6 +48,10 @@ pub const snippets = `
   by {means=post|e-mail|phone} ({means:upper})
   `
 
+const samples: [u8] = embed "../examples/snippets.txt"
+
+pub fn sample_library() -> Library { Library.read(samples.utf8() else panic("it's text")) }
+
 pub data Driver { app: App, session: ui.Session }
 
 pub fn Driver.new(size: (Int, Int) = (80, 16)) -> Driver {
@@ -58,6 +63,12 @@ pub fn after(keys: Str) -> Driver {
   var driver = Driver.new()
   driver.press(keys)
   driver
+}
+
+// Opens the message's file as main does, with the sample snippets.
+pub fn with_samples() -> Driver {
+  app = App.new("reply.txt", sample_library(), message_file.load("reply.txt"))
+  Driver { app, session: ui.Session.new((80, 24)) }
 }
 
 pub fn Driver.frame(edit self) -> Frame {
