@@ -23,6 +23,7 @@ None.
 14. A snippet expands just as it would if the lines of its notes were deleted from the file.
 15. Text that the screen has shown survives a closed window or SIGTERM, whatever the program was
     doing, if unsaved.txt can be written.
+16. No typed character ever discards my message, saves it or replaces a file.
 
 ## Other rules that a user would notice
 - A trigger expands at the Tab, Space or Enter that ends it, and not at its last letter.
@@ -94,6 +95,7 @@ None.
   A byte-order mark stays at the start of its file.
 - If another program has changed, made or removed the message's file meanwhile, saving asks before
   it replaces that. This comes after the warning of empty blanks.
+- In the three questions, a paste puts the focus back on the first button, as a typed character does.
 - With nothing selected, Ctrl-C is Ctrl-Q, which asks about unsaved changes.
 - If the program stops with unsaved changes and can't ask, it adds the message to unsaved.txt in the
   working folder, prints it on standard error, and leaves the message's file alone. Any edit since

@@ -1,7 +1,7 @@
 // The questions that appear over the message.
 import unicode
 import extra/term_ui as ui
-import extra/tui { Style }
+import extra/tui { Event, Style }
 import ./app { AfterSave, App, Files, NewSnippet, Picker }
 import ./required
 
@@ -28,9 +28,29 @@ fn dialog(edit app: App, title: Str, children: fn(edit App)) {
   })
 }
 
-// The answers are buttons and not letters, so that someone who types on can't discard their work.
+// A dialog whose answer can discard the message or write its file. Someone who hasn't seen it may
+// type on, so only Enter presses a button, and any text puts the focus back on the first.
+fn question(edit app: App, title: Str, first_button: Str, children: fn(edit App)) {
+  dialog(edit app, title, (edit current) => {
+    ui.intercept_keys(event => {
+      if is_text(event) { ui.focus(first_button) }
+      is_text(event)
+    })
+
+    children(edit current)
+  })
+}
+
+fn is_text(event: Event) -> Bool {
+  match event {
+    :key(:char(' '), _) | :paste(_) => true
+    :key(:char(_), mods) => not mods.has_ctrl
+    else => false
+  }
+}
+
 fn unsaved_changes(edit app: App, files: Files) {
-  dialog(edit app, "Save before quitting?", (edit current) => {
+  question(edit app, "Save before quitting?", "save", (edit current) => {
     ui.text("The message has changed since it was last saved.")
     ui.row(gap: 1, () => {
       if ui.button("save", "Save") { current.save(files, :quit) }
@@ -43,7 +63,7 @@ fn unsaved_changes(edit app: App, files: Files) {
 fn empty_blanks(edit app: App, files: Files, after: AfterSave) {
   draft = app.editor.draft
   names = Set.of(required.empty_blanks(draft).map(blank => copy draft.blanks[blank.id].prompt.name))
-  dialog(edit app, "Required blanks are still empty", (edit current) => {
+  question(edit app, "Required blanks are still empty", "fill", (edit current) => {
     ui.text(names.keys().join(", "), style: Style { color: :yellow, bold: true })
     ui.row(gap: 1, () => {
       if ui.button("fill", "Fill them in") { current.go_to_empty_blank() }
@@ -53,7 +73,7 @@ fn empty_blanks(edit app: App, files: Files, after: AfterSave) {
 }
 
 fn changed_file(edit app: App, files: Files, after: AfterSave) {
-  dialog(edit app, "The file has changed", (edit current) => {
+  question(edit app, "The file has changed", "cancel", (edit current) => {
     ui.text("Another program has changed or removed it since you last opened or saved it.")
     ui.row(gap: 1, () => {
       if ui.button("cancel", "Cancel") { current.dialog = none }
