@@ -13,6 +13,7 @@ pub const down = "\x1b[B"
 pub const right = "\x1b[C"
 pub const left = "\x1b[D"
 pub const home = "\x1b[H"
+pub const end = "\x1b[F"
 pub const shift_left = "\x1b[1;2D"
 pub const shift_right = "\x1b[1;2C"
 pub const ctrl_home = "\x1b[1;5H"
@@ -32,6 +33,9 @@ pub const paste = "\x16"
 pub const cut = "\x18"
 pub const redo = "\x19"
 pub const undo = "\x1a"
+
+// What a terminal that marks its pastes sends.
+pub fn pasted(text: Str) -> Text { "\x1b[200~{text}\x1b[201~" }
 
 pub const snippets = `
   === hi A greeting
