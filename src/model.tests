@@ -53,6 +53,7 @@ data Change { before: Sheet, after: Sheet }
 pub type Model {
   pub readonly sheet: Sheet = Sheet {},
   last_key: LastKey = :other,
+  touched: List<Spot> = [],  // Where a word would end that has just been typed or corrected.
   passage_count: Int = 0,
   done: List<Change> = [],
   undone: List<Change> = [],
@@ -358,6 +359,7 @@ pub fn Sheet.highlighted(self) -> List<Token> {
 pub fn Model.select(edit self, anchor: Int, cursor: Int, has_changed_row: Bool = false) {
   (@sheet.anchor, @sheet.cursor) = (anchor, cursor)
   @last_key = if has_changed_row { :changed_row } else { :other }
+  @touched.clear()
 }
 
 fn Model.select_inside(edit self, opening: Int) {
@@ -472,13 +474,13 @@ pub fn Model.can_redo(self) -> Bool { not @undone.is_empty() }
 
 pub fn Model.undo(edit self) {
   change = @done.pop() else return
-  (@sheet, @last_key) = (change.before, :other)
+  (@sheet, @last_key, @touched) = (change.before, :other, [])
   @undone.push(change)
 }
 
 pub fn Model.redo(edit self) {
   change = @undone.pop() else return
-  (@sheet, @last_key) = (change.after, :other)
+  (@sheet, @last_key, @touched) = (change.after, :other, [])
   @done.push(change)
 }
 
@@ -603,6 +605,9 @@ pub fn Model.type_char(edit self, char: Char) {
     and @sheet.tokens[@sheet.cursor - 1].mark is :letter(last)
     and not last.is_space()
   untyped = @sheet
+  begins_word = not char.is_space()
+    and text_of(@sheet.tokens[..@sheet.cursor].last_items(1)).chars.any(each => each.is_space())
+  touched = if begins_word { [] } else { copy @touched }
   @insert("{char}")
   if is_in_word {
     _ = @done.pop()
@@ -610,6 +615,7 @@ pub fn Model.type_char(edit self, char: Char) {
   }
 
   @last_key = :typed
+  @touched = touched + [@spot()]
 
   // The snippet goes where its trigger was typed, wherever the space has taken the cursor.
   word = trigger else return
@@ -618,9 +624,11 @@ pub fn Model.type_char(edit self, char: Char) {
   @done[@done.size - 1].before = typed
 }
 
+fn Model.spot(self) -> Spot { spot_of(@sheet.tokens, @sheet.cursor) }
+
 // Returns the longest trigger that has just been typed, with no other letter or digit in its word.
-fn Model.trigger(self) -> Text? {
-  if @last_key is not :typed | :erased { return none }
+pub fn Model.trigger(self) -> Text? {
+  if not @touched.has(@spot()) { return none }
   Sheet { tokens, cursor, .. } = @sheet
   run_start = (tokens[..cursor].find_last_where(token => token.mark is not :letter(_)) else -1) + 1
   for start in run_start..cursor {
@@ -784,17 +792,21 @@ pub fn Model.step(edit self, is_forward: Bool, is_selecting: Bool) {
 }
 
 pub fn Model.erase(edit self, is_forward: Bool) {
+  var erased = copy @sheet
+  if @sheet.anchor == @sheet.cursor { erased.anchor = @sheet.neighbor(is_forward) }
+  (low, high) = erased.selected()
   if @sheet.anchor == @sheet.cursor {
-    wider = Sheet { ..@sheet, anchor: @sheet.neighbor(is_forward) }
-    depth_change =
-      edges_around(wider.tokens, wider.anchor).size - edges_around(wider.tokens, wider.cursor).size
-    (low, high) = wider.selected()
+    depth_change = edges_around(erased.tokens, erased.anchor).size
+      - edges_around(erased.tokens, erased.cursor).size
     if low == high or depth_change < 0 { return }
     if depth_change > 0 { return @select(low, high) }
-    @replace(low, high, [])
-  } else {
-    @insert("")
   }
 
+  // Delete, straight after typing or erasing, leaves the word before it as it was.
+  is_correction = text_of(erased.tokens[low..high]).char_list().first_items(1).any(is_wordlike)
+    and not (is_forward and @last_key is :typed | :erased)
+  touched = copy @touched
+  @replace(low, high, [])
+  @touched = if is_correction { touched + [@spot()] } else { touched }
   @last_key = :erased
 }

@@ -35,6 +35,8 @@ table Stroke     | bytes: Str {
   two            | "2 "
   three          | "3\r"
   bare_three     | "3"
+  stopped_one    | " 1;"
+  plain_one      | " 1 \x1a"
   spaced_two     | " 2\t"
   spaced_three   | " 3\t"
   spaced_four    | " 4\t"
@@ -137,6 +139,7 @@ fn Run.compare(self) {
     == @model.screen()
   expect marked_text(editor.draft) == @model.marked_text()
   expect empty_blanks(editor.draft).size == @model.blanks_to_fill()
+  expect editor.triggered(@app.library)?.trigger == @model.trigger()
   expect position_of(editor.selection.anchor, editor.draft) == sheet.anchor
   expect position_of(editor.selection.cursor, editor.draft) == sheet.cursor
 }

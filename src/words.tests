@@ -1,7 +1,13 @@
 // A word that hasn't just been typed or corrected stays a word.
 import io
 import system { FakeDisk }
-import ./driver { backspace, delete, end, pasted, save, saved_message, undo, with_samples }
+import ./app { App }
+import ./driver {
+  Driver, backspace, delete, end, left, pasted, right, save, saved_message, shift_right, undo,
+  with_samples,
+}
+import ./library { Library }
+import ./message_file { Opened }
 
 with Fs, Disk, FileInfo, FileControl = FakeDisk.new()
 
@@ -29,4 +35,69 @@ test "a word that an undo made plain stays a word when its space is erased" {
 
 test "a trigger that has just been typed or corrected still expands" {
   expect saved_after("{each("addr.", "addrr", pasted("addrr"))}{backspace}\t") == address
+}
+
+type Source = file | paste | default | wording | undone | typed_earlier
+
+// Returns an editor whose cursor is between the trigger `sig`, which it got that way, and the tail.
+fn with_word(source: Source, tail: Str) -> Driver {
+  snippets = "=== sig\nEXPANDED\n=== default\n\{a=sig}\n=== wording\nsig"
+  var driver = Driver.new()
+  driver.app = App.new("reply.txt", Library.read(snippets), Opened {
+    text: if source is :file { "sig" } else { "" },
+  })
+
+  driver.press(match source {
+    :file => end
+    :paste => pasted("sig")
+    :default => "default\t{right}"
+    :wording => "wording\t"
+    :undone => "sig\t{undo}"
+    :typed_earlier => "sig{left}{right}"
+  })
+
+  driver.press("{pasted(tail)}{left.repeat(tail.char_count())}")
+  driver
+}
+
+table Scrap  | text: Str {
+  space      | " "
+  line_break | "\n"
+  full_stop  | "."
+  apostrophe | "'"
+  letter     | "x"
+  digit      | "7"
+}
+
+type Separator = Scrap where it is not :letter | :digit
+type Scraps = List<Scrap> where it.size <= 4
+type Erasing = back_first | forward_first | selection
+
+data Tail { first: Separator, rest: Scraps }
+
+fn Tail.text(self) -> Text { @first.text + @rest.map(scrap => scrap.text).join("") }
+
+test "a word whose letters I haven't touched never expands, whatever I type and erase after it" (
+  source: Source,
+  old_tail: Tail,
+  new_tail: Tail,
+  skipped: u8,
+  erasing: Erasing,
+) {
+  tail = old_tail.text()
+  typed = each("", new_tail.text())
+  before = skipped % (tail.size + 1)
+  var driver = with_word(source, tail)
+  driver.press("{right.repeat(before)}{typed}")
+
+  (back, forward) = (before + typed.size, tail.size - before)
+  driver.press(match erasing {
+    :back_first => backspace.repeat(back) + delete.repeat(forward)
+    :forward_first => delete.repeat(forward) + backspace.repeat(back)
+    :selection => left.repeat(back) + shift_right.repeat(back + forward) + delete
+  })
+
+  expect driver.text() == "sig"
+  driver.press(each(" ", "\r", "\t"))
+  expect driver.text().trim() == "sig"
 }
