@@ -24,6 +24,7 @@ None.
 15. Text that the screen has shown survives a closed window or SIGTERM, whatever the program was
     doing, if unsaved.txt can be written.
 16. No typed character ever discards my message, saves it or replaces a file.
+17. A word that I haven't just typed or corrected never expands.
 
 ## Other rules that a user would notice
 - A trigger expands at the Tab, Space or Enter that ends it, and not at its last letter.
@@ -31,7 +32,11 @@ None.
   and `re-sig` and `sig's` don't. Triggers match in case, and the longest wins.
 - A trigger has to be all in the blank that the cursor is in. Its word is read in the copy where
   it's typed, whatever the other copies touch.
-- Only a trigger that has just been typed or corrected expands, and not a pasted one or a default.
+- A word has just been typed or corrected if I've only typed and erased since, and begun no other
+  word after it. Any move, selection, paste or undo ends that. Typing its last character counts, and
+  so does erasing something after it that begins with a letter or a digit.
+- Erasing a space, a line break or punctuation after a word isn't correcting it, and nor is going on
+  with Delete into the next word.
 - The Space or Enter that expands a snippet is kept only if the snippet has no blanks.
 - An inner snippet with no blanks leaves the cursor in the outer blank, until the next Tab.
 - With two snippets in one blank, Tab visits the second before the outer one's next blank.

@@ -7,6 +7,7 @@ import ./draft {
 }
 import ./excerpt
 import ./layout { Layout }
+import ./letter_case { is_word_char }
 import ./library { Library, Snippet }
 import ./selection { Selection, Span }
 import ./stops
@@ -47,6 +48,10 @@ pub type Editor {
   undo_steps: List<Step> = [],
   redo_steps: List<Step> = [],
   last_action: LastAction = :other,
+
+  // A word is fresh if it has just been typed or corrected. This counts the gaps, back from the
+  // cursor's own, at which such a word would end. Only typing and erasing keep it above 0.
+  fresh_gaps: Size = 0,
   clipboard: Clipboard = Clipboard { template: Template.new() },
 
   // The whole drafts that were there before each step of undo, and before each undo.
@@ -105,7 +110,7 @@ pub fn Editor.selected_text(self) -> Text { @draft.text_of(@selected_pieces()) }
 
 pub fn Editor.select(edit self, take selection: Selection) {
   @selection = selection
-  @last_action = :other
+  (@last_action, @fresh_gaps) = (:other, 0)
 }
 
 pub fn Editor.select_all(edit self) { @select(Span.of_blank(@draft, body, []).selected()) }
@@ -220,12 +225,14 @@ pub fn Editor.type_char(edit self, char: Char) {
   claim @past == old @past + [old @draft] or (@past == old @past and (old @last_action) is :typed)
 
   span = @span()
-  continues_word = @last_action is :typed
-    and @current_blank().pieces[span.start - 1].content is :char(previous)
-    and not previous.is_space()
+  previous = @current_blank().pieces[..span.start].last()?.content
+  continues_word =
+    @last_action is :typed and previous is some(:char(letter)) and not letter.is_space()
+  begins_word = previous is some(:char(space)) and space.is_space() and not char.is_space()
+  fresh_gaps = if begins_word { 1 } else { @fresh_gaps + 1 }
   @replace(span, @pieces_for("{char}"))
   if continues_word { @join_last_steps() }
-  @last_action = :typed
+  (@last_action, @fresh_gaps) = (:typed, fresh_gaps)
 }
 
 // Makes the last edit part of the one before, if all that it did was add to that one's end.
@@ -247,12 +254,12 @@ fn Editor.join_last_steps(edit self) {
   @past = proof_only(@past[..count - 1])
 }
 
-// Returns the snippet whose trigger has just been typed. A trigger that was pasted, was a blank's
-// default or came back by undo is an ordinary word.
+// Returns the snippet whose trigger has just been typed or corrected. A trigger that was pasted,
+// was a blank's default or came back by undo is an ordinary word.
 pub fn Editor.triggered(self, library: Library) -> read Snippet? {
   from library
 
-  if @last_action is not :typed | :erased { return none }
+  if @fresh_gaps == 0 { return none }
   trigger.snippet_at(library, @draft, @selection.cursor)
 }
 
@@ -347,8 +354,18 @@ pub fn Editor.erase(edit self, is_forward: Bool, page: Page) {
     if not span.has_end_at(neighbor) { return @select(span.selected()) }
   }
 
+  fresh_gaps = @fresh_gaps_after_erasing(span, is_forward)
   @replace(span, [])
-  @last_action = :erased
+  (@last_action, @fresh_gaps) = (:erased, fresh_gaps)
+}
+
+// Erasing corrects the word before it only if it begins with a letter or a digit. A Delete that
+// follows other erasing doesn't, since its letter may have been beyond a space that's now gone.
+fn Editor.fresh_gaps_after_erasing(self, span: Span, is_forward: Bool) -> Size {
+  if is_forward and @last_action is :typed | :erased { return @fresh_gaps }
+  erased = @draft.chars_of(@current_blank().pieces[span.start..span.end])
+  is_correction = erased.first() is some(first) and is_word_char(first)
+  max(@fresh_gaps - (span.end - span.start), if is_correction { 1 } else { 0 })
 }
 
 // Makes an edit that can be undone. By default the cursor ends up after the new pieces.

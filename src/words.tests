@@ -3,8 +3,8 @@ import io
 import system { FakeDisk }
 import ./app { App }
 import ./driver {
-  Driver, backspace, delete, end, left, pasted, right, save, saved_message, shift_right, undo,
-  with_samples,
+  Driver, backspace, delete, end, left, pasted, right, save, saved_message, shift_left, shift_right,
+  undo, with_samples,
 }
 import ./library { Library }
 import ./message_file { Opened }
@@ -12,6 +12,12 @@ import ./message_file { Opened }
 with Fs, Disk, FileInfo, FileControl = FakeDisk.new()
 
 const address = "12 Harbour Road, Eastwick"
+
+fn text_after(keys: Str) -> Text {
+  var driver = with_samples()
+  driver.press(keys)
+  driver.text()
+}
 
 fn saved_after(keys: Str) -> Text? {
   var driver = with_samples()
@@ -35,6 +41,17 @@ test "a word that an undo made plain stays a word when its space is erased" {
 
 test "a trigger that has just been typed or corrected still expands" {
   expect saved_after("{each("addr.", "addrr", pasted("addrr"))}{backspace}\t") == address
+}
+
+test "it does so after more typing and erasing, until another word is begun" {
+  start = each("addr", "{pasted("ad")}dr", "{pasted("addrr")}{backspace}")
+  expect text_after("{start}{each(", ", "'s", ".\r")}{backspace}{backspace}\t") == address
+  expect text_after("{start}, x{backspace.repeat(3)}\t") == "addr"
+}
+
+test "erasing a word's last letter corrects it, by Delete or as a selection too" {
+  erasing = each("{left}{left}{delete}{delete}", "{shift_left}{shift_left}{backspace}")
+  expect text_after("{pasted("addrx.")}{erasing}\t") == address
 }
 
 type Source = file | paste | default | wording | undone | typed_earlier
