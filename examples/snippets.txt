@@ -17,10 +17,10 @@ Kind regards,
 === ord An order, by number and date
 order {number} of {date}
 
-=== delay Apologize for a delay
+=== dly Apologize for a delay
 {item:capital} is running late, and we're sorry. We now expect {item} by {day=Friday}.
 
-=== fix Put a faulty order right
+=== flt Put a faulty order right
 We're sorry about order {number}{#if date} of {#end}{date?}. We can offer a {remedy=refund|credit|swap}.
 {#if remedy=refund|credit}
 # The bank needs five working days, so don't promise it sooner.

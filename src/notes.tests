@@ -2,7 +2,9 @@
 import io
 import system { FakeDisk }
 import ./app { App }
-import ./driver { Driver, down, list_snippets, new_snippet, save, saved_message, select_all }
+import ./driver {
+  Driver, down, list_snippets, new_snippet, sample_library, save, saved_message, select_all,
+}
 import ./library { Library }
 
 with Fs, Disk, FileInfo, FileControl = FakeDisk.new()
@@ -91,10 +93,8 @@ test "adding a snippet leaves the notes as they are" {
   expect driver.text() == "Thanks"
 }
 
-const samples: [u8] = embed "../examples/snippets.txt"
-
 test "the notes that group the sample snippets are in none of them" {
-  library = Library.read(samples.utf8() else panic("it's text"))
-  expect library.snippets.keys() == ["thx", "ord", "delay", "fix", "mtg", "addr"]
+  library = sample_library()
+  expect library.snippets.keys() == ["thx", "ord", "dly", "flt", "mtg", "addr"]
   expect library.snippets.all((_, snippet) => not snippet.template.source().contains("# "))
 }

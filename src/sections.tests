@@ -5,6 +5,7 @@ import ./app { App }
 import ./driver {
   Driver, backspace, copy_key, ctrl_end, ctrl_home, cut, delete, down, left, new_snippet, paste,
   redo, right, save, saved_message, select_all, shift_left, shift_right, shift_tab, undo, up,
+  with_samples,
 }
 import ./library { Library }
 import ./unsaved { marked_text }
@@ -315,12 +316,9 @@ test "Tab stops at the last part of a passage that shows" {
   expect driver.drawn() == "‹a…›.! ‹who?›«»"
 }
 
-const samples: [u8] = embed "../examples/snippets.txt"
-
 test "the sample snippet uses both kinds of section" {
-  var driver = Driver.new()
-  driver.app = App.new("reply.txt", Library.read(samples.utf8() else panic("it's text")))
-  driver.press("fix\t12\t3 May\t{down}\t£5")
+  var driver = with_samples()
+  driver.press("flt\t12\t3 May\t{down}\t£5")
   expect driver.text().contains("order 12 of 3 May. We can offer a credit.\nYou'll have £5 back")
   driver.press("{shift_tab}{down}{shift_tab}{backspace}")
   expect driver.text().contains("order 12. We can offer a swap.\nThe replacement ships on Friday.")

@@ -54,6 +54,14 @@ test "erasing a word's last letter corrects it, by Delete or as a selection too"
   expect text_after("{pasted("addrx.")}{erasing}\t") == address
 }
 
+test "the sample snippets leave everyday words alone" {
+  sentence = "Sorry for the delay in replying. We will fix it."
+  expect saved_after(sentence) == sentence
+  io.remove("reply.txt")
+  expect saved_after("dly\ttea")
+    == "Tea is running late, and we're sorry. We now expect tea by Friday."
+}
+
 type Source = file | paste | default | wording | undone | typed_earlier
 
 // Returns an editor whose cursor is between the trigger `sig`, which it got that way, and the tail.
