@@ -6,17 +6,18 @@ samples = os.path.join(os.path.dirname(os.path.abspath(__file__)), "../examples/
 
 
 class Window:
-    def __init__(self, message=None):
+    def __init__(self, message=None, snippets=None):
         self.folder = tempfile.mkdtemp(dir=".")
-        if message is not None:
-            with open(f"{self.folder}/m.txt", "w", encoding="utf-8") as file:
-                file.write(message)
+        for name, text in [("m.txt", message), ("snippets.txt", snippets)]:
+            if text is not None:
+                with open(f"{self.folder}/{name}", "w", encoding="utf-8") as file:
+                    file.write(text)
         self.terminal, self.device = pty.openpty()
         fcntl.ioctl(self.device, termios.TIOCSWINSZ, struct.pack("HHHH", 24, 80, 0, 0))
         os.set_blocking(self.terminal, False)
         self.output = b""
         self.program = subprocess.Popen(
-            [os.environ["PROGRAM"], "m.txt", "--snippets", samples],
+            [os.environ["PROGRAM"], "m.txt", "--snippets", "snippets.txt" if snippets else samples],
             cwd=self.folder,
             preexec_fn=lambda: os.login_tty(self.device),
         )
