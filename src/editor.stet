@@ -7,7 +7,7 @@ import ./draft {
 }
 import ./excerpt
 import ./layout { Layout }
-import ./letter_case { is_word_char }
+import ./letter_case { is_word_char, text_from }
 import ./library { Library, Snippet }
 import ./selection { Selection, Span }
 import ./stops
@@ -65,7 +65,16 @@ pub type Editor {
 
   // Any change can be undone by itself, to the draft as it was. But typing may join the step
   // before.
-  claim every method except [undo, redo, join_last_steps, type_char, end_word] {
+  claim every method except [
+    undo,
+    redo,
+    join_last_steps,
+    split_last_step,
+    type_char,
+    type_chars,
+    type_ahead,
+    end_word,
+  ] {
     if @past.size > old @past.size {
       is_back(old @draft, @past[old @past.size])
     } else {
@@ -220,19 +229,75 @@ fn leaving_passages(pieces: [Piece]) -> List<Piece> {
   })
 }
 
-// Undo takes back a word at a time, with the space that follows it.
 pub fn Editor.type_char(edit self, char: Char) {
   claim @past == old @past + [old @draft] or (@past == old @past and (old @last_action) is :typed)
 
+  @type_chars([char])
+}
+
+// Types the first of these characters in one edit, since each edit takes time with the length of
+// the message, and returns how many. It stops short of any that might do more than add itself.
+pub fn Editor.type_ahead(edit self, chars: [Char], library: Library) -> Size {
+  // In a section, any key might hide the copy that the cursor is in.
+  if @last_action is not :typed or @draft.is_in_section(@span().path) { return 0 }
+
+  var count = 0, word_start: Size? = if is_space(@char_before()) { 0 } else { none }
+  for char in chars {
+    if char.is_space() {
+      start = word_start else break
+      if char == '\t' or trigger.may_expand(library, chars[start..count]) { break }
+      word_start = count + 1
+    }
+
+    count += 1
+  }
+
+  if count > 0 { @type_chars(chars[..count]) }
+  count
+}
+
+// Undo takes back a word at a time, with the space that follows it.
+fn Editor.type_chars(edit self, chars: [Char]) {
+  claim if chars.size == 1 {
+    @past == old @past + [old @draft] or (@past == old @past and (old @last_action) is :typed)
+  }
+
   span = @span()
-  previous = @current_blank().pieces[..span.start].last()?.content
-  continues_word =
-    @last_action is :typed and previous is some(:char(letter)) and not letter.is_space()
-  begins_word = previous is some(:char(space)) and space.is_space() and not char.is_space()
-  fresh_gaps = if begins_word { 1 } else { @fresh_gaps + 1 }
-  @replace(span, @pieces_for("{char}"))
+  var previous = @char_before(), fresh_gaps = @fresh_gaps
+  continues_word = @last_action is :typed and previous is not none and not is_space(previous)
+  @replace(span, @pieces_for(text_from(chars)))
   if continues_word { @join_last_steps() }
+
+  for at, char in chars {
+    if at > 0 and is_space(previous) { @split_last_step(span.path, span.start + at) }
+    fresh_gaps = if is_space(previous) and not char.is_space() { 1 } else { fresh_gaps + 1 }
+    previous = char
+  }
+
   (@last_action, @fresh_gaps) = (:typed, fresh_gaps)
+}
+
+// Returns the character before the selection, unless an edge is there.
+fn Editor.char_before(self) -> Char? {
+  some(:char(char)) = @current_blank().pieces[..@span().start].last()?.content else return none
+  char
+}
+
+fn is_space(char: Char?) -> Bool { char is some(known) and known.is_space() }
+
+// Makes what the last edit added after a gap into a step of its own. `path` leads to its copy.
+fn Editor.split_last_step(edit self, path: [Size], gap: Size) {
+  claim @draft == old @draft
+
+  last = @undo_steps.size - 1
+  whole = @undo_steps[last].splice
+  if not whole.start <= gap <= whole.end { panic("the last edit added nothing there") }
+  splice = Splice { blank: whole.blank, start: gap, end: whole.end, pieces: [] }
+  @past = proof_only(@past + [spliced(@draft, splice)])
+  @undo_steps[last].splice.end = gap
+  between = Selection.at(path + [gap])
+  before = replace(edit @undo_steps[last].before, between)
+  @undo_steps.push(Step { splice, before, after: between })
 }
 
 // Makes the last edit part of the one before, if all that it did was add to that one's end.

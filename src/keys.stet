@@ -1,4 +1,5 @@
 // What each key does while no dialog is open.
+import tasks
 import extra/tui { Event, Key }
 import ./app { App, Files, Picker }
 import ./editor { Motion, Page }
@@ -55,4 +56,22 @@ pub fn handle(edit app: App, event: Event, files: Files, page: Page) -> Bool {
   }
 
   true
+}
+
+table event_for(char: Char) -> Event {
+  '\r' => :key(:enter, :plain)
+  '\n' => :key(:char('j'), :ctrl)
+  '\t' => :key(:tab, :plain)
+  else => :key(:char(char), :plain)
+}
+
+// Does just what `handle` would for each of these keys in turn, unless the program is stopped.
+pub fn handle_text(edit app: App, text: Str, files: Files, page: Page) {
+  (pressed, chars) = (text.char_list(), text.replace("\r", "\n").char_list())
+  var at = 0
+  while at < chars.size and tasks.yield_now() {
+    _ = handle(edit app, event_for(pressed[at]), files, page)
+    at += 1
+    at += app.editor.type_ahead(chars[at..], app.library)
+  }
 }

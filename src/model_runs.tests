@@ -72,13 +72,20 @@ type Run { app: App, model: Model = Model.new() }
 
 fn Run.new() -> Run { Run { app: App.new("reply.txt", Library.read(snippets)) } }
 
-fn Run.press(edit self, bytes: Str) {
-  var parser = tui.InputParser.new(100)
+const page = Page { columns: 12, rows: 3 }
+
+fn events_in(bytes: Str) -> List<tui.Event> {
+  var parser = tui.InputParser.new(100), events = List<tui.Event>()
   parser.push(bytes)
-  while parser.next() is some(event) {
+  while parser.next() is some(event) { events.push(event) }
+  events
+}
+
+fn Run.press(edit self, bytes: Str) {
+  for event in events_in(bytes) {
     // With nothing selected, Ctrl-C would quit.
     if event is :key(:char('c'), :ctrl) and @app.editor.selection.is_empty() { continue }
-    _ = keys.handle(edit @app, event, files(), Page { columns: 12, rows: 3 })
+    _ = keys.handle(edit @app, event, files(), page)
     @press_in_model(event)
     @compare()
   }
@@ -171,6 +178,44 @@ test "each key does what it does in a plain model, and so does each undo and red
   expect run.app.editor.draft.text() == ""
   while run.model.can_redo() { run.press(Stroke.redo.bytes) }
   run.press(Stroke.redo.bytes)
+}
+
+table Scrap | text: Str {
+  word      | "xY"
+  choice    | "q"
+  accent    | "\u{301}"
+  semicolon | ";"
+  space     | " "
+  other_gap | "\u{a0}"
+  enter     | "\r"
+  tab       | "\t"
+  two_words | " a b"
+  one       | "1"
+  three     | "3"
+  five      | " 5"
+}
+
+type Scraps = List<Scrap> where it.size <= 16
+type FewStrokes = List<Stroke> where it.size <= 6
+
+test "text that's handled at once does what its keys do in the model, and is undone the same way" (
+  strokes: FewStrokes,
+  scraps: Scraps,
+  last: Stroke,
+) {
+  set_time_limit(120s)
+  var run = run_of(strokes), text = ""
+  for scrap in scraps {
+    if run.model.full_size() > max_tokens { break }
+    text.add(scrap.text)
+    for event in events_in(scrap.text) { run.press_in_model(event) }
+  }
+
+  keys.handle_text(edit run.app, text, files(), page)
+  run.compare()
+  run.press(last.bytes)
+  while run.model.can_undo() { run.press(Stroke.undo.bytes) }
+  while run.model.can_redo() { run.press(Stroke.redo.bytes) }
 }
 
 // Plain keys seldom get a copy out of a blank, so these runs cut and paste at any place.

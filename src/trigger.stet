@@ -100,6 +100,13 @@ pub fn snippet_at(library: Library, draft: Draft, cursor: Place) -> read Snippet
   snippet_for(library, nearby.before[nearby.before.size - size..])
 }
 
+// Whether a word that's typed after a space would expand, if nothing were to follow it.
+pub fn may_expand(library: Library, word: [Char]) -> Bool {
+  require word.all(char => not char.is_space())
+
+  trigger_size(Nearby { before: word, after: [], own_size: word.size }, library) is not none
+}
+
 fn snippet_for(library: Library, chars: [Char]) -> read Snippet? {
   from library
   claim (result is not none) == has_trigger(library, chars)

@@ -116,6 +116,13 @@ fn shows(showing: [Bool], wording: WordingId?) -> Bool {
 // Whether a piece shows wherever its blank does.
 pub fn Draft.shows(self, piece: Piece) -> Bool { shows(@showing, piece.wording) }
 
+// Whether any of the copies that a path leads through is in a section.
+pub fn Draft.is_in_section(self, path: [Size]) -> Bool {
+  any depth, index in path {
+    @blanks[@blank_around(path[..depth + 1])].pieces[index].wording is not none
+  }
+}
+
 // Returns the wording that the gap before a piece is in.
 pub fn wording_at(pieces: [Piece], gap: Size) -> WordingId? { pieces[..gap].last()?.wording }
 

@@ -14,6 +14,16 @@ spec fn restores(later: Draft, splice: Splice, earlier: Draft) -> Bool {
     and earlier.wordings.is_prefix_of(later.wordings)
 }
 
+// The draft that a step of undo would give.
+fn spliced(take draft: Draft, splice: Splice) -> Draft {
+  require draft.can_apply(splice)
+  claim is_spliced((old draft).blanks, splice, result.blanks)
+    and result.wordings == (old draft).wordings
+
+  _ = draft.apply(splice)
+  draft
+}
+
 proof fn same_message(earlier: Draft, draft: Draft) {
   require is_back(earlier, draft)
   claim message(draft) == message(earlier)
