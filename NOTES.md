@@ -80,6 +80,7 @@ None.
 - A required blank that holds only spaces, line breaks or invisible characters is empty. One that
   was erased isn't missed.
 - `title` and `capital` lower nothing, so "McDonald" stays as it is.
+- Keys that arrive together do just what they would one at a time, steps of undo included.
 - Undo takes back a word at a time. It doesn't take a new snippet out of the file. In a dialog,
   Ctrl-Z does nothing.
 - In a new snippet, filled blanks become plain text in the case that it's shown in. Empty ones stay

@@ -2,7 +2,8 @@
 // taking no output can keep the program from hearing that it has been stopped.
 //
 // By itself, term_ui reads thousands of keys and handles them all before it looks for a signal. It
-// also waits for its last output to be taken before it returns.
+// also waits for its last output to be taken before it returns. And it copies the program's state
+// and draws the view for each key, so a long text that comes as keys is taken from here instead.
 import screen_io { ScreenIo }
 import tasks
 import extra/tui
@@ -14,10 +15,11 @@ const keys_per_turn = 32
 // The parser here only finds where keys end, so it needn't hold a long paste in one piece.
 const max_sequence_bytes = 4096
 
-shared port Backlog = Queues {
+pub shared port Backlog = Queues {
   has_input,
   add_input,
   next_keys,
+  take_text,
   end_sequence,
   add_output,
   take_output,
@@ -27,7 +29,8 @@ default Backlog = Queues {}
 
 type Queues {
   input: List<u8> = [],
-  position: Size = 0,  // How much of the input has been handed on.
+  position: Size = 0,        // How much of the input has been handed on.
+  is_in_text: Bool = false,  // Whether all that was last handed on is one key of a long text.
   parser: tui.InputParser = tui.InputParser.new(max_sequence_bytes),
   output: List<u8> = [],
 }
@@ -38,11 +41,14 @@ fn Queues.add_input(edit self, bytes: [u8]) {
   (@input, @position) = (@input[@position..] + bytes, 0)
 }
 
-// Returns the bytes of the next few keys and pastes, or as much of them as has come.
+// Returns the bytes of the next few keys and pastes, or as much of them as has come. The first key
+// of a long text goes by itself, so that whoever handles it knows that the rest comes next.
 fn Queues.next_keys(edit self) -> List<u8> {
   start = @position
+  @is_in_text = @is_at_long_text()
   var count = 0
   while count < keys_per_turn and @has_input() {
+    if count > 0 and (@is_in_text or @is_at_long_text()) { break }
     bytes = @input[@position..].first_items(@parser.bytes_to_end_paste() else 1)
     @parser.push(bytes)
     @position += bytes.size
@@ -50,6 +56,31 @@ fn Queues.next_keys(edit self) -> List<u8> {
   }
 
   @input[start..@position]
+}
+
+fn Queues.is_at_long_text(self) -> Bool {
+  @parser.bytes_to_end_paste() is none
+    and @parser.next_timeout() is none
+    and leading_text(@input[@position..].first_items(2 * keys_per_turn)).size > keys_per_turn
+}
+
+// Returns the text that's waiting straight after the key that's being handled, if there's a lot.
+fn Queues.take_text(edit self) -> Text {
+  if not @is_in_text { return "" }
+  text = leading_text(@input[@position..])
+  @position += text.size
+  text
+}
+
+// Text is characters, line breaks and tabs. None of those opens a dialog or quits.
+fn leading_text(bytes: [u8]) -> Text {
+  var text = ""
+  while bytes.decode_char(text.size) is some((char, _)) {
+    if char is not '\t' | '\n' | '\r' | ' '..='~' | '\u{a0}'..='\u{10ffff}' { break }
+    text.push_char(char)
+  }
+
+  text
 }
 
 // Nothing more has come, so an Esc was a key by itself.

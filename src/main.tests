@@ -7,7 +7,7 @@ import system { FakeDisk, FakeEnv, FakeLog, FakeStdin, FakeStdout }
 import unix { FakeStderr, FakeTerminal, SignalKind }
 import extra/tui
 import ./driver {
-  escape, list_snippets, new_snippet, quit, save, saved_message, select_all, snippets, undo,
+  after, escape, list_snippets, new_snippet, quit, save, saved_message, select_all, snippets, undo,
 }
 
 with Env = FakeEnv { vars: Map(), arguments: ["reply.txt"] },
@@ -153,6 +153,36 @@ test "no control key leaves the screen while the message is unsaved, whatever di
   run_as_written()
   opening = each("", quit, save, list_snippets, "{select_all}{new_snippet}")
   expect not leaves_the_screen("ord\t{opening}{Char(u8(each(0..32)))}")
+}
+
+table Burst      | keys: Str {
+  sentence       | "A sentence that's long enough, with an é and a 語 in it. "
+  lines          | "Two lines,\rwhich end with each kind of break, and a trigger\nty\r"
+  snippet        | " ord\tThe first blank has a lot of text in it\t"
+  letter         | "x"
+  erase          | "\x7f"
+  word_left      | "\x1b[1;5D"
+  take_back      | undo
+  marked_paste   | "\x1b[200~A paste with ty in it, which is long enough for text\x1b[201~"
+  typed_question | "x{quit}\tThis goes to the question, and not to the message\x03"
+  search         | "{list_snippets}A greeting{" ".repeat(40)}{"\x7f".repeat(40)}\r"
+}
+
+type Bursts = List<Burst> where it.size <= 8
+
+test "keys do the same however they're bunched on their way in" (bursts: Bursts, bunch: u8) {
+  run_as_written()
+  sim.set_max_delay(0ms)  // Otherwise the front of an arrow key could be taken for Esc.
+  set_time_limit(120s)
+  io.save("snippets.txt", snippets)
+  keys = bursts.map(burst => burst.keys).join("") + "!"
+  for at, bytes in keys.bytes.chunks(each(keys.size, 1 + Int(bunch))).list() {
+    Stdin.after(1s + 1ms * at, bytes)
+  }
+
+  Signals.after(1m, :term)
+  _ = main()
+  expect unsaved_text() == "=== reply.txt\n{unsaved.marked_text(after(keys).app.editor.draft)}\n"
 }
 
 const greeting = "=== hi\nDear \{name:title},\nRe \{name:upper}, by \{how=post|fax}."

@@ -2,6 +2,7 @@
 import extra/term_ui as ui
 import extra/tui { Run, Style }
 import ./app { App, Files }
+import ./backlog { Backlog }
 import ./dialogs
 import ./editor { Page }
 import ./keys
@@ -22,7 +23,12 @@ pub fn show(edit app: App, files: Files) {
   title = if app.is_modified() { "{app.file_name} (not saved)" } else { app.file_name }
   ui.panel(title, height: :fill, padding: (1, 0), () => ui.with_size((columns, rows) => {
     if app.dialog is none {
-      ui.intercept_keys(event => keys.handle(edit app, event, files, Page { columns, rows }))
+      ui.intercept_keys(event => {
+        page = Page { columns, rows }
+        is_taken = keys.handle(edit app, event, files, page)
+        keys.handle_text(edit app, Backlog.take_text(), files, page)
+        is_taken
+      })
     }
 
     ui.canvas((edit frame) => {

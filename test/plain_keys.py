@@ -13,7 +13,7 @@ texts = {
     "one line": ("word " * 8_400, "word " * 8_400),
     "one word": ("é" * 21_000, "é" * 21_000),
     "triggers": (f"addr\n{long_line * 10}" * 60, f"{address}\n{long_line * 10}" * 60),
-    "tabs": (f"\t{long_line}" * 600, lines),
+    "tabs": (f"\t{long_line * 3}" * 200, lines),
 }
 
 # The message's file, the snippets, the keys that go there, and the message with that text in it.
