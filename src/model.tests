@@ -32,8 +32,14 @@ pub data Token { mark: Mark, passage: Int = 0, is_selected: Bool = false }
 // The link of the blank that a position is in, if any, and how far into it that is.
 data Spot { link: Int?, offset: Int }
 
-// What was last cut. Undoing the cut takes it away.
-data Cut { number: Int, tokens: List<Token>, from: Spot, is_last_edit: Bool = true }
+// What was last cut, as it was typed and as it was shown. Undoing the cut takes it away.
+data Cut {
+  number: Int,
+  tokens: List<Token>,
+  shown: List<Token>,
+  from: Spot,
+  is_last_edit: Bool = true,
+}
 
 // The anchor and the cursor count the tokens before them. `held` has what each blank holds, by its
 // link, even if no copy shows.
@@ -487,7 +493,8 @@ pub fn Model.redo(edit self) {
 pub fn Model.copy_selection(edit self) {
   (low, high) = @sheet.selected()
   if low == high { return }
-  @clipboard = taken_out(in_shown_case(@sheet.tokens[low..high]))
+  around = openings_around(@sheet.tokens, low).map(at => field_at(@sheet.tokens, at).letter_case)
+  @clipboard = taken_out(@sheet.highlighted(), around)
   @clipboard_number += 1
 }
 
@@ -498,6 +505,7 @@ pub fn Model.cut(edit self) {
   cut = Cut {
     number: @clipboard_number,
     tokens: @sheet.tokens[low..high],
+    shown: @sheet.highlighted().map(token => Token { ..token, is_selected: false }),
     from: spot_of(@sheet.tokens, low),
   }
 
@@ -507,8 +515,8 @@ pub fn Model.cut(edit self) {
 }
 
 // Filled blanks become text. The rest get links and names of their own, and a case that's near to
-// the one that they were shown in.
-fn taken_out(tokens: [Token]) -> List<Part> {
+// the one that they were shown in. `around` has the cases of the copies that the tokens were in.
+fn taken_out(tokens: [Token], around: [Case]) -> List<Part> {
   var parts = List<Part>(), links = List<Int>(), names = List<Text>()
   for at, token in tokens {
     if token.mark is :letter(char) { parts.push(:words("{char}")) }
@@ -527,8 +535,8 @@ fn taken_out(tokens: [Token]) -> List<Part> {
     }
 
     var letter_case = field.letter_case
-    for opening in reverse openings_around(tokens, at) {
-      outer = field_at(tokens, opening).letter_case
+    inside = openings_around(tokens, at).map(opening => field_at(tokens, opening).letter_case)
+    for outer in reverse around + inside {
       if outer is :upper | :lower or (outer is :title and letter_case is not :upper | :lower) {
         letter_case = outer
       }
@@ -553,7 +561,10 @@ pub fn Model.paste(edit self) {
       tokens = if is_straight_back {
         cut.tokens
       } else {
-        moved(cut.tokens, passages_of_copies(cut.tokens))
+        moved(
+          if spot.link == cut.from.link { cut.tokens } else { cut.shown },
+          passages_of_copies(cut.tokens),
+        )
       }
 
       return @replace(low, high, tokens)

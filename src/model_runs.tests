@@ -5,13 +5,13 @@ import unicode
 import extra/term_ui as ui
 import extra/tui
 import ./app { App, Files, NewSnippet }
-import ./driver { Driver, ctrl_end, ctrl_home, cut, paste, save, saved_message }
+import ./driver { Driver, copy_key, ctrl_end, ctrl_home, cut, paste, save, saved_message }
 import ./draft { Draft, Piece, Place, body }
 import ./editor { Page }
 import ./keys
 import ./layout { Layout }
 import ./library { Library }
-import ./model { Model, Sheet, Token, has_unfilled, snippets, stays_blank }
+import ./model { Model, Sheet, Token, has_unfilled, snippets, stays_blank, text_of }
 import ./required { empty_blanks }
 import ./selection { Selection }
 import ./unsaved { marked_text }
@@ -346,6 +346,20 @@ test "cutting any selection and pasting it back leaves the message as it was" (
   expect run.app.editor.draft.blanks == before
   expect run.app.editor.draft.text() == run.model.text()
   expect empty_blanks(run.app.editor.draft).is_empty() != run.model.has_empty_required_blank()
+}
+
+test "whatever is copied is pasted as the text that was highlighted" (
+  strokes: FewStrokes,
+  from: u8,
+  size: u8,
+) {
+  set_time_limit(120s)
+  var run = run_of(strokes)
+  run.select(from, 1 + size % 4)
+  if run.app.editor.selection.is_empty() { return }
+  expected = run.model.text() + text_of(run.model.sheet.highlighted())
+  run.press("{copy_key}{ctrl_end}{paste}")
+  expect run.app.editor.draft.text() == expected
 }
 
 // A character, or a copy of an empty blank. Linked copies have the same number, counted from 0.
