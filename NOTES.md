@@ -44,7 +44,9 @@ None.
 - Typing in any copy changes them all. Erasing a whole copy from outside leaves the others.
 - Backspace and Delete stop at a blank's edge from inside, and select the blank first from outside.
 - A selection that crosses the edge of a blank takes in that whole copy.
-- Text that's cut or copied from inside a copy is as it was typed, and not in that copy's case.
+- Text that's cut or copied is pasted in the case that it was shown in. But a cut that moves back
+  into its own blank goes in as it was typed, and so does hidden wording that moves anywhere. Copies
+  that move keep their own case, and not that of the copy that they were in.
 - Pasting what was cut is a move, if it goes outside every blank or into the blank that it came
   from. Each copy in it, at any depth, is a copy of the same blank, and shows what that holds now,
   even if no other copy was left. Pasting again gives more copies. The cut and the paste are a step

@@ -1,7 +1,10 @@
 // The case in which copied or cut text is pasted.
 import system { FakeDisk }
 import ./app { App }
-import ./driver { Driver, copy_key, ctrl_end, cut, paste, save, saved_message, shift_tab }
+import ./driver {
+  Driver, copy_key, ctrl_end, ctrl_home, cut, left, paste, right, save, saved_message, shift_left,
+  shift_right, shift_tab,
+}
 import ./library { Library }
 
 with Fs, Disk, FileInfo, FileControl = FakeDisk.new()
@@ -29,4 +32,32 @@ test "so is cut text, in another blank or outside them all" {
 
 test "a cut that goes back into its own blank goes in as it was typed" {
   expect saved_after("{cut}{paste}") == "Ann Smith/ann smith/"
+}
+
+test "part of a copy is pasted as it was shown there, even if a letter became two" {
+  taking = each(copy_key, cut)
+  expect after(
+    "=== n\n\{a:title}/",
+    "n\tann lee{left}{shift_left.repeat(4)}{taking}{ctrl_end}{paste}",
+  )
+    .text()
+    .ends_with("/n Le")
+  expect after("=== n\n\{a:upper}/", "n\tgroß{shift_left}{taking}{ctrl_end}{paste}")
+    .text()
+    .ends_with("/SS")
+}
+
+const nested = `
+  === n
+  {a?:upper}/
+  === i
+  to {b:title}{#if b=x} one{#else} two{#end}
+  `
+
+test "blanks that move out of a copy stay linked in their own case, and hidden wording is as typed" {
+  var driver = after(nested, "n\ti\tann{ctrl_home}{right}{shift_right.repeat(14)}")
+  driver.press("{cut}{ctrl_end}{paste} {paste}")
+  expect driver.text() == "/TO Ann TWO TO Ann TWO"
+  driver.press("{ctrl_home}\t\t\tx")
+  expect driver.text() == "/TO X one TO X one"
 }

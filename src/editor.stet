@@ -39,7 +39,13 @@ type LastAction = typed | erased | changed_row(Size) | other
 
 // `template` has no links to the message. If it was cut, `cut_step` is that edit's position among
 // the steps of undo, where the pieces themselves are, and `cut_path` leads to the copy they left.
-type Clipboard { template: Template, cut_step: Size? = none, cut_path: List<Size> = [] }
+// If they left a blank, `cut_as_shown` has them in that copy's case, for a move out of it.
+type Clipboard {
+  template: Template,
+  cut_step: Size? = none,
+  cut_path: List<Size> = [],
+  cut_as_shown: Frozen<List<Piece>> = Frozen.of([]),
+}
 
 pub type Editor {
   pub readonly draft: Draft,
@@ -162,7 +168,7 @@ pub fn Editor.insert(edit self, text: Str) {
 }
 
 pub fn Editor.copy_selection(edit self) {
-  @clipboard = Clipboard { template: excerpt.template_of_pieces(@draft, @selected_pieces()) }
+  @clipboard = Clipboard { template: excerpt.template_of(@draft, @span()) }
 }
 
 pub fn Editor.cut(edit self) {
@@ -171,6 +177,10 @@ pub fn Editor.cut(edit self) {
   spec before = @draft
   span = @span()
   @copy_selection()
+  if not span.path.is_empty() {
+    @clipboard.cut_as_shown = Frozen.of(excerpt.shown_pieces(@draft, span))
+  }
+
   @replace(span, [])
   proof same_path(before, @draft, body, span.path)
   (@clipboard.cut_step, @clipboard.cut_path) = (@undo_steps.size - 1, span.path)
@@ -194,7 +204,13 @@ pub fn Editor.paste(edit self) {
     is_straight_back = @clipboard.cut_step == @undo_steps.size - 1
       and (home.blank, span.start, span.end) == (cut.blank, cut.start, cut.end)
     if is_straight_back { return @replace(span, cut.pieces) }
-    moved = @draft.add_moved(leaving_passages(cut.pieces), home)
+    pieces = if home.blank == cut.blank {
+      leaving_passages(cut.pieces)
+    } else {
+      leaving_passages(@clipboard.cut_as_shown)
+    }
+
+    moved = @draft.add_moved(pieces, home)
     return @replace(span, moved)
   }
 

@@ -12,18 +12,8 @@ type Run = text(Text) | empty(BlankId, LetterCase)
 // stay blanks, at any depth, and are linked only if they were. A section becomes the wording that
 // it shows.
 pub fn template_of(draft: Draft, span: Span) -> Template {
-  runs = runs_in_context(draft, body, span)
-  template_from(draft, runs[1..runs.size - 1])
-}
-
-// The same for some pieces by themselves, without the case of any copy that they're inside.
-pub fn template_of_pieces(draft: Draft, pieces: [Piece]) -> Template {
-  template_from(draft, runs_of(draft, pieces))
-}
-
-fn template_from(draft: Draft, runs: [Run]) -> Template {
   var template = Template.new(), names = Map<BlankId, Text>()
-  for run in runs {
+  for run in as_shown(draft, span, runs_of(draft, pieces_in(draft, span))) {
     match run {
       :text(text) => template.add_text(text)
       :empty(id, letter_case) => {
@@ -43,6 +33,36 @@ fn template_from(draft: Draft, runs: [Run]) -> Template {
   template
 }
 
+// Returns the span's pieces, with its own letters in the case that they're shown in. Copies keep
+// their own case, and hidden wording stays as it was typed.
+pub fn shown_pieces(draft: Draft, span: Span) -> List<Piece> {
+  pieces = pieces_in(draft, span)
+  runs = as_shown(draft, span, pieces.map(piece => Run.text(draft.text_of([piece]))))
+  var shown = List<Piece>()
+  for at, piece in pieces {
+    if piece.content is :char(_) and draft.shows(piece) {
+      for char in runs[at].shown().chars { shown.push(Piece { ..piece, content: :char(char) }) }
+    } else {
+      shown.push(piece)
+    }
+  }
+
+  shown
+}
+
+fn pieces_in(draft: Draft, span: Span) -> [Piece] {
+  from draft
+
+  draft.blanks[draft.blank_around(span.first_place())].pieces[span.start..span.end]
+}
+
+// Puts the span's runs in the case of each copy that it's inside.
+fn as_shown(draft: Draft, span: Span, take runs: List<Run>) -> List<Run> {
+  if span.path.is_empty() { return runs }
+  converted = runs_in_context(draft, body, span, runs)
+  converted[1..converted.size - 1]
+}
+
 // Blanks from different snippets may have the same name, which would link them in the new one.
 fn unused_name(name: Str, taken: [Text]) -> Text {
   var unused = copy name, number = 1
@@ -56,16 +76,18 @@ fn unused_name(name: Str, taken: [Text]) -> Text {
 
 // Returns the span's runs, between one for all the text before it in `outer` and one for all that's
 // after it. A letter's case depends on those.
-fn runs_in_context(draft: Draft, outer: BlankId, span: Span) -> List<Run> {
+fn runs_in_context(draft: Draft, outer: BlankId, span: Span, take own: List<Run>) -> List<Run> {
   pieces = draft.blanks[outer].pieces
   var runs: List<Run> = [:text(""), :text("")], start = span.start, end = span.end
   if span.path.first() is some(index) {
     :blank(id, letter_case) = pieces[index].content else panic("a path leads through blanks")
-    runs =
-      in_case(runs_in_context(draft, id, Span { ..span, path: copy span.path[1..] }), letter_case)
+    runs = in_case(
+      runs_in_context(draft, id, Span { ..span, path: copy span.path[1..] }, own),
+      letter_case,
+    )
     (start, end) = (index, index + 1)
   } else {
-    runs.replace_range(1, 1, runs_of(draft, pieces[start..end]))
+    runs.replace_range(1, 1, own)
   }
 
   last = runs.size - 1
