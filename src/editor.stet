@@ -2,8 +2,8 @@
 part proofs/editor
 
 import ./draft {
-  Blank, Draft, Home, Piece, Place, Splice, blank_along, body, copy_at, is_spliced, message,
-  pieces_of, shown,
+  Blank, Draft, Home, Piece, Place, Splice, Wording, blank_along, body, copy_at, is_spliced,
+  message, pieces_of, shown,
 }
 import ./excerpt
 import ./layout { Layout }
@@ -60,11 +60,12 @@ pub type Editor {
   fresh_gaps: Size = 0,
   clipboard: Clipboard = Clipboard { template: Template.new() },
 
-  // The whole drafts that were there before each step of undo, and before each undo.
-  past: ProofOnly<List<Draft>> = proof_only([]),
-  future: ProofOnly<List<Draft>> = proof_only([]),
+  // All that the draft held before each step of undo, and before each undo.
+  past: ProofOnly<List<Contents>> = proof_only([]),
+  future: ProofOnly<List<Contents>> = proof_only([]),
 }
-  claim leads_back(@draft, @undo_steps, @past) and leads_back(@draft, @redo_steps, @future)
+  claim leads_back(contents(@draft), @undo_steps, @past)
+    and leads_back(contents(@draft), @redo_steps, @future)
 
   // No edit loses an earlier draft.
   claim every method except [undo, redo, join_last_steps] { (old @past).is_prefix_of(@past) }
@@ -82,7 +83,7 @@ pub type Editor {
     end_word,
   ] {
     if @past.size > old @past.size {
-      is_back(old @draft, @past[old @past.size])
+      is_back(contents(old @draft), @past[old @past.size])
     } else {
       @draft == old @draft
     }
@@ -93,9 +94,16 @@ pub type Editor {
     @edit_count > old @edit_count or (@edit_count == old @edit_count and @draft == old @draft)
   }
 
+// All that a draft holds. Which of its wordings show follows from this.
+spec data Contents { blanks: List<Blank>, wordings: List<Wording> }
+
+spec fn contents(draft: Draft) -> Contents {
+  Contents { blanks: draft.blanks, wordings: draft.wordings }
+}
+
 // A draft that has come back may have more blanks and wordings, which aren't in the message.
-spec fn is_back(earlier: Draft, draft: Draft) -> Bool {
-  earlier.blanks.is_prefix_of(draft.blanks) and earlier.wordings.is_prefix_of(draft.wordings)
+spec fn is_back(earlier: Contents, later: Contents) -> Bool {
+  earlier.blanks.is_prefix_of(later.blanks) and earlier.wordings.is_prefix_of(later.wordings)
 }
 
 pub fn Editor.new(text: Str) -> Editor { Editor { draft: Draft.new(text) } }
@@ -195,7 +203,7 @@ pub fn Editor.paste(edit self) {
         and message(@draft) == message(before)
     }
   } by {
-    if is_back(before, @draft) { same_message(before, @draft) }
+    if is_back(contents(before), contents(@draft)) { same_message(before, @draft) }
   }
 
   span = @hidden_cut() else @span()
@@ -246,7 +254,8 @@ fn leaving_passages(pieces: [Piece]) -> List<Piece> {
 }
 
 pub fn Editor.type_char(edit self, char: Char) {
-  claim @past == old @past + [old @draft] or (@past == old @past and (old @last_action) is :typed)
+  claim @past == old @past + [contents(old @draft)]
+    or (@past == old @past and (old @last_action) is :typed)
 
   @type_chars([char])
 }
@@ -275,7 +284,8 @@ pub fn Editor.type_ahead(edit self, chars: [Char], library: Library) -> Size {
 // Undo takes back a word at a time, with the space that follows it.
 fn Editor.type_chars(edit self, chars: [Char]) {
   claim if chars.size == 1 {
-    @past == old @past + [old @draft] or (@past == old @past and (old @last_action) is :typed)
+    @past == old @past + [contents(old @draft)]
+      or (@past == old @past and (old @last_action) is :typed)
   }
 
   span = @span()
@@ -309,7 +319,7 @@ fn Editor.split_last_step(edit self, path: [Size], gap: Size) {
   whole = @undo_steps[last].splice
   if not whole.start <= gap <= whole.end { panic("the last edit added nothing there") }
   splice = Splice { blank: whole.blank, start: gap, end: whole.end, pieces: [] }
-  @past = proof_only(@past + [spliced(@draft, splice)])
+  @past = proof_only(@past + [without(contents(@draft), splice)])
   @undo_steps[last].splice.end = gap
   between = Selection.at(path + [gap])
   before = replace(edit @undo_steps[last].before, between)
@@ -451,7 +461,7 @@ fn Editor.fresh_gaps_after_erasing(self, span: Span, is_forward: Bool) -> Size {
 
 // Makes an edit that can be undone. By default the cursor ends up after the new pieces.
 fn Editor.replace(edit self, span: Span, take pieces: List<Piece>, selected: Span? = none) {
-  claim @past == old @past + [old @draft] and @future.is_empty()
+  claim @past == old @past + [contents(old @draft)] and @future.is_empty()
   claim blank_along(old @draft, body, span.path) is some(id)
     and is_spliced(
       (old @draft).blanks,
@@ -466,7 +476,7 @@ fn Editor.replace(edit self, span: Span, take pieces: List<Piece>, selected: Spa
   // A cut that has been undone can't be redone after this, and another step will take its position.
   if @clipboard.cut_step is some(at) and at >= @undo_steps.size { @clipboard.cut_step = none }
 
-  (@past, @future) = (proof_only(@past + [@draft]), proof_only([]))
+  (@past, @future) = (proof_only(@past + [contents(@draft)]), proof_only([]))
 
   // allow(slow-guard): the check only loops over the pieces that are being inserted.
   undo = @draft.apply(splice)
@@ -478,39 +488,46 @@ fn Editor.replace(edit self, span: Span, take pieces: List<Piece>, selected: Spa
 
 pub fn Editor.undo(edit self) {
   claim if (old @past).last() is some(earlier) {
-    is_back(earlier, @draft)
-      and message(@draft) == message(earlier)
+    is_back(earlier, contents(@draft))
       and @past + [earlier] == old @past
-      and @future == old @future + [old @draft]
+      and @future == old @future + [contents(old @draft)]
   } else {
     @draft == old @draft and @past == old @past and @future == old @future
   }
 
+  claim every was: Draft {
+    if (old @past).last() == contents(was) { message(@draft) == message(was) }
+  } by {
+    if is_back(contents(was), contents(@draft)) { same_message(was, @draft) }
+  }
+
   step = @undo_steps.pop() else return
   after = step.after
-  spec earlier = @past[@past.size - 1]
-  (@past, @future) = (proof_only(@past[..@past.size - 1]), proof_only(@future + [@draft]))
+  (@past, @future) = (proof_only(@past[..@past.size - 1]), proof_only(@future + [contents(@draft)]))
   @redo_steps.push(perform(edit @draft, step))
-  proof same_message(earlier, @draft)
   @finish_edit(after)
 }
 
 pub fn Editor.redo(edit self) {
   claim if (old @future).last() is some(later) {
-    is_back(later, @draft)
-      and message(@draft) == message(later)
+    is_back(later, contents(@draft))
       and @future + [later] == old @future
-      and @past == old @past + [old @draft]
+      and @past == old @past + [contents(old @draft)]
   } else {
     @draft == old @draft and @past == old @past and @future == old @future
   }
 
+  claim every was: Draft {
+    if (old @future).last() == contents(was) { message(@draft) == message(was) }
+  } by {
+    if is_back(contents(was), contents(@draft)) { same_message(was, @draft) }
+  }
+
   step = @redo_steps.pop() else return
   after = step.after
-  spec later = @future[@future.size - 1]
-  (@past, @future) = (proof_only(@past + [@draft]), proof_only(@future[..@future.size - 1]))
+  (@past, @future) =
+    (proof_only(@past + [contents(@draft)]), proof_only(@future[..@future.size - 1]))
   @undo_steps.push(perform(edit @draft, step))
-  proof same_message(later, @draft)
   @finish_edit(after)
 }
 

@@ -2,37 +2,40 @@
 part of editor
 
 // Taking the steps from the last to the first gives each of the drafts in turn.
-spec fn leads_back(draft: Draft, steps: [Step], drafts: [Draft]) -> Bool {
+spec fn leads_back(draft: Contents, steps: [Step], drafts: [Contents]) -> Bool {
   steps.size == drafts.size and every at, step in steps {
     restores(if at + 1 < drafts.size { drafts[at + 1] } else { draft }, step.splice, drafts[at])
   }
 }
 
-spec fn restores(later: Draft, splice: Splice, earlier: Draft) -> Bool {
+spec fn restores(later: Contents, splice: Splice, earlier: Contents) -> Bool {
   splice.blank < earlier.blanks.size <= later.blanks.size
     and is_spliced(later.blanks[..earlier.blanks.size], splice, earlier.blanks)
     and earlier.wordings.is_prefix_of(later.wordings)
 }
 
-// The draft that a step of undo would give.
-fn spliced(take draft: Draft, splice: Splice) -> Draft {
-  require draft.can_apply(splice)
-  claim is_spliced((old draft).blanks, splice, result.blanks)
-    and result.wordings == (old draft).wordings
+// What's left once a splice has taken its pieces out.
+spec fn without(whole: Contents, splice: Splice) -> Contents {
+  require splice.blank < whole.blanks.size,
+    splice.start <= splice.end <= whole.blanks[splice.blank].pieces.size
 
-  _ = draft.apply(splice)
-  draft
+  blank = whole.blanks[splice.blank]
+  rest = Blank { ..blank, pieces: blank.pieces[..splice.start] + blank.pieces[splice.end..] }
+  Contents {
+    ..whole,
+    blanks: whole.blanks[..splice.blank] + [rest] + whole.blanks[splice.blank + 1..],
+  }
 }
 
 proof fn same_message(earlier: Draft, draft: Draft) {
-  require is_back(earlier, draft)
+  require is_back(contents(earlier), contents(draft))
   claim message(draft) == message(earlier)
 
   same_shown(earlier, draft, body, earlier.blanks[body].pieces.size)
 }
 
 proof fn same_shown(earlier: Draft, draft: Draft, id: Int, count: Int) {
-  require is_back(earlier, draft), 0 <= id < earlier.blanks.size
+  require is_back(contents(earlier), contents(draft)), 0 <= id < earlier.blanks.size
   require 0 <= count <= earlier.blanks[id].pieces.size
   decreases (earlier.blanks.size - id, 1, count)
 
@@ -51,7 +54,7 @@ proof fn same_shown(earlier: Draft, draft: Draft, id: Int, count: Int) {
 
 // What a section shows depends only on the blanks, and not on how they came to be so.
 proof fn same_wording(earlier: Draft, draft: Draft, id: Int) {
-  require is_back(earlier, draft), 0 <= id < earlier.wordings.size
+  require is_back(contents(earlier), contents(draft)), 0 <= id < earlier.wordings.size
   decreases (earlier.blanks.size - earlier.wordings[id].home.blank, 0, id)
   claim draft.showing[id] == earlier.showing[id]
 
