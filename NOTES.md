@@ -109,8 +109,8 @@ None.
   working folder, prints it on standard error, and leaves the message's file alone. Any edit since
   the last save counts, even one that was undone. Choosing not to save adds nothing.
 - Once it's stopped, the program finishes the key in hand and drops those that are waiting. It keeps
-  the text, and then gives the terminal 5 seconds to take its last output, or else ends without
-  printing it. If all that takes over a minute, the signal ends the program anyway.
+  the text, however long that takes, and then has 5 seconds to leave the screen and print it. After
+  SIGINT or SIGQUIT, it has 5 seconds for all of that.
 - An entry is a line with `=== ` and the message's name as I gave it, the text with LF endings, and
   a line break. It begins on a new line. A new unsaved.txt can be read only by its owner.
 - In an entry, each copy of a required blank that's yet to be filled is `‹name…›`, in place of all

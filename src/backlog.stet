@@ -93,19 +93,8 @@ fn Queues.add_output(edit self, bytes: [u8]) { @output.extend(bytes) }
 
 fn Queues.take_output(edit self) -> List<u8> { replace(edit @output, []) }
 
-// Waits for the terminal to take the output that's held. Returns false if the task is canceled
-// first.
-pub fn send_output() -> Bool {
-  output = Backlog.take_output()
-  sent = match Stdout.write_unbuffered(output, 0) {
-    :done | :failed(_) => return true
-    :torn(count) => count
-    :canceled | :timed_out | :malformed => 0
-  }
-
-  Backlog.add_output(output[sent..])
-  false
-}
+// Blocks the whole program until the terminal has taken the output that's held.
+pub fn finish_output() { Stdout.write(Backlog.take_output()) }
 
 // Gives a few keys at a time, and none after a stop.
 pub data PacedInput {}
@@ -132,7 +121,8 @@ pub PacedInput is ScreenIo {
   }
 }
 
-// Never blocks, and holds on to what the terminal hasn't taken. So follow it with `send_output`.
+// Waits for the terminal only until a stop, and holds on to what that hasn't taken. So follow it
+// with `finish_output`.
 pub data HeldOutput {}
 
 pub HeldOutput is Stdout {
@@ -141,8 +131,13 @@ pub HeldOutput is Stdout {
   fn flush(self) -> Stdout.flush { :done }
 
   fn write_unbuffered(self, data: [u8], _more_ms: Int) -> Stdout.write_unbuffered {
-    Backlog.add_output(data)
-    _ = send_output()
+    output = Backlog.take_output() + data
+    match Stdout.write_unbuffered(output, 0) {
+      :done | :failed(_) => {}
+      :torn(count) => Backlog.add_output(output[count..])
+      :canceled | :timed_out | :malformed => Backlog.add_output(output)
+    }
+
     :done
   }
 }

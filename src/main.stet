@@ -30,63 +30,43 @@ Options is cli.Cli { message as "MESSAGE", snippets as "--snippets" }
 claim never uses message_file.save except [App.save]
 claim never uses files except [files.read, message_file.save, add_to_file, unsaved.keep]
 
-// How long the program has after a signal such as SIGTERM, to finish its key and keep the text.
-// Those may each take many seconds in a huge message.
-const time_to_keep = 1m
+// How long the program has to finish after a signal. For SIGTERM and SIGHUP, that only starts once
+// the text has been kept, since one key in a huge message can take longer.
+const time_to_stop = 5s
 
-// How long it then waits for a terminal that's taking no output.
-const time_for_output = 5s
-
-// The signals that `full_screen` catches, to cancel what it's running.
-const stop_signals: List<SignalKind> = [:term, :int, :hup, :quit]
-
-// Whether a signal would end the program at once, since `full_screen` doesn't catch it.
-fn is_abrupt(signal: SignalKind) -> Bool {
-  signal.can_be_received
-    and not stop_signals.has(signal)
-    and signal is not :winch | :chld | :cont | :tstp
+// Whether it's a signal to stop that `run_on_screen` catches. It leaves SIGINT and SIGQUIT to
+// `full_screen`, so those can still end a program that's stuck.
+fn is_caught(signal: SignalKind) -> Bool {
+  signal.can_be_received and signal is not :int | :quit | :winch | :chld | :cont | :tstp
 }
 
 fn run_on_screen(edit app: App, files: Files) -> ui.Ending {
-  ((ending, abrupt), received) = terminal.full_screen(time_to_keep, screen => {
-    sockets.receive_signals(stop_signals, stops => {
-      outcome = run_and_keep(edit app, files, screen)
-      finish_output(stops, outcome.1)
-      outcome
+  (ending, received) = terminal.full_screen(time_to_stop, screen => {
+    (ended, caught) = sockets.ignore_signals([:term, :hup], () => {
+      sockets.receive_signals(SignalKind.all.filter(is_caught), signals => {
+        (outcome, first) = tasks.race(() => run_view(edit app, files, screen), () => signals.next())
+        keep_unsaved(app, files)
+        (outcome, first else signals.next(wait: 0s))
+      })
     })
+
+    // The program exits by the signal once main has returned, or else when its time runs out. Only
+    // now is it safe to wait for the terminal, which may never take output again.
+    if caught is some(signal) { Signals.exit_with_signal(signal) }
+    backlog.finish_output()
+    ended
   })
 
-  // If a signal stopped the program, it exits by that signal once main has returned.
-  if (received else abrupt) is some(signal) { Signals.exit_with_signal(signal) }
+  if received is some(signal) { Signals.exit_with_signal(signal) }
   ending
 }
 
-// Also returns the abrupt signal that ended the view, if one did. The text is kept before the
-// screen is left, since that waits for the terminal.
-fn run_and_keep(edit app: App, files: Files, screen: terminal.Screen) -> (ui.Ending, SignalKind?) {
-  sockets.receive_signals(SignalKind.all.filter(is_abrupt), signals => {
-    outcome = tasks.race(() => run_view(edit app, files, screen), () => signals.next())
-
-    // Nobody can be asked whether to save, so the message's file is left alone.
-    if app.has_unsaved_text() {
-      tasks.uncanceled(forever, () => {
-        unsaved.keep(app.file_name, app.editor.draft, [files.message, files.snippets])
-      }) catch _ {}
-    }
-
-    outcome
-  })
-}
-
-// After a signal, this ends the program if the terminal doesn't soon take the last of the output.
-fn finish_output(stops: sockets.SignalQueue, abrupt: SignalKind?) {
-  if abrupt is none and backlog.send_output() { return }
-  if tasks.uncanceled(time_for_output, backlog.send_output) { return }
-  if (tasks.uncanceled(forever, () => stops.next(wait: 0s)) else abrupt) is some(signal) {
-    Signals.exit_with_signal(signal)
-  }
-
-  tasks.quit(1)
+// Nobody can be asked whether to save, so the message's file is left alone.
+fn keep_unsaved(app: App, files: Files) {
+  if not app.has_unsaved_text() { return }
+  tasks.uncanceled(forever, () => {
+    unsaved.keep(app.file_name, app.editor.draft, [files.message, files.snippets])
+  }) catch _ {}
 }
 
 // The mouse is left to the terminal, so that its own way of copying text still works.

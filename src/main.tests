@@ -323,7 +323,7 @@ test "if unsaved.txt stays locked, the text is printed before the program is kil
   _lock = io.lock("unsaved.txt")
   started = Clock.monotonic()
   run_until_stopped("Half a reply")
-  expect Stderr.bytes.contains("Half a reply") and Clock.monotonic() - started < 2s + 5s
+  expect Stderr.bytes.contains("Half a reply") and Clock.monotonic() - started < 2s + time_to_stop
 }
 
 test "if unsaved.txt is the message or the snippets, by any name, the text is only printed" {

@@ -104,9 +104,18 @@ def try_dead_terminal(is_discarded):
         return []
 
 
+# Nor does it wait long to print a message that's more than a frozen terminal has room for.
+def try_frozen_terminal():
+    with Window(thread) as window:
+        window.press("w0. ", "w0. ")
+        window.terminate()
+        assert window.program.wait(20) == -signal.SIGTERM
+        return ["a frozen terminal"] if loses_text(window) else []
+
+
 cases = itertools.product(work, [keep_reading, stop_reading, pause], stops)
 with concurrent.futures.ProcessPoolExecutor(8) as pool:
-    runs = [pool.submit(try_slow_key)]
+    runs = [pool.submit(try_slow_key), pool.submit(try_frozen_terminal)]
     runs += [pool.submit(try_dead_terminal, is_discarded) for is_discarded in [False, True]]
     runs += [pool.submit(try_case, *case) for case in cases]
     losses = [loss for run in runs for loss in run.result()]
