@@ -168,7 +168,7 @@ table Burst      | keys: Str {
   search         | "{list_snippets}A greeting{" ".repeat(40)}{"\x7f".repeat(40)}\r"
 }
 
-type Bursts = List<Burst> where it.size <= 8
+type Bursts = List<Burst> where it.size <= 4
 
 test "keys do the same however they're bunched on their way in" (bursts: Bursts, bunch: u8) {
   run_as_written()

@@ -299,7 +299,7 @@ pub fn Model.screen(self) -> Text {
 fn is_unfilled(tokens: [Token], at: Int) -> Bool {
   tokens[at].mark is :opening(field)
     and field.is_required
-    and text_of(tokens[at..closing_of(tokens, at)]).is_blank()
+    and unicode.trim(text_of(tokens[at..closing_of(tokens, at)])).is_empty()
 }
 
 // Returns the message as unsaved.txt has it.
@@ -422,7 +422,7 @@ fn Sheet.written_out(self, tokens: [Token]) -> List<Token> {
 fn Sheet.contents(self, link: Int) -> [Token] { @held.get(link) else panic("it was made") }
 
 fn Sheet.is_met(self, section: Section) -> Bool {
-  text = text_of(@contents(section.link)).trim().lower_ascii()
+  text = unicode.trim(text_of(@contents(section.link))).lower_ascii()
   if section.values.is_empty() { not text.is_empty() } else { section.values.has(text) }
 }
 
@@ -611,7 +611,7 @@ pub fn Model.insert(edit self, text: Str) {
 }
 
 pub fn Model.type_char(edit self, char: Char) {
-  trigger = if char.is_space() { @trigger() } else { none }
+  trigger = if char is ' ' | '\n' { @trigger() } else { none }
   is_in_word = @last_key is :typed
     and @sheet.tokens[@sheet.cursor - 1].mark is :letter(last)
     and not last.is_space()
