@@ -103,7 +103,8 @@ None.
   A byte-order mark stays at the start of its file.
 - If another program has changed, made or removed the message's file meanwhile, saving asks before
   it replaces that. This comes after the warning of empty blanks.
-- In the three questions, a paste puts the focus back on the first button, as a typed character does.
+- In the questions about quitting, empty blanks and a changed file, a paste puts the focus back on
+  the first button, as a typed character does.
 - With nothing selected, Ctrl-C is Ctrl-Q, which asks about unsaved changes.
 - If the program stops with unsaved changes and can't ask, it adds the message to unsaved.txt in the
   working folder, prints it on standard error, and leaves the message's file alone. Any edit since
