@@ -1,6 +1,6 @@
 import system { FakeDisk }
 import tasks
-import ./driver { Driver, after, quit, save, saved_message }
+import ./driver { Driver, after, files, new_app, quit, save, saved_message }
 import ./template { Mention }
 
 with Fs, Disk, FileInfo, FileControl = FakeDisk.new()
@@ -71,12 +71,11 @@ test "turning braces into blanks keeps the blanks that were there" (
   before: List<Scrap>,
   behind: List<Scrap>,
 ) {
-  var template = Template.new(), app = App.new("reply.txt", Library.read(""))
+  var template = Template.new(), app = new_app("")
   for scrap in before { template.add_text(scrap.text) }
   template.parts.push(:mention(Mention { name: "kept" }))
   for scrap in behind { template.add_text(scrap.text) }
-  files = Files { message: "reply.txt", snippets: "snippets.txt" }
-  app.add_snippet(files, NewSnippet { template, trigger: "new", are_braces_blanks: true })
+  app.add_snippet(files(), NewSnippet { template, trigger: "new", are_braces_blanks: true })
 
   scraps = before + behind
   are_closed = not scraps.any(scrap => scrap is :open | :default)

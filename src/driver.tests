@@ -1,9 +1,10 @@
-// Runs the view with no terminal, for the tests of what keys do.
+// The helpers that the tests share. A Driver runs the view with no terminal.
 import io
 import extra/term_ui as ui
 import extra/tui { Frame }
 import ./app { App, Files }
-import ./layout { Layout }
+import ./draft { Draft }
+import ./layout { Cell, Layout }
 import ./library { Library }
 import ./message_file
 import ./view
@@ -37,7 +38,7 @@ pub const undo = "\x1a"
 // What a terminal that marks its pastes sends.
 pub fn pasted(text: Str) -> Text { "\x1b[200~{text}\x1b[201~" }
 
-pub const snippets = `
+pub const basic_snippets = `
   === hi A greeting
   Dear {name:title}, about {topic=your order}: {name:upper} {ps?}Bye
   === ord
@@ -54,30 +55,44 @@ pub const snippets = `
 
 const samples: [u8] = embed "../examples/snippets.txt"
 
-pub fn sample_library() -> Library { Library.read(samples.utf8() else panic("it's text")) }
+pub fn sample_snippets() -> Str { samples.utf8() else panic("it's text") }
+
+pub fn files() -> Files { Files { message: "reply.txt", snippets: "snippets.txt" } }
+
+pub fn new_app(snippets: Str = basic_snippets) -> App {
+  App.new("reply.txt", Library.read(snippets))
+}
 
 pub data Driver { app: App, session: ui.Session }
 
-pub fn Driver.new(size: (Int, Int) = (80, 16)) -> Driver {
-  Driver { app: App.new("reply.txt", Library.read(snippets)), session: ui.Session.new(size) }
+// Starts a new message without reading any file.
+pub fn Driver.new(snippets: Str = basic_snippets, size: (Int, Int) = (80, 16)) -> Driver {
+  Driver { app: new_app(snippets), session: ui.Session.new(size) }
+}
+
+// Writes the file of snippets, and then opens it and the message's file as main does.
+pub fn Driver.open(snippets: Str) -> Driver {
+  io.save(files().snippets, snippets)
+  app = App.new("reply.txt", Library.load(files().snippets), message_file.load(files().message))
+  Driver { app, session: ui.Session.new((80, 24)) }
 }
 
 // Returns a driver for a new message, into which these keys have been typed.
-pub fn after(keys: Str) -> Driver {
-  var driver = Driver.new()
+pub fn after(keys: Str, snippets: Str = basic_snippets) -> Driver {
+  var driver = Driver.new(snippets)
   driver.press(keys)
   driver
 }
 
-// Opens the message's file as main does, with the sample snippets.
-pub fn with_samples() -> Driver {
-  app = App.new("reply.txt", sample_library(), message_file.load("reply.txt"))
-  Driver { app, session: ui.Session.new((80, 24)) }
+// Opens the message's file, types these keys and Ctrl-S, and returns what the file then holds.
+pub fn saved_after(keys: Str, snippets: Str = basic_snippets) -> Text? {
+  var driver = Driver.open(snippets)
+  driver.press("{keys}{save}")
+  saved_message()
 }
 
 pub fn Driver.frame(edit self) -> Frame {
-  files = Files { message: "reply.txt", snippets: "snippets.txt" }
-  @session.render((edit provider) => with ui.View = edit provider { view.show(edit @app, files) })
+  @session.render((edit provider) => with ui.View = edit provider { view.show(edit @app, files()) })
 }
 
 pub fn Driver.press(edit self, keys: Str) {
@@ -89,13 +104,16 @@ pub fn Driver.shows(edit self, text: Str) -> Bool { @frame().text().contains(tex
 
 pub fn Driver.text(self) -> Text { @app.editor.draft.text() }
 
-// Returns the whole message as it's drawn, with its marks.
-pub fn Driver.drawn(self) -> Text {
-  Layout.new(@app.editor.draft, [0], 1000, 80).cells.map(cell => copy cell.text).join("")
-}
+pub fn Driver.drawn(self) -> Text { drawn_text(@app.editor.draft) }
 
 pub fn Driver.selected(self) -> Text { @app.editor.selected_text() }
 
 pub fn saved_message() -> Text? {
-  io.read_text("reply.txt") catch io.Error { reason: :missing, .. } { return none }
+  io.read_text(files().message) catch io.Error { reason: :missing, .. } { return none }
 }
+
+// Lays out all of a message, and not only the lines near the cursor.
+pub fn all_cells(draft: Draft) -> List<Cell> { Layout.new(draft, [0], 1000, 80).cells }
+
+// Returns the whole message as it's drawn, with its marks.
+pub fn drawn_text(draft: Draft) -> Text { all_cells(draft).map(cell => copy cell.text).join("") }

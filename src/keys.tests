@@ -1,8 +1,7 @@
 import system { FakeDisk }
 import ./driver {
-  Driver, after, backspace, down, escape, left, redo, right, shift_left, shift_tab, undo, up,
+  after, backspace, down, escape, left, redo, right, shift_left, shift_tab, undo, up,
 }
-import ./library { Library }
 
 with Fs, Disk, FileInfo, FileControl = FakeDisk.new()
 
@@ -99,16 +98,10 @@ test "Ctrl-X, Ctrl-C and Ctrl-V move plain text" {
 }
 
 test "a copy in three cases at once is saved as it's shown" {
-  var driver = Driver.new()
-  driver.app =
-    App.new("reply.txt", Library.read("=== u\n\{a:upper}\n=== l\n\{a:lower}\n=== t\n\{a:title}"))
-  driver.press("t\tl\tu\tß")
+  var driver = after("t\tl\tu\tß", "=== u\n\{a:upper}\n=== l\n\{a:lower}\n=== t\n\{a:title}")
   expect driver.text() == "Ss" and driver.shows("‹‹‹Ss›››")
 }
 
 test "a longer trigger that begins outside a blank doesn't hide one that's typed in it" {
-  var driver = Driver.new()
-  driver.app = App.new("reply.txt", Library.read("=== a\n;\{a}\n=== sig\nAnn\n=== ;sig\nBob"))
-  driver.press("a\tsig\t")
-  expect driver.text() == ";Ann"
+  expect after("a\tsig\t", "=== a\n;\{a}\n=== sig\nAnn\n=== ;sig\nBob").text() == ";Ann"
 }

@@ -7,7 +7,8 @@ import system { FakeDisk, FakeEnv, FakeLog, FakeStdin, FakeStdout }
 import unix { FakeStderr, FakeTerminal, SignalKind }
 import extra/tui
 import ./driver {
-  after, escape, list_snippets, new_snippet, quit, save, saved_message, select_all, snippets, undo,
+  after, basic_snippets, end, escape, list_snippets, new_snippet, paste, quit, save, saved_message,
+  select_all, undo,
 }
 
 with Env = FakeEnv { vars: Map(), arguments: ["reply.txt"] },
@@ -137,7 +138,7 @@ test "a save doesn't wipe out a new snippet, if the two names turn out to be one
 
 // Whether the shell shows again before a signal ends the program.
 fn leaves_the_screen(keys: Str) -> Bool {
-  io.save("snippets.txt", snippets)
+  io.save("snippets.txt", basic_snippets)
   Stdin.after(1s, keys)
   Signals.after(2s, :term)
   _ = main()
@@ -174,7 +175,7 @@ test "keys do the same however they're bunched on their way in" (bursts: Bursts,
   run_as_written()
   sim.set_max_delay(0ms)  // Otherwise the front of an arrow key could be taken for Esc.
   set_time_limit(120s)
-  io.save("snippets.txt", snippets)
+  io.save("snippets.txt", basic_snippets)
   keys = bursts.map(burst => burst.keys).join("") + "!"
   for at, bytes in keys.bytes.chunks(each(keys.size, 1 + Int(bunch))).list() {
     Stdin.after(1s + 1ms * at, bytes)

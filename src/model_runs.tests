@@ -4,12 +4,14 @@ import system { FakeDisk }
 import unicode
 import extra/term_ui as ui
 import extra/tui
-import ./app { App, Files, NewSnippet }
-import ./driver { Driver, copy_key, ctrl_end, ctrl_home, cut, paste, save, saved_message }
+import ./app { App, NewSnippet }
+import ./driver {
+  Driver, all_cells, copy_key, ctrl_end, ctrl_home, cut, drawn_text, files, new_app, paste, save,
+  saved_message,
+}
 import ./draft { Draft, Piece, Place, body }
 import ./editor { Page }
 import ./keys
-import ./layout { Layout }
 import ./library { Library }
 import ./model { Model, Sheet, Token, has_unfilled, snippets, stays_blank, text_of }
 import ./required { empty_blanks }
@@ -17,8 +19,6 @@ import ./selection { Selection }
 import ./unsaved { marked_text }
 
 with Fs, Disk, FileInfo, FileControl = FakeDisk.new()
-
-fn files() -> Files { Files { message: "reply.txt", snippets: "snippets.txt" } }
 
 // A trigger that comes with no space before it often lands inside a word.
 table Stroke     | bytes: Str {
@@ -70,7 +70,7 @@ table Stroke     | bytes: Str {
 
 type Run { app: App, model: Model = Model.new() }
 
-fn Run.new() -> Run { Run { app: App.new("reply.txt", Library.read(snippets)) } }
+fn Run.new() -> Run { Run { app: new_app(snippets) } }
 
 const page = Page { columns: 12, rows: 3 }
 
@@ -142,8 +142,7 @@ fn Run.compare(self) {
   editor = @app.editor
   sheet = @model.sheet
   expect editor.draft.text() == @model.text()
-  expect Layout.new(editor.draft, [0], 1000, 80).cells.map(cell => copy cell.text).join("")
-    == @model.screen()
+  expect drawn_text(editor.draft) == @model.screen()
   expect marked_text(editor.draft) == @model.marked_text()
   expect empty_blanks(editor.draft).size == @model.blanks_to_fill()
   expect editor.triggered(@app.library)?.trigger == @model.trigger()
@@ -232,7 +231,7 @@ type Actions = List<Action> where it.size <= 16
 
 // Selects some cells, counted round and round the message.
 fn Run.select(edit self, from: u8, size: Int) {
-  cells = Layout.new(@app.editor.draft, [0], 1000, 80).cells
+  cells = all_cells(@app.editor.draft)
   first = from % cells.size
   (anchor, cursor) = (cells[first].place, cells[min(first + size, cells.size - 1)].place)
   @app.editor.select(Selection { anchor, cursor })
@@ -321,7 +320,7 @@ test "the message that's drawn is saved, after a warning if the model has an emp
 
 // Returns a selection whose ends are counted in cells from the two ends of the message.
 fn selection_in(app: App, from: u8, to: u8) -> Selection {
-  cells = Layout.new(app.editor.draft, [0], 1000, 80).cells
+  cells = all_cells(app.editor.draft)
   Selection {
     anchor: cells[from % cells.size].place,
     cursor: cells[cells.size - 1 - to % cells.size].place,

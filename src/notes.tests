@@ -1,9 +1,9 @@
 // Notes in the file of snippets, which never reach a message.
 import io
 import system { FakeDisk }
-import ./app { App }
 import ./driver {
-  Driver, down, list_snippets, new_snippet, sample_library, save, saved_message, select_all,
+  Driver, after, down, list_snippets, new_snippet, sample_snippets, save, saved_after,
+  saved_message, select_all,
 }
 import ./library { Library }
 
@@ -44,39 +44,30 @@ fn each_source() -> Text {
   "{snippets.trim_end()}{each("", "\n")}".replace("\n", each("\n", "\r\n"))
 }
 
-fn after(keys: Str, source: Str? = none) -> Driver {
-  io.save("snippets.txt", source else each_source())
-  var driver = Driver.new((80, 24))
-  driver.app = App.new("reply.txt", Library.load("snippets.txt"))
-  driver.press(keys)
-  driver
-}
-
 test "notes in a snippet and below it are left out, with the blank lines among them" {
-  _ = after("hi\tAnn{save}")
-  expect saved_message() == "Dear Ann,"
+  expect saved_after("hi\tAnn", each_source()) == "Dear Ann,"
 }
 
 test "nothing in a note is a blank or a section's mark" {
-  var driver = after("pay\t{save}")
+  var driver = Driver.open(each_source())
+  driver.press("pay\t{save}")
   expect saved_message() == "Paid by cash.\nBye"
   driver.press("{down}{save}")
   expect saved_message() == "Paid by card.\nAllow three days.\nBye"
 }
 
 test "any other # is text" {
-  _ = after("ref\t{save}")
-  expect saved_message() == "#4471\n## Terms\n  # of items: 2\nDesk # 5"
+  expect saved_after("ref\t", each_source()) == "#4471\n## Terms\n  # of items: 2\nDesk # 5"
   expect after("x\t", "=== x\n#\tone\n#\u{a0}two").text() == "#\tone\n#\u{a0}two"
 }
 
 test "a snippet with only notes is empty, and a heading in a note is no snippet" {
-  _ = after("a soon\told\t{save}")
-  expect saved_message() == "a old"
+  expect saved_after("a soon\told\t", each_source()) == "a old"
 }
 
 test "the list of snippets neither shows notes nor searches them" {
-  var driver = after(list_snippets)
+  var driver = Driver.open(each_source())
+  driver.press(list_snippets)
   expect driver.app.library.search("").map(snippet => copy snippet.trigger)
     == ["hi", "pay", "ref", "soon"]
   for row in ["hi", "pay", "ref", "soon", `Dear {name},`] { expect driver.shows("│  {row}   ") }
@@ -87,14 +78,15 @@ test "the list of snippets neither shows notes nor searches them" {
 
 test "adding a snippet leaves the notes as they are" {
   source = each_source()
-  var driver = after("Thanks{select_all}{new_snippet}ty\r", source)
+  var driver = Driver.open(source)
+  driver.press("Thanks{select_all}{new_snippet}ty\r")
   expect io.read_text("snippets.txt").starts_with(source)
   driver.press("{select_all}soon\tty\t")
   expect driver.text() == "Thanks"
 }
 
 test "the notes that group the sample snippets are in none of them" {
-  library = sample_library()
+  library = Library.read(sample_snippets())
   expect library.snippets.keys() == ["thx", "ord", "dly", "flt", "mtg", "addr"]
   expect library.snippets.all((_, snippet) => not snippet.template.source().contains("# "))
 }

@@ -2,12 +2,12 @@
 import io
 import system { FakeDisk }
 import extra/tui { Event, Mods }
-import ./driver { Driver, copy_key, escape, quit, save, saved_message, with_samples }
+import ./driver { Driver, copy_key, escape, paste, quit, sample_snippets, save, saved_message }
 
 with Fs, Disk, FileInfo, FileControl = FakeDisk.new()
 
 test "typing on after a stray Ctrl-C doesn't discard the message" {
-  var driver = with_samples()
+  var driver = Driver.open(sample_snippets())
   driver.press("thx\tAnn{copy_key}\tby phone")
   expect not driver.session.has_quit() and driver.shows("Save before quitting?")
   expect driver.session.focused_name() == "save" and saved_message() is none
@@ -18,7 +18,7 @@ test "typing on after a stray Ctrl-C doesn't discard the message" {
 }
 
 test "typing on doesn't get past the warning of empty blanks" {
-  var driver = with_samples()
+  var driver = Driver.open(sample_snippets())
   driver.press("thx\t{save}Ann\tby phone\r")
   expect saved_message() is none and driver.shows("Filling in name")
   expect driver.app.editor.current_blank().pieces.is_empty()
@@ -26,7 +26,7 @@ test "typing on doesn't get past the warning of empty blanks" {
 
 test "typing on doesn't replace a colleague's file" {
   io.save("reply.txt", "old")
-  var driver = with_samples()
+  var driver = Driver.open(sample_snippets())
   driver.press("x")
   io.save("reply.txt", "theirs")
   driver.press("{save}\tby phone\r")
@@ -38,7 +38,7 @@ type Question = quitting | empty_blanks | changed_file
 // The message has changes, and another program has written its file.
 fn asked(question: Question, size: (Int, Int)) -> Driver {
   io.save("reply.txt", "theirs")
-  var driver = Driver.new(size)
+  var driver = Driver.new(size: size)
   driver.press(match question {
     :quitting => "x{quit}"
     :empty_blanks => "ord\t{save}"

@@ -1,7 +1,7 @@
 import io
 import system { FakeDisk }
 import ./driver {
-  after, backspace, cut, escape, left, paste, select_all, quit, right, save, saved_message, undo,
+  after, backspace, cut, escape, left, paste, quit, right, save, saved_message, select_all, undo,
 }
 
 with Fs, Disk, FileInfo, FileControl = FakeDisk.new()

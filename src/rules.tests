@@ -1,12 +1,11 @@
 // Checks the rules in NOTES.md on generated runs of keys.
 import system { FakeDisk }
 import extra/tui
-import ./app { App, Files }
-import ./driver { snippets }
+import ./app { App }
+import ./driver { all_cells, files, new_app }
 import ./editor { Page }
 import ./keys
-import ./layout { Cell, Layout }
-import ./library { Library }
+import ./layout { Cell }
 
 with Fs, Disk, FileInfo, FileControl = FakeDisk.new()
 
@@ -14,8 +13,7 @@ fn App.press(edit self, bytes: Str) {
   var parser = tui.InputParser.new(100)
   parser.push(bytes)
   while parser.next() is some(event) {
-    files = Files { message: "reply.txt", snippets: "snippets.txt" }
-    _ = keys.handle(edit self, event, files, Page { columns: 12, rows: 3 })
+    _ = keys.handle(edit self, event, files(), Page { columns: 12, rows: 3 })
   }
 }
 
@@ -54,7 +52,7 @@ fn visible_text(cells: [Cell]) -> Text {
 
 // Reads the copies off the screen's cells, from each opening mark to its closing one.
 fn expect_agreement(app: App) {
-  cells = Layout.new(app.editor.draft, [0], 1000, 80).cells
+  cells = all_cells(app.editor.draft)
   var openings = List<Size>(), texts = Map<Size, Text>()
   for at, cell in cells {
     if cell.role is :opening { openings.push(at) }
@@ -76,7 +74,7 @@ const max_message_size = 2000
 
 test "copies agree after every key, and undo and redo retrace the edits" (strokes: Strokes) {
   set_time_limit(120s)
-  var app = App.new("reply.txt", Library.read(snippets))
+  var app = new_app()
   app.press("hi\t")
   for stroke in strokes {
     if app.editor.draft.text().size > max_message_size { break }
@@ -101,7 +99,7 @@ test "copies agree after every key, and undo and redo retrace the edits" (stroke
 }
 
 test "snippets can be nested hundreds deep, and undone" {
-  var app = App.new("reply.txt", Library.read(snippets))
+  var app = new_app()
   app.press("hi\t{Stroke.ord.bytes.repeat(254)}")
   expect_agreement(app)
   expect app.editor.draft.text().count("Order") == 254
@@ -154,8 +152,8 @@ type Actions = List<Action> where it.size <= 16
 
 test "nested snippets fill in as a stack of forms would" (actions: Actions) {
   set_time_limit(120s)
-  library = Library.read(Form.all.map(form => "=== {form.name}\n{form.source}").join("\n"))
-  var app = App.new("reply.txt", library), model = Model {}
+  snippets = Form.all.map(form => "=== {form.name}\n{form.source}").join("\n")
+  var app = new_app(snippets), model = Model {}
   for action in actions {
     match action {
       :write => {

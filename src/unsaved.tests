@@ -1,7 +1,7 @@
 import sim
 import system { FakeDisk }
 import tasks
-import ./driver { after, left }
+import ./driver { after }
 
 with Fs, Disk, FileInfo, FileControl = FakeDisk.new()
 

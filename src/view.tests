@@ -1,7 +1,6 @@
 import io
 import system { FakeDisk }
 import ./driver { Driver, ctrl_home, escape, quit, save, saved_message, shift_left, up }
-import ./library { Library }
 
 with Fs, Disk, FileInfo, FileControl = FakeDisk.new()
 
@@ -73,6 +72,6 @@ test "a tiny screen still takes keys" {
 test "it says so if there are no snippets, as when their file's name is mistyped" {
   var driver = Driver.new()
   expect not driver.shows("No snippets were found")
-  driver.app = App.new("reply.txt", Library.read(""))
+  driver = Driver.new("")
   expect driver.shows("No snippets were found")
 }

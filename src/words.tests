@@ -1,64 +1,51 @@
 // A word that hasn't just been typed or corrected stays a word.
 import io
 import system { FakeDisk }
-import ./app { App }
 import ./driver {
-  Driver, backspace, delete, end, left, pasted, right, save, saved_message, shift_left, shift_right,
-  undo, with_samples,
+  Driver, after, backspace, delete, end, left, pasted, right, sample_snippets, saved_after,
+  shift_left, shift_right, undo,
 }
-import ./library { Library }
-import ./message_file { Opened }
 
 with Fs, Disk, FileInfo, FileControl = FakeDisk.new()
 
 const address = "12 Harbour Road, Eastwick"
 
-fn text_after(keys: Str) -> Text {
-  var driver = with_samples()
-  driver.press(keys)
-  driver.text()
-}
-
-fn saved_after(keys: Str) -> Text? {
-  var driver = with_samples()
-  driver.press("{keys}{save}")
-  saved_message()
-}
-
 test "a pasted word stays a word when its full stop is erased" {
-  expect saved_after("{pasted("Send it to this addr.")}{backspace} today.")
+  expect saved_after("{pasted("Send it to this addr.")}{backspace} today.", sample_snippets())
     == "Send it to this addr today."
 }
 
 test "a word from the file stays a word when the line break after it is erased" {
   io.save("reply.txt", "My addr\n\nBye")
-  expect saved_after("{end}{delete} is") == "My addr is\nBye"
+  expect saved_after("{end}{delete} is", sample_snippets()) == "My addr is\nBye"
 }
 
 test "a word that an undo made plain stays a word when its space is erased" {
-  expect saved_after("addr {undo}{backspace} x") == "addr x"
+  expect saved_after("addr {undo}{backspace} x", sample_snippets()) == "addr x"
 }
 
 test "a trigger that has just been typed or corrected still expands" {
-  expect saved_after("{each("addr.", "addrr", pasted("addrr"))}{backspace}\t") == address
+  expect saved_after("{each("addr.", "addrr", pasted("addrr"))}{backspace}\t", sample_snippets())
+    == address
 }
 
 test "it does so after more typing and erasing, until another word is begun" {
   start = each("addr", "{pasted("ad")}dr", "{pasted("addrr")}{backspace}")
-  expect text_after("{start}{each(", ", "'s", ".\r")}{backspace}{backspace}\t") == address
-  expect text_after("{start}, x{backspace.repeat(3)}\t") == "addr"
+  expect after("{start}{each(", ", "'s", ".\r")}{backspace}{backspace}\t", sample_snippets()).text()
+    == address
+  expect after("{start}, x{backspace.repeat(3)}\t", sample_snippets()).text() == "addr"
 }
 
 test "erasing a word's last letter corrects it, by Delete or as a selection too" {
   erasing = each("{left}{left}{delete}{delete}", "{shift_left}{shift_left}{backspace}")
-  expect text_after("{pasted("addrx.")}{erasing}\t") == address
+  expect after("{pasted("addrx.")}{erasing}\t", sample_snippets()).text() == address
 }
 
 test "the sample snippets leave everyday words alone" {
   sentence = "Sorry for the delay in replying. We will fix it."
-  expect saved_after(sentence) == sentence
+  expect saved_after(sentence, sample_snippets()) == sentence
   io.remove("reply.txt")
-  expect saved_after("dly\ttea")
+  expect saved_after("dly\ttea", sample_snippets())
     == "Tea is running late, and we're sorry. We now expect tea by Friday."
 }
 
@@ -66,12 +53,8 @@ type Source = file | paste | default | wording | undone | typed_earlier
 
 // Returns an editor whose cursor is between the trigger `sig`, which it got that way, and the tail.
 fn with_word(source: Source, tail: Str) -> Driver {
-  snippets = "=== sig\nEXPANDED\n=== default\n\{a=sig}\n=== wording\nsig"
-  var driver = Driver.new()
-  driver.app = App.new("reply.txt", Library.read(snippets), Opened {
-    text: if source is :file { "sig" } else { "" },
-  })
-
+  if source is :file { io.save("reply.txt", "sig") }
+  var driver = Driver.open("=== sig\nEXPANDED\n=== default\n\{a=sig}\n=== wording\nsig")
   driver.press(match source {
     :file => end
     :paste => pasted("sig")
