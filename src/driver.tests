@@ -1,7 +1,9 @@
 // The helpers that the tests share. A Driver runs the view with no terminal.
 import io
 import extra/term_ui as ui
-import extra/tui { Frame }
+import extra/tui { Event, Frame, InputParser }
+import ./editor { Page }
+import ./keys
 import ./app { App, Files }
 import ./draft { Draft }
 import ./layout { Cell, Layout }
@@ -15,8 +17,12 @@ pub const right = "\x1b[C"
 pub const left = "\x1b[D"
 pub const home = "\x1b[H"
 pub const end = "\x1b[F"
+pub const shift_up = "\x1b[1;2A"
 pub const shift_left = "\x1b[1;2D"
 pub const shift_right = "\x1b[1;2C"
+pub const ctrl_left = "\x1b[1;5D"
+pub const ctrl_right = "\x1b[1;5C"
+pub const ctrl_shift_left = "\x1b[1;6D"
 pub const ctrl_home = "\x1b[1;5H"
 pub const ctrl_end = "\x1b[1;5F"
 pub const shift_home = "\x1b[1;2H"
@@ -37,6 +43,13 @@ pub const undo = "\x1a"
 
 // What a terminal that marks its pastes sends.
 pub fn pasted(text: Str) -> Text { "\x1b[200~{text}\x1b[201~" }
+
+pub fn events_in(bytes: Str) -> List<Event> {
+  var parser = InputParser.new(100), events = List<Event>()
+  parser.push(bytes)
+  while parser.next() is some(event) { events.push(event) }
+  events
+}
 
 pub const basic_snippets = `
   === hi A greeting
@@ -63,6 +76,12 @@ pub fn new_app(snippets: Str = basic_snippets) -> App {
   App.new("reply.txt", Library.read(snippets))
 }
 
+// It's small enough that a short message wraps and scrolls.
+pub const small_page = Page { columns: 12, rows: 3 }
+
+// Handles a key without drawing anything, which is much quicker than a Driver.
+pub fn handle(edit app: App, event: Event) { _ = keys.handle(edit app, event, files(), small_page) }
+
 pub data Driver { app: App, session: ui.Session }
 
 // Starts a new message without reading any file.
@@ -78,16 +97,16 @@ pub fn Driver.open(snippets: Str) -> Driver {
 }
 
 // Returns a driver for a new message, into which these keys have been typed.
-pub fn after(keys: Str, snippets: Str = basic_snippets) -> Driver {
+pub fn after(typed: Str, snippets: Str = basic_snippets) -> Driver {
   var driver = Driver.new(snippets)
-  driver.press(keys)
+  driver.press(typed)
   driver
 }
 
 // Opens the message's file, types these keys and Ctrl-S, and returns what the file then holds.
-pub fn saved_after(keys: Str, snippets: Str = basic_snippets) -> Text? {
+pub fn saved_after(typed: Str, snippets: Str = basic_snippets) -> Text? {
   var driver = Driver.open(snippets)
-  driver.press("{keys}{save}")
+  driver.press("{typed}{save}")
   saved_message()
 }
 
@@ -95,8 +114,8 @@ pub fn Driver.frame(edit self) -> Frame {
   @session.render((edit provider) => with ui.View = edit provider { view.show(edit @app, files()) })
 }
 
-pub fn Driver.press(edit self, keys: Str) {
-  @session.send_keys(keys)
+pub fn Driver.press(edit self, typed: Str) {
+  @session.send_keys(typed)
   _ = @frame()
 }
 

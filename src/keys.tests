@@ -1,6 +1,7 @@
 import system { FakeDisk }
 import ./driver {
-  after, backspace, down, escape, left, redo, right, shift_left, shift_tab, undo, up,
+  after, backspace, copy_key, cut, down, escape, left, paste, pasted, redo, right, shift_left,
+  shift_tab, undo, up,
 }
 
 with Fs, Disk, FileInfo, FileControl = FakeDisk.new()
@@ -32,7 +33,7 @@ test "an undo leaves the trigger as an ordinary word" {
 
 test "a corrected trigger expands, and a pasted one doesn't" {
   expect after("tyx{backspace}\t").text() == "thank you"
-  expect after("\x1b[200~ty\x1b[201~ ").text() == "ty "
+  expect after("{pasted("ty")} ").text() == "ty "
 }
 
 test "a trigger inside a longer word never expands" {
@@ -93,8 +94,8 @@ test "choices open upward at the bottom of the screen" {
 }
 
 test "Ctrl-X, Ctrl-C and Ctrl-V move plain text" {
-  expect after("ab{shift_left}\x18{left}\x16\x18\x16").text() == "bba"
-  expect after("by\t\x03\t \x16{shift_tab}{down}").text() == "by e-mail (E-MAIL) post"
+  expect after("ab{shift_left}{cut}{left}{paste}{cut}{paste}").text() == "bba"
+  expect after("by\t{copy_key}\t {paste}{shift_tab}{down}").text() == "by e-mail (E-MAIL) post"
 }
 
 test "a copy in three cases at once is saved as it's shown" {

@@ -7,8 +7,8 @@ import system { FakeDisk, FakeEnv, FakeLog, FakeStdin, FakeStdout }
 import unix { FakeStderr, FakeTerminal, SignalKind }
 import extra/tui
 import ./driver {
-  after, basic_snippets, end, escape, list_snippets, new_snippet, paste, quit, save, saved_message,
-  select_all, undo,
+  after, backspace, basic_snippets, copy_key, ctrl_left, escape, list_snippets, new_snippet, pasted,
+  quit, save, saved_message, select_all, undo,
 }
 
 with Env = FakeEnv { vars: Map(), arguments: ["reply.txt"] },
@@ -161,12 +161,12 @@ table Burst      | keys: Str {
   lines          | "Two lines,\rwhich end with each kind of break, and a trigger\nty\r"
   snippet        | " ord\tThe first blank has a lot of text in it\t"
   letter         | "x"
-  erase          | "\x7f"
-  word_left      | "\x1b[1;5D"
+  erase          | backspace
+  word_left      | ctrl_left
   take_back      | undo
-  marked_paste   | "\x1b[200~A paste with ty in it, which is long enough for text\x1b[201~"
-  typed_question | "x{quit}\tThis goes to the question, and not to the message\x03"
-  search         | "{list_snippets}A greeting{" ".repeat(40)}{"\x7f".repeat(40)}\r"
+  marked_paste   | pasted("A paste with ty in it, which is long enough for text")
+  typed_question | "x{quit}\tThis goes to the question, and not to the message{copy_key}"
+  search         | "{list_snippets}A greeting{" ".repeat(40)}{backspace.repeat(40)}\r"
 }
 
 type Bursts = List<Burst> where it.size <= 4
@@ -252,7 +252,7 @@ test "nothing is added after a save, or after choosing not to save" {
 table Deed     | keys: Str {
   type_letter  | "x"
   save_message | save
-  ask_and_stay | "{quit}\x03"
+  ask_and_stay | "{quit}{copy_key}"
 }
 
 table Stop     | signal: SignalKind? {

@@ -6,11 +6,12 @@ import extra/term_ui as ui
 import extra/tui
 import ./app { App, NewSnippet }
 import ./driver {
-  Driver, all_cells, copy_key, ctrl_end, ctrl_home, cut, drawn_text, files, new_app, paste, save,
-  saved_message,
+  Driver, all_cells, backspace, copy_key, ctrl_end, ctrl_home, ctrl_left, ctrl_right,
+  ctrl_shift_left, cut, delete, down, drawn_text, events_in, files, handle, left, new_app, paste,
+  redo, right, save, saved_message, shift_left, shift_right, shift_tab, shift_up, small_page, undo,
+  up,
 }
 import ./draft { Draft, Piece, Place, body }
-import ./editor { Page }
 import ./keys
 import ./library { Library }
 import ./model { Model, Sheet, Token, has_unfilled, snippets, stays_blank, text_of }
@@ -36,56 +37,47 @@ table Stroke     | bytes: Str {
   three          | "3\r"
   bare_three     | "3"
   stopped_one    | " 1;"
-  plain_one      | " 1 \x1a"
+  plain_one      | " 1 {undo}"
   spaced_two     | " 2\t"
   spaced_three   | " 3\t"
   spaced_four    | " 4\t"
   spaced_five    | " 5 "
   tab            | "\t"
   two_tabs       | "\t\t"
-  shift_tab      | "\x1b[Z"
-  backspace      | "\x7f"
-  two_backspaces | "\x7f\x7f"
-  delete         | "\x1b[3~"
-  left           | "\x1b[D"
-  right          | "\x1b[C"
-  up             | "\x1b[A"
-  down           | "\x1b[B"
-  into_last_copy | "\x1b[1;5F\x1b[D\x1b[D"
-  word_left      | "\x1b[1;5D"
-  word_right     | "\x1b[1;5C"
-  shift_left     | "\x1b[1;2D"
-  shift_right    | "\x1b[1;2C"
-  shift_up       | "\x1b[1;2A"
-  cut            | "\x18"
-  copy_key       | "\x03"
-  paste          | "\x16"
-  move_to_top    | "\x18\x1b[1;5H\x16"
-  move_to_end    | "\x18\x1b[1;5F\x16"
-  select_back    | "\x1b[1;6D"
-  undo           | "\x1a"
-  two_undos      | "\x1a\x1a"
-  redo           | "\x19"
+  shift_tab      | shift_tab
+  backspace      | backspace
+  two_backspaces | "{backspace}{backspace}"
+  delete         | delete
+  left           | left
+  right          | right
+  up             | up
+  down           | down
+  into_last_copy | "{ctrl_end}{left}{left}"
+  word_left      | ctrl_left
+  word_right     | ctrl_right
+  shift_left     | shift_left
+  shift_right    | shift_right
+  shift_up       | shift_up
+  cut            | cut
+  copy_key       | copy_key
+  paste          | paste
+  move_to_top    | "{cut}{ctrl_home}{paste}"
+  move_to_end    | "{cut}{ctrl_end}{paste}"
+  select_back    | ctrl_shift_left
+  undo           | undo
+  two_undos      | "{undo}{undo}"
+  redo           | redo
 }
 
 type Run { app: App, model: Model = Model.new() }
 
 fn Run.new() -> Run { Run { app: new_app(snippets) } }
 
-const page = Page { columns: 12, rows: 3 }
-
-fn events_in(bytes: Str) -> List<tui.Event> {
-  var parser = tui.InputParser.new(100), events = List<tui.Event>()
-  parser.push(bytes)
-  while parser.next() is some(event) { events.push(event) }
-  events
-}
-
 fn Run.press(edit self, bytes: Str) {
   for event in events_in(bytes) {
     // With nothing selected, Ctrl-C would quit.
     if event is :key(:char('c'), :ctrl) and @app.editor.selection.is_empty() { continue }
-    _ = keys.handle(edit @app, event, files(), page)
+    handle(edit @app, event)
     @press_in_model(event)
     @compare()
   }
@@ -172,11 +164,11 @@ test "each key does what it does in a plain model, and so does each undo and red
   set_time_limit(120s)
   var run = run_of(strokes)
 
-  while run.model.can_undo() { run.press(Stroke.undo.bytes) }
-  run.press(Stroke.undo.bytes)
+  while run.model.can_undo() { run.press(undo) }
+  run.press(undo)
   expect run.app.editor.draft.text() == ""
-  while run.model.can_redo() { run.press(Stroke.redo.bytes) }
-  run.press(Stroke.redo.bytes)
+  while run.model.can_redo() { run.press(redo) }
+  run.press(redo)
 }
 
 table Scrap | text: Str {
@@ -210,11 +202,11 @@ test "text that's handled at once does what its keys do in the model, and is und
     for event in events_in(scrap.text) { run.press_in_model(event) }
   }
 
-  keys.handle_text(edit run.app, text, files(), page)
+  keys.handle_text(edit run.app, text, files(), small_page)
   run.compare()
   run.press(last.bytes)
-  while run.model.can_undo() { run.press(Stroke.undo.bytes) }
-  while run.model.can_redo() { run.press(Stroke.redo.bytes) }
+  while run.model.can_undo() { run.press(undo) }
+  while run.model.can_redo() { run.press(redo) }
 }
 
 // Plain keys seldom get a copy out of a blank, so these runs cut and paste at any place.
@@ -245,7 +237,7 @@ test "wherever text is moved, its copies, Tab and undo do what they do in the mo
   var run = Run.new()
 
   // Two blanks of an inner snippet are cut, and pasted both back there and outside it.
-  run.press("2\t3\t{Stroke.left.bytes}{Stroke.shift_right.bytes.repeat(4)}{cut}{paste}")
+  run.press("2\t3\t{left}{shift_right.repeat(4)}{cut}{paste}")
   run.press("{each(ctrl_home, ctrl_end)}{paste}")
   run.act(actions, :spaced_three)
 }
@@ -255,8 +247,8 @@ test "wherever text is edited or moved, sections do what they do in the model" (
   var run = Run.new()
 
   // In the second, the only copies of `b` and `a` are inside the sections that follow them.
-  erase_copy = Stroke.two_backspaces.bytes
-  run.press(each("4\t5\t\tx\t", "5\t\tx{ctrl_end}{erase_copy}\x7f{erase_copy}"))
+  erase_copy = backspace.repeat(2)
+  run.press(each("4\t5\t\tx\t", "5\t\tx{ctrl_end}{erase_copy}{backspace}{erase_copy}"))
   run.act(actions, each(Stroke.spaced_four, Stroke.spaced_five))
 }
 
@@ -277,11 +269,11 @@ fn Run.act(edit self, actions: Actions, snippet: Stroke) {
       }
       :walk(at, is_forward) => {
         @select(at, 0)
-        @press((if is_forward { Stroke.tab } else { Stroke.shift_tab }).bytes.repeat(6))
+        @press((if is_forward { "\t" } else { shift_tab }).repeat(6))
       }
       :edit_at(at, is_typing) => {
         @select(at, 0)
-        @press((if is_typing { Stroke.word } else { Stroke.backspace }).bytes)
+        @press(if is_typing { Stroke.word.bytes } else { backspace })
       }
       :cut_and_paste_back(from) => {
         @select(from, 1)
@@ -290,7 +282,7 @@ fn Run.act(edit self, actions: Actions, snippet: Stroke) {
     }
   }
 
-  while @model.can_undo() { @press(Stroke.undo.bytes) }
+  while @model.can_undo() { @press(undo) }
 }
 
 // A terminal puts an accent on whatever is before it, so those are left out along with the spaces.

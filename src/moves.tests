@@ -37,7 +37,7 @@ test "a moved copy shows what its blank holds now" {
 }
 
 test "what was copied, or cut and then put back by an undo, is pasted with no links" {
-  taking = each("{copy_key}", "{cut}{undo}")
+  taking = each(copy_key, "{cut}{undo}")
   expect saved_after("hi\tann{select_last_line}{taking}{ctrl_home}{paste}\r\tanne", letter)
     == "Re ANN, by post.\nDear Anne,\nRe ANNE, by post."
 }

@@ -1,7 +1,8 @@
 import io
 import system { FakeDisk }
 import ./driver {
-  after, backspace, cut, escape, left, paste, quit, right, save, saved_message, select_all, undo,
+  after, backspace, cut, escape, left, paste, pasted, quit, right, save, saved_message, select_all,
+  undo,
 }
 
 with Fs, Disk, FileInfo, FileControl = FakeDisk.new()
@@ -42,7 +43,7 @@ test "spaces don't fill a blank, and an undo can empty one" {
 
 test "a pasted character that can't be seen doesn't fill a blank" {
   invisible = each("\u{200b}", "\u{feff}", "\u{200e} ", "\u{ad}")
-  expect after("ord\t1\t\x1b[200~{invisible}\x1b[201~{save}").shows(warning)
+  expect after("ord\t1\t{pasted(invisible)}{save}").shows(warning)
 }
 
 test "an empty blank is found inside an optional one" {

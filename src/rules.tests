@@ -1,20 +1,16 @@
 // Checks the rules in NOTES.md on generated runs of keys.
 import system { FakeDisk }
-import extra/tui
 import ./app { App }
-import ./driver { all_cells, files, new_app }
-import ./editor { Page }
-import ./keys
+import ./driver {
+  all_cells, backspace, ctrl_left, ctrl_right, cut, delete, down, end, events_in, handle, left,
+  new_app, paste, redo, right, shift_left, shift_right, shift_tab, shift_up, undo, up,
+}
 import ./layout { Cell }
 
 with Fs, Disk, FileInfo, FileControl = FakeDisk.new()
 
 fn App.press(edit self, bytes: Str) {
-  var parser = tui.InputParser.new(100)
-  parser.push(bytes)
-  while parser.next() is some(event) {
-    _ = keys.handle(edit self, event, files(), Page { columns: 12, rows: 3 })
-  }
+  for event in events_in(bytes) { handle(edit self, event) }
 }
 
 table Stroke  | bytes: Str {
@@ -27,23 +23,23 @@ table Stroke  | bytes: Str {
   pair        | "pair\t"
   by_post     | "by\r"
   tab         | "\t"
-  shift_tab   | "\x1b[Z"
-  backspace   | "\x7f"
-  delete      | "\x1b[3~"
-  left        | "\x1b[D"
-  right       | "\x1b[C"
-  up          | "\x1b[A"
-  down        | "\x1b[B"
-  end         | "\x1b[F"
-  word_left   | "\x1b[1;5D"
-  word_right  | "\x1b[1;5C"
-  shift_left  | "\x1b[1;2D"
-  shift_right | "\x1b[1;2C"
-  shift_up    | "\x1b[1;2A"
-  cut         | "\x18"
-  paste       | "\x16"
-  undo        | "\x1a"
-  redo        | "\x19"
+  shift_tab   | shift_tab
+  backspace   | backspace
+  delete      | delete
+  left        | left
+  right       | right
+  up          | up
+  down        | down
+  end         | end
+  word_left   | ctrl_left
+  word_right  | ctrl_right
+  shift_left  | shift_left
+  shift_right | shift_right
+  shift_up    | shift_up
+  cut         | cut
+  paste       | paste
+  undo        | undo
+  redo        | redo
 }
 
 fn visible_text(cells: [Cell]) -> Text {
@@ -85,7 +81,7 @@ test "copies agree after every key, and undo and redo retrace the edits" (stroke
   var later_texts = List<Text>()
   loop {
     (text, edit_count) = (app.editor.draft.text(), app.editor.edit_count)
-    app.press(Stroke.undo.bytes)
+    app.press(undo)
     if app.editor.edit_count == edit_count { break }
     expect_agreement(app)
     later_texts.push(text)
@@ -93,7 +89,7 @@ test "copies agree after every key, and undo and redo retrace the edits" (stroke
 
   expect app.editor.draft.blanks[0].pieces.is_empty()
   for text in reverse later_texts {
-    app.press(Stroke.redo.bytes)
+    app.press(redo)
     expect app.editor.draft.text() == text
   }
 }
@@ -103,7 +99,7 @@ test "snippets can be nested hundreds deep, and undone" {
   app.press("hi\t{Stroke.ord.bytes.repeat(254)}")
   expect_agreement(app)
   expect app.editor.draft.text().count("Order") == 254
-  app.press(Stroke.undo.bytes.repeat(2 * 255))
+  app.press(undo.repeat(2 * 255))
   expect app.editor.draft.text() == ""
 }
 

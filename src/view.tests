@@ -1,6 +1,8 @@
 import io
 import system { FakeDisk }
-import ./driver { Driver, ctrl_home, escape, quit, save, saved_message, shift_left, up }
+import ./driver {
+  Driver, copy_key, ctrl_home, escape, pasted, quit, save, saved_message, shift_left, up,
+}
 
 with Fs, Disk, FileInfo, FileControl = FakeDisk.new()
 
@@ -20,7 +22,7 @@ test "the selection is highlighted" {
 
 test "a paste gets plain line breaks" {
   var driver = Driver.new()
-  driver.press("\x1b[200~a\r\nb\rc\td\x1b[201~")
+  driver.press(pasted("a\r\nb\rc\td"))
   expect driver.text() == "a\nb\nc\td"
 }
 
@@ -35,9 +37,9 @@ test "the message scrolls only when the cursor would leave it" {
 
 test "quitting asks about changes, and can be called off" {
   var driver = Driver.new()
-  driver.press("Hi{each(quit, "\x03")}")
+  driver.press("Hi{each(quit, copy_key)}")
   expect driver.shows("Save before quitting?")
-  driver.press(each(escape, "\x03"))
+  driver.press(each(escape, copy_key))
   driver.press("!{quit}\r")
   expect driver.session.has_quit() and saved_message() == "Hi!"
 }
