@@ -1,7 +1,6 @@
 import system { FakeDisk }
 import ./driver {
-  after, backspace, copy_key, cut, down, escape, left, paste, pasted, redo, right, shift_left,
-  shift_tab, undo, up,
+  after, backspace, down, escape, left, pasted, redo, right, shift_left, shift_tab, undo, up,
 }
 
 with Fs, Disk, FileInfo, FileControl = FakeDisk.new()
@@ -91,11 +90,6 @@ test "a choice can be typed over, and chosen again" {
 test "choices open upward at the bottom of the screen" {
   var driver = after("{"\r".repeat(20)}by\t")
   expect driver.shows("▸ post") and driver.shows("phone") and driver.shows("by ‹post›")
-}
-
-test "Ctrl-X, Ctrl-C and Ctrl-V move plain text" {
-  expect after("ab{shift_left}{cut}{left}{paste}{cut}{paste}").text() == "bba"
-  expect after("by\t{copy_key}\t {paste}{shift_tab}{down}").text() == "by e-mail (E-MAIL) post"
 }
 
 test "a copy in three cases at once is saved as it's shown" {

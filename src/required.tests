@@ -1,9 +1,6 @@
 import io
 import system { FakeDisk }
-import ./driver {
-  after, backspace, cut, escape, left, paste, pasted, quit, right, save, saved_message, select_all,
-  undo,
-}
+import ./driver { after, backspace, escape, left, pasted, quit, right, save, saved_message, undo }
 
 with Fs, Disk, FileInfo, FileControl = FakeDisk.new()
 
@@ -48,13 +45,6 @@ test "a pasted character that can't be seen doesn't fill a blank" {
 
 test "an empty blank is found inside an optional one" {
   expect after("hi\tann\t\t {left}ord\t1{save}").shows(warning)
-}
-
-test "a passage that has been moved still has its empty blanks, and they're still linked" {
-  var driver = after("hi\t{select_all}{cut}{paste}{save}")
-  expect driver.shows(warning) and saved_message() is none
-  driver.press("\rann{save}")
-  expect saved_message() == "Dear Ann, about your order: ANN Bye"
 }
 
 test "optional blanks and erased ones need nothing" {

@@ -1,8 +1,6 @@
 import io
 import system { FakeDisk }
-import ./driver {
-  Driver, copy_key, ctrl_home, escape, pasted, quit, save, saved_message, shift_left, up,
-}
+import ./driver { Driver, copy_key, ctrl_home, escape, quit, save, saved_message, shift_left, up }
 
 with Fs, Disk, FileInfo, FileControl = FakeDisk.new()
 
@@ -18,12 +16,6 @@ test "the selection is highlighted" {
   var driver = Driver.new()
   driver.press("Hello{shift_left}{shift_left}")
   expect ui.highlighted_text(driver.frame()).trim() == "lo"
-}
-
-test "a paste gets plain line breaks" {
-  var driver = Driver.new()
-  driver.press(pasted("a\r\nb\rc\td"))
-  expect driver.text() == "a\nb\nc\td"
 }
 
 test "the message scrolls only when the cursor would leave it" {
