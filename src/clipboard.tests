@@ -1,8 +1,9 @@
 // Cutting, copying and pasting. What that does to a section is in sections.tests.
 import system { FakeDisk }
 import ./driver {
-  Driver, after, copy_key, ctrl_end, ctrl_home, cut, down, left, paste, pasted, redo, right, save,
-  saved_after, saved_message, select_all, shift_home, shift_left, shift_right, shift_tab, undo,
+  Driver, after, blanks_warning, copy_key, ctrl_end, ctrl_home, cut, down, left, paste, pasted,
+  redo, right, save, saved_after, saved_message, select_all, shift_home, shift_left, shift_right,
+  shift_tab, undo,
 }
 
 with Fs, Disk, FileInfo, FileControl = FakeDisk.new()
@@ -163,7 +164,7 @@ test "a snippet that opens in a repeat is filled in there, and returns to the ne
 
 test "a passage that has been moved still has its empty blanks, and they're still linked" {
   var driver = after("hi\t{select_all}{cut}{paste}{save}")
-  expect driver.shows("Required blanks are still empty") and saved_message() is none
+  expect driver.shows(blanks_warning) and saved_message() is none
   driver.press("\rann{save}")
   expect saved_message() == "Dear Ann, about your order: ANN Bye"
 }

@@ -70,6 +70,8 @@ const samples: [u8] = embed "../examples/snippets.txt"
 
 pub fn sample_snippets() -> Str { samples.utf8() else panic("it's text") }
 
+pub const blanks_warning = "Required blanks are still empty"
+
 pub fn files() -> Files { Files { message: "reply.txt", snippets: "snippets.txt" } }
 
 pub fn new_app(snippets: Str = basic_snippets) -> App {

@@ -6,10 +6,10 @@ import extra/term_ui as ui
 import extra/tui
 import ./app { App, NewSnippet }
 import ./driver {
-  Driver, all_cells, backspace, copy_key, ctrl_end, ctrl_home, ctrl_left, ctrl_right,
-  ctrl_shift_left, cut, delete, down, drawn_text, events_in, files, handle, left, new_app, paste,
-  redo, right, save, saved_message, shift_left, shift_right, shift_tab, shift_up, small_page, undo,
-  up,
+  Driver, all_cells, backspace, blanks_warning, copy_key, ctrl_end, ctrl_home, ctrl_left,
+  ctrl_right, ctrl_shift_left, cut, delete, down, drawn_text, events_in, files, handle, left,
+  new_app, paste, redo, right, save, saved_message, shift_left, shift_right, shift_tab, shift_up,
+  small_page, undo, up,
 }
 import ./draft { Draft, Piece, Place, body }
 import ./keys
@@ -301,7 +301,7 @@ test "the message that's drawn is saved, after a warning if the model has an emp
   expect ink(driver.frame().text()).contains("╮{ink(model.screen())}╰")
 
   driver.press(save)
-  expect driver.shows("Required blanks are still empty") == model.has_empty_required_blank()
+  expect driver.shows(blanks_warning) == model.has_empty_required_blank()
   if model.has_empty_required_blank() {
     expect saved_message() is none
     driver.press("\t\r")

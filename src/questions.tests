@@ -1,15 +1,117 @@
-// Typing on into the three questions whose answers can discard the message or write its file.
+// The three questions whose answers can discard the message or write its file.
 import io
 import system { FakeDisk }
 import extra/tui { Event, Mods }
-import ./driver { Driver, copy_key, escape, paste, quit, sample_snippets, save, saved_message }
+import ./driver {
+  Driver, after, blanks_warning, copy_key, escape, paste, quit, sample_snippets, save,
+  saved_message,
+}
 
 with Fs, Disk, FileInfo, FileControl = FakeDisk.new()
+
+const quit_question = "Save before quitting?"
+const file_question = "The file has changed"
+
+test "quitting asks about changes, and can be called off" {
+  var driver = Driver.new()
+  driver.press("Hi{each(quit, copy_key)}")
+  expect driver.shows(quit_question)
+  driver.press(each(escape, copy_key))
+  driver.press("!{quit}\r")
+  expect driver.session.has_quit() and saved_message() == "Hi!"
+}
+
+test "changes can be discarded" {
+  var driver = Driver.new()
+  driver.press("Hi{quit}\t\r")
+  expect driver.session.has_quit() and saved_message() is none
+}
+
+test "saving names the empty blanks, and goes to the first" {
+  var driver = after("ord\t\t\t.")
+  expect driver.shows("2 blanks to fill")
+  driver.press(save)
+  expect driver.shows(blanks_warning) and driver.shows("number, date") and saved_message() is none
+  driver.press("\r1\t2{save}")
+  expect saved_message() == "order 1 of 2."
+}
+
+test "the user may save anyway, and is warned again the next time" {
+  var driver = after("ord\t1{save}\t\r")
+  expect saved_message() == "order 1 of "
+  driver.press("2{save}{save}")
+  expect driver.shows(blanks_warning) and saved_message() == "order 1 of "
+}
+
+test "saving on the way out warns too" {
+  var driver = after("ord\t{quit}\r")
+  expect driver.shows(blanks_warning) and not driver.session.has_quit()
+  driver.press("\t\r")
+  expect driver.session.has_quit() and saved_message() == "order  of "
+}
+
+test "Esc saves nothing" {
+  var driver = after("ord\t{save}{escape}")
+  expect not driver.shows(blanks_warning) and saved_message() is none
+}
+
+test "a save doesn't wipe out what another program has written" {
+  var driver = Driver.new()
+  driver.press("Mine")
+  io.save("reply.txt", "Theirs")
+  driver.press(save)
+  expect saved_message() == "Theirs" and driver.app.is_modified()
+}
+
+type Turn = other_program(Text) | save(is_first: Bool, would_replace: Bool)
+type Turns = List<Turn> where it.size <= 12
+
+test "a save asks just when the file isn't as its editor left it, and obeys the answer" (
+  turns: Turns,
+) {
+  var drivers: List<Driver> = [after("a"), after("b")], last_saved: List<Text?> = [none, none]
+  for turn in turns {
+    match turn {
+      :other_program(text) => io.save("reply.txt", "Theirs {text}")
+      :save(is_first, would_replace) => {
+        at = if is_first { 0 } else { 1 }
+        before = saved_message()
+        is_changed = before != last_saved[at]
+        drivers[at].press("x{save}")
+        expect drivers[at].shows(file_question) == is_changed
+        if is_changed {
+          expect saved_message() == before
+          drivers[at].press(if would_replace { "\t\r" } else { "\r" })
+        }
+
+        is_saved = would_replace or not is_changed
+        if is_saved { last_saved[at] = drivers[at].text() }
+        expect saved_message() == if is_saved { last_saved[at] } else { before }
+        expect drivers[at].app.is_modified() != is_saved
+      }
+    }
+  }
+}
+
+test "a save on the way out passes both warnings, and asks again after another change" {
+  var driver = after("ord\t")
+  io.save("reply.txt", "One")
+  driver.press("{quit}\r")
+  expect driver.shows(blanks_warning)
+  driver.press("\t\r")
+  expect driver.shows(file_question) and not driver.session.has_quit()
+
+  io.save("reply.txt", "Two")
+  driver.press("\t\r")
+  expect driver.shows(file_question) and saved_message() == "Two"
+  driver.press("\r")
+  expect driver.session.has_quit() and saved_message() == "order  of "
+}
 
 test "typing on after a stray Ctrl-C doesn't discard the message" {
   var driver = Driver.open(sample_snippets())
   driver.press("thx\tAnn{copy_key}\tby phone")
-  expect not driver.session.has_quit() and driver.shows("Save before quitting?")
+  expect not driver.session.has_quit() and driver.shows(quit_question)
   expect driver.session.focused_name() == "save" and saved_message() is none
   driver.press(escape)
   expect driver.shows("Dear ‹Ann›,")

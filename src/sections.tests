@@ -2,9 +2,9 @@
 import io
 import system { FakeDisk }
 import ./driver {
-  Driver, after, backspace, copy_key, ctrl_end, ctrl_home, cut, delete, down, left, new_snippet,
-  paste, redo, right, sample_snippets, save, saved_after, saved_message, select_all, shift_left,
-  shift_right, shift_tab, undo, up,
+  Driver, after, backspace, blanks_warning, copy_key, ctrl_end, ctrl_home, cut, delete, down, left,
+  new_snippet, paste, redo, right, sample_snippets, save, saved_after, saved_message, select_all,
+  shift_left, shift_right, shift_tab, undo, up,
 }
 import ./unsaved { marked_text }
 
@@ -30,8 +30,6 @@ const snippets = `
 
 // Returns those snippets and one more, whose trigger is `x`.
 fn with_x(body: Str) -> Text { "{snippets}\n=== x\n{body}" }
-
-const warning = "Required blanks are still empty"
 
 test "a section shows its wording while its blank is filled, and its marks aren't saved" {
   var driver = after("ord\t12", snippets)
@@ -106,7 +104,7 @@ test "a hidden blank isn't counted or warned of until it shows again" {
   driver.press(undo)
   expect driver.text() == "Dear Ann,\nWe offer a refund.\nWe'll pay  to ANN.\nBye"
   driver.press(save)
-  expect driver.shows(warning) and driver.shows("│  sum  ")
+  expect driver.shows(blanks_warning) and driver.shows("│  sum  ")
 }
 
 test "wording that shows again has its edits, and what its blanks hold now" {
@@ -140,7 +138,7 @@ test "Tab passes a section that ends its passage, whichever wording shows" {
 }
 
 test "hidden wording doesn't fill a blank" {
-  expect after("x\tcc\t{save}", with_x(`{a}`)).shows(warning)
+  expect after("x\tcc\t{save}", with_x(`{a}`)).shows(blanks_warning)
 }
 
 test "hidden wording isn't part of a word, and doesn't end one" {

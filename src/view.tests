@@ -1,6 +1,5 @@
-import io
 import system { FakeDisk }
-import ./driver { Driver, copy_key, ctrl_home, escape, quit, save, saved_message, shift_left, up }
+import ./driver { Driver, ctrl_home, quit, save, saved_message, shift_left, up }
 
 with Fs, Disk, FileInfo, FileControl = FakeDisk.new()
 
@@ -27,34 +26,11 @@ test "the message scrolls only when the cursor would leave it" {
   expect driver.shows("one") and not driver.shows("four")
 }
 
-test "quitting asks about changes, and can be called off" {
-  var driver = Driver.new()
-  driver.press("Hi{each(quit, copy_key)}")
-  expect driver.shows("Save before quitting?")
-  driver.press(each(escape, copy_key))
-  driver.press("!{quit}\r")
-  expect driver.session.has_quit() and saved_message() == "Hi!"
-}
-
-test "changes can be discarded" {
-  var driver = Driver.new()
-  driver.press("Hi{quit}\t\r")
-  expect driver.session.has_quit() and saved_message() is none
-}
-
 test "a save that fails says so, and doesn't quit" {
   Fs.free_bytes = 0
   var driver = Driver.new()
   driver.press("Hi{quit}\r")
   expect driver.shows("Not saved:") and not driver.session.has_quit() and driver.app.is_modified()
-}
-
-test "a save doesn't wipe out what another program has written" {
-  var driver = Driver.new()
-  driver.press("Mine")
-  io.save("reply.txt", "Theirs")
-  driver.press(save)
-  expect saved_message() == "Theirs" and driver.app.is_modified()
 }
 
 test "a tiny screen still takes keys" {
