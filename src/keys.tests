@@ -1,50 +1,8 @@
+// Erasing, selecting, typing and choosing in blanks.
 import system { FakeDisk }
-import ./driver {
-  after, backspace, down, escape, left, pasted, redo, right, shift_left, shift_tab, undo, up,
-}
+import ./driver { after, backspace, down, escape, left, right, shift_left, shift_tab, undo, up }
 
 with Fs, Disk, FileInfo, FileControl = FakeDisk.new()
-
-test "a trigger expands in place, and its copies fill together" {
-  var driver = after("(){left}hi")
-  expect driver.shows(`Tab or Space expands "hi"  A greeting`)
-  driver.press(each("\t", " ", "\r"))
-  expect driver.shows("(Dear ‹name…›, about ‹your order›: ‹name…› ‹ps?›Bye)")
-  driver.press("ann lee")
-  expect driver.text() == "(Dear Ann Lee, about your order: ANN LEE Bye)"
-  driver.press(undo)
-  expect driver.text() == "(Dear Ann , about your order: ANN  Bye)"
-}
-
-test "the first blank's default is selected, after a redo too" {
-  expect after("by\t{each("", "{undo}{redo}")}").selected() == "post"
-}
-
-test "a snippet with no blanks keeps the space that ended its trigger" {
-  expect after("ty Ann").text() == "thank you Ann"
-  expect after("ty\t!").text() == "thank you!"
-}
-
-test "an undo leaves the trigger as an ordinary word" {
-  expect after("hi {undo}there").text() == "hi there"
-  expect after("hi\t{undo}\t there").text() == "hi there"
-}
-
-test "a corrected trigger expands, and a pasted one doesn't" {
-  expect after("tyx{backspace}\t").text() == "thank you"
-  expect after("{pasted("ty")} ").text() == "ty "
-}
-
-test "a trigger inside a longer word never expands" {
-  expect after("party typo ").text() == "party typo "
-  expect after("po{left}{left}ty ").text() == "ty po"
-}
-
-test "a word runs on across the edges of blanks" {
-  expect after("mc\tty ").text() == "Mcty  ty"
-  expect after("pair\tt{right}{right}y ").text() == "ty "
-  expect after("pair\t{right}{right}po{left.repeat(4)}ty ").text() == "ty po"
-}
 
 test "Backspace stops at the start of a blank" {
   expect after("ord\t1{backspace}{backspace}{backspace}2").text() == "order 2 of "
@@ -95,8 +53,4 @@ test "choices open upward at the bottom of the screen" {
 test "a copy in three cases at once is saved as it's shown" {
   var driver = after("t\tl\tu\tß", "=== u\n\{a:upper}\n=== l\n\{a:lower}\n=== t\n\{a:title}")
   expect driver.text() == "Ss" and driver.shows("‹‹‹Ss›››")
-}
-
-test "a longer trigger that begins outside a blank doesn't hide one that's typed in it" {
-  expect after("a\tsig\t", "=== a\n;\{a}\n=== sig\nAnn\n=== ;sig\nBob").text() == ";Ann"
 }

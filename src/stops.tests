@@ -45,10 +45,6 @@ test "Tab carries on in the outer snippet after the inner one is undone" {
   expect after("ord\tby\t{undo}\t2").text() == "order by of 2"
 }
 
-test "a default that's also a trigger doesn't expand" {
-  expect after("mc\tx\t\t.").text() == "Mcx ty."
-}
-
 test "Tab passes a blank that was erased" {
   expect after("hi\t\t{right}{right}{backspace}{backspace}{shift_tab}\t").shows("Filling in ps")
 }

@@ -1,4 +1,5 @@
-// Checks the rules in NOTES.md on generated runs of keys.
+// Snippets inside snippets, on generated runs of keys: their copies agree on the screen, undo and
+// redo retrace the edits, and Tab returns to the outer one.
 import system { FakeDisk }
 import ./app { App }
 import ./driver {
