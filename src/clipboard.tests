@@ -37,6 +37,11 @@ test "a cut that goes back into its own blank goes in as it was typed" {
   expect saved_after("{fill_name}{cut}{paste}", two_cases) == "Ann Smith/ann smith/"
 }
 
+test "one cut pastes as it was shown outside its blank, and then as it was typed inside it" {
+  expect saved_after("{fill_name}{cut}{ctrl_end}{paste}{ctrl_home}\t{paste}", two_cases)
+    == "Ann Smith/ann smith/Ann Smith"
+}
+
 test "part of a copy is pasted as it was shown there, even if a letter became two" {
   (title, upper) = ("=== n\n\{a:title}/", "=== n\n\{a:upper}/")
   to_end = "{each(copy_key, cut)}{ctrl_end}{paste}"

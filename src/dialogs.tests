@@ -1,7 +1,8 @@
 import io
 import system { FakeDisk }
 import ./driver {
-  after, backspace, down, escape, left, list_snippets, new_snippet, right, select_all, shift_left,
+  Driver, after, backspace, down, escape, left, list_snippets, new_snippet, right, save,
+  saved_after, saved_message, select_all, shift_left,
 }
 
 with Fs, Disk, FileInfo, FileControl = FakeDisk.new()
@@ -75,6 +76,21 @@ test "a trigger that's taken can be corrected" {
   expect driver.app.library.snippets.keys() == ["a", "b"]
 }
 
+test "the form stays open until someone else's mistake in the file is mended" {
+  var driver = Driver.open("=== a\nOne\n")
+  driver.press("Two{select_all}")
+  mistaken = "=== a\nOne\n=== c\n\{x\n"
+  io.save("snippets.txt", mistaken)
+  driver.press("{new_snippet}b\r")
+  expect driver.shows("Not added: the file of snippets has a mistake on line 4")
+  expect io.read_text("snippets.txt") == mistaken
+
+  io.save("snippets.txt", mistaken.replace("\{x", "Three"))
+  driver.press("\r{select_all}c b\t{save}")
+  expect saved_message() == "Three Two"
+  expect io.read_text("snippets.txt") == "=== a\nOne\n=== c\nThree\n\n=== b\nTwo\n"
+}
+
 test "nothing is added without a selection, or after Esc" {
   expect after(new_snippet).shows("Select some text first")
   expect after("x{select_all}{new_snippet}a{escape}").app.dialog is none
@@ -91,6 +107,12 @@ test "a snippet can be found by its description, and inserted" {
   expect driver.shows("A greeting") and not driver.shows("pair")
   driver.press("\rann")
   expect driver.text() == "Dear Ann, about your order: ANN Bye"
+}
+
+test "a search needs all of its words in any order and case, and puts an exact trigger first" {
+  snippets = "=== ab Late parcel\nfirst\n=== a Lost parcel\nsecond\n"
+  (search, found) = each(("parcel", "first"), ("a", "second"), ("PARCEL lost", "second"))
+  expect saved_after("{list_snippets}{search}\r", snippets) == found
 }
 
 test "a snippet from the list opens inside a blank too" {

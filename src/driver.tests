@@ -17,6 +17,8 @@ pub const right = "\x1b[C"
 pub const left = "\x1b[D"
 pub const home = "\x1b[H"
 pub const end = "\x1b[F"
+pub const page_up = "\x1b[5~"
+pub const page_down = "\x1b[6~"
 pub const shift_up = "\x1b[1;2A"
 pub const shift_left = "\x1b[1;2D"
 pub const shift_right = "\x1b[1;2C"
@@ -32,6 +34,8 @@ pub const backspace = "\x7f"
 pub const delete = "\x1b[3~"
 pub const select_all = "\x01"
 pub const copy_key = "\x03"
+pub const ctrl_h = "\x08"
+pub const ctrl_j = "\n"
 pub const new_snippet = "\x0e"
 pub const list_snippets = "\x0f"
 pub const quit = "\x11"

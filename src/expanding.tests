@@ -2,8 +2,8 @@
 import io
 import system { FakeDisk }
 import ./driver {
-  Driver, after, backspace, delete, end, left, pasted, redo, right, sample_snippets, saved_after,
-  shift_left, shift_right, undo,
+  Driver, after, backspace, ctrl_h, ctrl_j, delete, end, left, pasted, redo, right, sample_snippets,
+  saved_after, shift_left, shift_right, undo,
 }
 
 with Fs, Disk, FileInfo, FileControl = FakeDisk.new()
@@ -76,6 +76,10 @@ test "a word that an undo made plain stays a word when its space is erased" {
 test "a trigger that has just been typed or corrected still expands" {
   expect saved_after("{each("addr.", "addrr", pasted("addrr"))}{backspace}\t", sample_snippets())
     == address
+}
+
+test "Ctrl-H corrects a trigger as Backspace does, and Ctrl-J ends it as Enter does" {
+  expect saved_after("addrr{ctrl_h}{ctrl_j}x", sample_snippets()) == "{address}\nx"
 }
 
 test "it does so after more typing and erasing, until another word is begun" {

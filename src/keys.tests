@@ -1,6 +1,9 @@
 // Erasing, selecting, typing and choosing in blanks.
 import system { FakeDisk }
-import ./driver { after, backspace, down, escape, left, right, shift_left, shift_tab, undo, up }
+import ./driver {
+  Driver, after, backspace, down, escape, left, right, save, saved_message, shift_left, shift_tab,
+  undo, up,
+}
 
 with Fs, Disk, FileInfo, FileControl = FakeDisk.new()
 
@@ -43,6 +46,14 @@ test "Enter takes a choice, and Esc puts the list away" {
 
 test "a choice can be typed over, and chosen again" {
   expect after("by\tfax\t{shift_tab}{down}").text() == "by post (POST)"
+}
+
+test "an empty choice is listed as (nothing), and can be chosen" {
+  var driver = Driver.open("=== c\n[\{a?=x|}]")
+  driver.press("c\t")
+  expect driver.shows("▸ x") and driver.shows("(nothing)")
+  driver.press("{down}{save}")
+  expect saved_message() == "[]"
 }
 
 test "choices open upward at the bottom of the screen" {

@@ -209,6 +209,14 @@ test "closing the terminal adds the message to unsaved.txt" {
   expect unsaved_text() == "=== reply.txt\nDear Ann,\nRe ANN, by post.\n"
 }
 
+test "an entry has LF endings, unless the message's were mixed" {
+  run_as_written()
+  (contents, kept) = each(("a\r\nb\n", "xa\r\nb\n"), ("a\r\nb\r\n", "xa\nb\n"))
+  io.save("reply.txt", contents)
+  run_until_stopped("x")
+  expect unsaved_text() == "=== reply.txt\n{kept}\n" and saved_message() == contents
+}
+
 test "the next run tells of the unsaved text, and adds its own with the empty blanks marked" {
   run_as_written()
   io.save("snippets.txt", greeting)

@@ -21,6 +21,14 @@ test "quitting asks about changes, and can be called off" {
   expect driver.session.has_quit() and saved_message() == "Hi!"
 }
 
+test "Cancel goes back to the message, and saves nothing" {
+  var driver = Driver.open(sample_snippets())
+  driver.press("Hi{quit}\t\t\r")
+  expect not driver.session.has_quit() and saved_message() is none
+  driver.press("!{save}")
+  expect saved_message() == "Hi!"
+}
+
 test "changes can be discarded" {
   var driver = Driver.new()
   driver.press("Hi{quit}\t\r")

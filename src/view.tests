@@ -1,5 +1,9 @@
+import io
 import system { FakeDisk }
-import ./driver { Driver, ctrl_home, quit, save, saved_message, shift_left, up }
+import ./driver {
+  Driver, ctrl_home, page_down, page_up, quit, sample_snippets, save, saved_after, saved_message,
+  shift_left, up,
+}
 
 with Fs, Disk, FileInfo, FileControl = FakeDisk.new()
 
@@ -24,6 +28,13 @@ test "the message scrolls only when the cursor would leave it" {
   expect driver.shows("three") and driver.shows("five") and not driver.shows("two")
   driver.press(ctrl_home)
   expect driver.shows("one") and not driver.shows("four")
+}
+
+test "Page Down and Page Up move by the rows that show, and keep the column" {
+  var lines = List.filled_by(100, at => "{at + 1}\n")
+  io.save("reply.txt", lines.join(""))
+  (lines[40], lines[20]) = ("x41\n", "2y1\n")
+  expect saved_after("{page_down}{page_down}x{page_up}y", sample_snippets()) == lines.join("")
 }
 
 test "a save that fails says so, and doesn't quit" {
