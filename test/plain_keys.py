@@ -1,9 +1,9 @@
 #!/usr/bin/env python3
 # Sends 42 KB as plain keys, as a terminal that doesn't mark its pastes does, and times the save.
 # Whatever the text is like and wherever it goes, that takes a few seconds at most.
-from window import Window, long_line
+from window import Window, long_line, long_thread
 
-lines, thread = long_line * 600, long_line * 15_000
+lines = long_line * 600
 address = "12 Harbour Road, Eastwick"
 sections = "=== note\n{#if note}Note: {#end}{note?:upper}"
 
@@ -19,7 +19,7 @@ texts = {
 # The message's file, the snippets, the keys that go there, and the message with that text in it.
 places = {
     "a new message": (None, None, "", lambda text: text),
-    "the top of 1 MB": (f"\n{thread}", None, "", lambda text: f"{text}\n{thread}"),
+    "the top of 1 MB": (f"\n{long_thread}", None, "", lambda text: f"{text}\n{long_thread}"),
     "a section's blank": (None, sections, "note\t", lambda text: f"Note: {text.upper()}"),
 }
 

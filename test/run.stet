@@ -1,6 +1,7 @@
 // Types into the built program, PROGRAM, on a terminal of its own, and checks what it draws.
 //
-// Keep this to starting, a key or two and quitting. Test whole screens with a ui.Session.
+// It's the one script that doesn't use window.py, since it plays the output on a terminal emulator,
+// which Python lacks. Keep it to a key or two, and test whole screens with a ui.Session.
 import exec
 import net
 import settings

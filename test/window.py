@@ -1,27 +1,37 @@
-# Runs the built program on a terminal of 80 by 24, in a folder of its own, for the scripts here.
+# Runs the built program on a terminal of 80 by 24, by default in a folder of its own.
 import fcntl, os, pty, select, signal, struct, subprocess, tempfile, termios, time
 
 long_line = "> An earlier message, quoted at some length, with an accent in café.\n"
+long_thread = long_line * 15_000  # This is about 1 MB.
 samples = os.path.join(os.path.dirname(os.path.abspath(__file__)), "../examples/snippets.txt")
 
 
 class Window:
-    def __init__(self, message=None, snippets=None):
-        self.folder = tempfile.mkdtemp(dir=".")
-        for name, text in [("m.txt", message), ("snippets.txt", snippets)]:
+    # `message` is what the message's file holds, if there is one. `snippets` goes in snippets.txt,
+    # and without it the program is given the samples.
+    def __init__(
+        self, message=None, snippets=None, name="m.txt", folder=None, ignores_hangup=False
+    ):
+        self.folder = folder or tempfile.mkdtemp(dir=".")
+        for file_name, text in [(name, message), ("snippets.txt", snippets)]:
             if text is not None:
-                with open(f"{self.folder}/{name}", "w", encoding="utf-8") as file:
+                with open(f"{self.folder}/{file_name}", "w", encoding="utf-8") as file:
                     file.write(text)
         self.terminal, self.device = pty.openpty()
         fcntl.ioctl(self.device, termios.TIOCSWINSZ, struct.pack("HHHH", 24, 80, 0, 0))
         os.set_blocking(self.terminal, False)
         self.output = b""
+
+        def prepare():
+            os.login_tty(self.device)
+            if ignores_hangup:
+                signal.signal(signal.SIGHUP, signal.SIG_IGN)
+
+        options = [] if snippets else ["--snippets", samples]
         self.program = subprocess.Popen(
-            [os.environ["PROGRAM"], "m.txt", "--snippets", "snippets.txt" if snippets else samples],
-            cwd=self.folder,
-            preexec_fn=lambda: os.login_tty(self.device),
+            [os.environ["PROGRAM"], name, *options], cwd=self.folder, preexec_fn=prepare
         )
-        self.press("", "m.txt")
+        assert self.press("", name) < 30, "it was slow to start"
 
     def __enter__(self):
         return self
@@ -39,6 +49,16 @@ class Window:
                 unsent = unsent[os.write(self.terminal, unsent) :]
             self.watch(0)
         return time.monotonic() - started
+
+    def timed_press(self, keys, expected):
+        seconds = self.press(keys, expected)
+        print(f"{len(keys)} keys, until {expected}: {seconds:.3f} s")
+        assert seconds < 30, f"it was slow to show {expected}"
+
+    def quit(self):
+        self.press("\x11")
+        self.wait_for_end()
+        assert self.program.returncode == 0
 
     def watch(self, seconds):
         time.sleep(seconds)

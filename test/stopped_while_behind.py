@@ -1,13 +1,11 @@
 #!/usr/bin/env python3
 # Stops the program while keys are waiting, and while its output is paused, and checks unsaved.txt.
 import itertools, re, time
-from window import Window, long_line
-
-thread = long_line * 15_000
+from window import Window, long_thread
 
 # A fast machine gets through 400 letters in time.
 for stop, sent in itertools.product([Window.close, Window.terminate], [400, 4000]):
-    with Window(thread) as window:
+    with Window(long_thread) as window:
         window.press("Reply\r", "Reply")
         window.watch(0.5)
         window.press("a" * sent)
@@ -19,8 +17,8 @@ for stop, sent in itertools.product([Window.close, Window.terminate], [400, 4000
         assert entry, f"nothing was kept after {stop.__name__}, with {sent} keys sent"
         count = len(re.match("=== m.txt\nReply\n(a*)", entry)[1])
         assert longest_row <= count <= sent
-        assert entry == f"=== m.txt\nReply\n{'a' * count}{thread}\n"
-        assert window.file("m.txt") == thread
+        assert entry == f"=== m.txt\nReply\n{'a' * count}{long_thread}\n"
+        assert window.file("m.txt") == long_thread
 
 for stop in [Window.terminate, Window.hang_up]:
     with Window() as window:
