@@ -8,7 +8,8 @@
 // each piece says which wording it's in. So hiding a wording changes no piece.
 part passage, wordings, proofs/draft
 
-import ./letter_case { LetterCase, comparable, encoded, is_visible, text_from }
+import ./characters { comparable, encoded, is_visible, text_from }
+import ./letter_case { LetterCase }
 import ./template { Part, Prompt, Template }
 
 // A position in `Draft.blanks`.

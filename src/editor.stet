@@ -1,13 +1,13 @@
 // Typing, deleting, moving, cutting, pasting and undoing.
 part proofs/editor
 
+import ./characters { is_word_char, text_from }
 import ./draft {
   Blank, Draft, Home, Piece, Place, Splice, Wording, blank_along, body, copy_at, is_spliced,
   message, pieces_of, shown,
 }
 import ./excerpt
 import ./layout { Layout }
-import ./letter_case { is_word_char, text_from }
 import ./library { Library, Snippet }
 import ./selection { Selection, Span }
 import ./stops

@@ -1,8 +1,8 @@
 // Lays the draft out in rows of cells, for drawing it and for moving the cursor through it.
 import unicode
 import extra/tui
+import ./characters { has_word_char }
 import ./draft { BlankId, Draft, Piece, Place, body }
-import ./letter_case { has_word_char }
 
 const tab_width = 4
 

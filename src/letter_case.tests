@@ -8,7 +8,6 @@ expect LetterCase.title.of("anne-marie mcDonald's 'élan' 2nd") == "Anne-Marie M
 
 expect LetterCase.capital.of("(late fee) for Ann") == "(Late fee) for Ann"
 expect each(LetterCase.all).of("") == ""
-expect is_word_char(each('a', '7', 'é', '字', '\u{301}')) and not is_word_char(each(' ', '-', '('))
 
 test "a word that begins with a ligature, as one from a PDF may, gets just one capital" {
   expect each(LetterCase.title, LetterCase.capital).of("ﬁnance") == "Finance"

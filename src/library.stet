@@ -5,7 +5,7 @@
 //     Dear {name},
 import io
 import unicode
-import ./letter_case { has_word_char }
+import ./characters { has_word_char }
 import ./outline
 import ./template { Mistake, Template, is_lone_mark }
 

@@ -1,5 +1,5 @@
 // Checks that a snippet's sections are whole, and that each follows a blank that can be filled in.
-import ./letter_case { comparable }
+import ./characters { comparable }
 import ./template { Condition, Mistake, Prompt, Template }
 
 // `part` is the position of the mark that's at fault.

@@ -1,7 +1,7 @@
 // Finds the required blanks that show and are still empty.
 import unicode
+import ./characters { is_visible }
 import ./draft { BlankId, Draft, body, is_showing }
-import ./letter_case { is_visible }
 
 // `path` leads to the blank's first copy that shows.
 pub data EmptyBlank { id: BlankId, path: List<Size> }

@@ -6,7 +6,8 @@
 //
 //     {#if contact=letter}I've written back.{#else}I've replied.{#end}
 import unicode
-import ./letter_case { LetterCase, is_word_char }
+import ./characters { is_word_char }
+import ./letter_case { LetterCase }
 
 // One `{…}`. All the mentions of a name in a snippet are copies of one blank.
 pub data Mention {

@@ -1,8 +1,8 @@
 // Finds the trigger that ends at the cursor.
 part proofs/trigger
 
+import ./characters { encoded, is_word_char, text_from }
 import ./draft { BlankId, Draft, Piece, Place, body, is_showing, shown }
-import ./letter_case { encoded, is_word_char, text_from }
 import ./library { Library, Snippet }
 
 // All that's shown on each side of a place, across the edges of blanks. `own` is the pieces before
