@@ -42,7 +42,7 @@ pub data Picker { query: Text = "", selected: Size = 0 }
 
 pub type Dialog =
   | unsaved_changes
-  | empty_blanks(Warning)
+  | blanks_warning(Warning)
   | changed_file(Conflict)
   | new_snippet(NewSnippet)
   | picker(Picker)
@@ -81,12 +81,12 @@ pub fn App.has_unsaved_text(self) -> Bool { @is_modified() and not @has_quit }
 // save from one of those warnings gets past it.
 pub fn App.save(edit self, files: Files, after: AfterSave) {
   spec may_save = is_complete(old @editor.draft, body)
-    or (old @dialog) is some(:empty_blanks(_) | :changed_file(_))
+    or (old @dialog) is some(:blanks_warning(_) | :changed_file(_))
   claim if may_save {
     message_file.save called and (@dialog is none or @dialog is some(:changed_file(_)))
   } else {
     message_file.save never called
-      and @dialog is some(:empty_blanks(warning))
+      and @dialog is some(:blanks_warning(warning))
       and warning.after == after
   }
 
@@ -112,9 +112,9 @@ pub fn App.save(edit self, files: Files, after: AfterSave) {
       and @version.bytes == (old @version).bytes
   }
 
-  is_warned = @dialog is some(:empty_blanks(_) | :changed_file(_))
+  is_warned = @dialog is some(:blanks_warning(_) | :changed_file(_))
   if not is_warned and not empty_blanks(@editor.draft).is_empty() {
-    @dialog = :empty_blanks(Warning { after })
+    @dialog = :blanks_warning(Warning { after })
     return
   }
 

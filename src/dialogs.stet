@@ -9,7 +9,7 @@ pub fn show(edit app: App, files: Files) {
   match app.dialog {
     none => {}
     some(:unsaved_changes) => unsaved_changes(edit app, files)
-    some(:empty_blanks(warning)) => empty_blanks(edit app, files, warning.after)
+    some(:blanks_warning(warning)) => blanks_warning(edit app, files, warning.after)
     some(:changed_file(conflict)) => changed_file(edit app, files, conflict.after)
     some(:new_snippet(form)) => snippet_form(edit app, files, form)
     some(:picker(picker)) => snippet_list(edit app, picker)
@@ -60,7 +60,7 @@ fn unsaved_changes(edit app: App, files: Files) {
   })
 }
 
-fn empty_blanks(edit app: App, files: Files, after: AfterSave) {
+fn blanks_warning(edit app: App, files: Files, after: AfterSave) {
   draft = app.editor.draft
   names = Set.of(required.empty_blanks(draft).map(blank => copy draft.blanks[blank.id].prompt.name))
   question(edit app, "Required blanks are still empty", "fill", (edit current) => {

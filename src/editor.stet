@@ -266,7 +266,7 @@ pub fn Editor.type_ahead(edit self, chars: [Char], library: Library) -> Size {
   // In a section, any key might hide the copy that the cursor is in.
   if @last_action is not :typed or @draft.is_in_section(@span().path) { return 0 }
 
-  var count = 0, word_start: Size? = if is_space(@char_before()) { 0 } else { none }
+  var count = 0, word_start: Size? = if is_word_break(@char_before()) { 0 } else { none }
   for char in chars {
     if char.is_space() {
       start = word_start else break
@@ -290,13 +290,13 @@ fn Editor.type_chars(edit self, chars: [Char]) {
 
   span = @span()
   var previous = @char_before(), fresh_gaps = @fresh_gaps
-  continues_word = @last_action is :typed and previous is not none and not is_space(previous)
+  continues_word = @last_action is :typed and previous is not none and not is_word_break(previous)
   @replace(span, @pieces_for(text_from(chars)))
   if continues_word { @join_last_steps() }
 
   for at, char in chars {
-    if at > 0 and is_space(previous) { @split_last_step(span.path, span.start + at) }
-    fresh_gaps = if is_space(previous) and not char.is_space() { 1 } else { fresh_gaps + 1 }
+    if at > 0 and is_word_break(previous) { @split_last_step(span.path, span.start + at) }
+    fresh_gaps = if is_word_break(previous) and not char.is_space() { 1 } else { fresh_gaps + 1 }
     previous = char
   }
 
@@ -309,7 +309,7 @@ fn Editor.char_before(self) -> Char? {
   char
 }
 
-fn is_space(char: Char?) -> Bool { char is some(known) and known.is_space() }
+fn is_word_break(char: Char?) -> Bool { char is some(known) and known.is_space() }
 
 // Makes what the last edit added after a gap into a step of its own. `path` leads to its copy.
 fn Editor.split_last_step(edit self, path: [Size], gap: Size) {

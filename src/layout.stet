@@ -30,8 +30,9 @@ pub fn Cell.shown(self) -> Text {
 // The cells are in the order of their places.
 pub type Layout { pub readonly cells: List<Cell> } where cells.size > 0
 
-// Lays out the line that `center` is on and `reach` lines to each side, so that a key takes about
-// as long in a long message as in a short one.
+// Lays out only the line that `center` is on and `reach` lines to each side, so this takes no
+// longer for having more lines beyond those. A key still does, since term_ui copies the whole
+// message for each: an arrow takes about 14 ms in 1 MB, and under 1 ms in 100 lines.
 pub fn Layout.new(draft: Draft, center: Place, reach: Size, columns: Size) -> Layout {
   pieces = draft.blanks[body].pieces
   var start = line_start(draft, center[0]), end = line_end(draft, center[0])
@@ -174,16 +175,17 @@ pub fn Layout.place_after(self, place: Place) -> Place {
 }
 
 pub fn Layout.word_start_before(self, place: Place) -> Place {
-  word_end = @cells[..@find(place)].find_last_where(is_in_word) else 0
-  gap = @cells[..word_end].find_last_where(cell => not is_in_word(cell)) else return @cells[0].place
+  word_end = @cells[..@find(place)].find_last_where(shows_word_char) else 0
+  gap = @cells[..word_end].find_last_where(cell => not shows_word_char(cell))
+    else return @cells[0].place
   @cells[gap + 1].place
 }
 
 pub fn Layout.word_end_after(self, place: Place) -> Place {
   rest = @cells[@find(place)..]
-  word_start = rest.find_where(is_in_word) else (rest.size - 1)
-  size = rest[word_start..].find_where(cell => not is_in_word(cell)) else 0
+  word_start = rest.find_where(shows_word_char) else (rest.size - 1)
+  size = rest[word_start..].find_where(cell => not shows_word_char(cell)) else 0
   rest[word_start + size].place
 }
 
-fn is_in_word(cell: Cell) -> Bool { cell.role is :text and has_word_char(cell.text) }
+fn shows_word_char(cell: Cell) -> Bool { cell.role is :text and has_word_char(cell.text) }

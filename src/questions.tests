@@ -143,7 +143,7 @@ test "typing on doesn't replace a colleague's file" {
   expect saved_message() == "theirs" and driver.text() == "xold"
 }
 
-type Question = quitting | empty_blanks | changed_file
+type Question = quitting | blanks_warning | changed_file
 
 // The message has changes, and another program has written its file.
 fn asked(question: Question, size: (Int, Int)) -> Driver {
@@ -151,7 +151,7 @@ fn asked(question: Question, size: (Int, Int)) -> Driver {
   var driver = Driver.new(size: size)
   driver.press(match question {
     :quitting => "x{quit}"
-    :empty_blanks => "ord\t{save}"
+    :blanks_warning => "ord\t{save}"
     :changed_file => "x{save}"
   })
 

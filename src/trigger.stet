@@ -126,7 +126,8 @@ fn chars_around(draft: Draft, outer: BlankId, place: [Size]) -> Nearby {
   index = place[0]
   if place.size == 1 {
     left = draft.blanks[outer].pieces[..index]
-    own_size = index - 1 - (left.find_last_where(piece => not is_in_word(draft, piece)) else -1)
+    own_size =
+      index - 1 - (left.find_last_where(piece => not shows_non_space(draft, piece)) else -1)
     proof word_is_shown(draft, outer, left, own_size)
     return Nearby {
       before: chars_before(draft, outer, index),
@@ -151,7 +152,7 @@ fn chars_before(draft: Draft, id: BlankId, index: Size) -> List<Char> {
   claim is_end_of(result, shown(draft.blanks, draft.showing, id, draft.blanks[id].pieces[..index]))
 
   left = draft.blanks[id].pieces[..index]
-  start = left.find_last_where(piece => is_space(draft, piece)) else 0
+  start = left.find_last_where(piece => shows_space(draft, piece)) else 0
   proof {
     shown_in_parts(draft, id, left, start)
     if start < left.size { shown_in_parts(draft, id, left[start..], 1) }
@@ -167,7 +168,7 @@ fn chars_after(draft: Draft, id: BlankId, index: Size) -> List<Char> {
   )
 
   right = draft.blanks[id].pieces[index..]
-  end = if right.find_where(piece => is_space(draft, piece)) is some(at) {
+  end = if right.find_where(piece => shows_space(draft, piece)) is some(at) {
     at + 1
   } else {
     right.size
@@ -176,11 +177,11 @@ fn chars_after(draft: Draft, id: BlankId, index: Size) -> List<Char> {
   draft.chars_of(right[..end])
 }
 
-fn is_space(draft: Draft, piece: Piece) -> Bool {
+fn shows_space(draft: Draft, piece: Piece) -> Bool {
   piece.content is :char(char) and char.is_space() and draft.shows(piece)
 }
 
-fn is_in_word(draft: Draft, piece: Piece) -> Bool {
+fn shows_non_space(draft: Draft, piece: Piece) -> Bool {
   piece.content is :char(char) and not char.is_space() and draft.shows(piece)
 }
 
