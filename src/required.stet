@@ -74,9 +74,7 @@ fn empty_blanks_in(draft: Draft, outer: BlankId, path: [Size]) -> List<EmptyBlan
     if seen.has(id) or not draft.shows(piece) { continue }
     seen.add(id)
 
-    if draft.blanks[id].prompt.is_required and not is_filled(draft, id) {
-      found.push(EmptyBlank { id, path: path + [index] })
-    }
+    if needs_filling(draft, id) { found.push(EmptyBlank { id, path: path + [index] }) }
 
     found.append(empty_blanks_in(draft, id, path + [index]))
   }
@@ -84,7 +82,14 @@ fn empty_blanks_in(draft: Draft, outer: BlankId, path: [Size]) -> List<EmptyBlan
   found
 }
 
-pub fn is_filled(draft: Draft, id: BlankId) -> Bool {
+// Whether a blank is required, and has nothing visible in it yet.
+pub fn needs_filling(draft: Draft, id: BlankId) -> Bool {
+  require id < draft.blanks.size
+
+  draft.blanks[id].prompt.is_required and not is_filled(draft, id)
+}
+
+fn is_filled(draft: Draft, id: BlankId) -> Bool {
   require id < draft.blanks.size
   claim result == has_ink(draft, id)
 

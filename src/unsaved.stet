@@ -1,8 +1,9 @@
 // unsaved.txt, which keeps the messages that the program had no chance to ask about.
 import file_details
 import io
-import ./draft { Draft, Piece, body }
-import ./required { is_filled }
+import ./draft { Draft, body }
+import ./fragments { Fragment, fragments_of }
+import ./required { needs_filling }
 
 const path: Path = "unsaved.txt"
 
@@ -44,31 +45,20 @@ fn name_to_make(missing: Path) -> List<u8>? {
   file_details.link_target(missing).split('/').last().map(name => copy name)
 }
 
-// Some of the message's text, and the mark that's written in its place, if any.
-data Run { text: Text, mark: Text? = none }
-
 // Returns the message, with the name of each required blank that's yet to be filled in its place.
 pub fn marked_text(draft: Draft) -> Text {
-  runs_of(draft, draft.blanks[body].pieces).map(run => copy (run.mark else run.text)).join("")
-}
+  fragments = fragments_of(draft, draft.blanks[body].pieces, (blank, take inner) => {
+    if not needs_filling(draft, blank.id) { return inner }
+    [Fragment { text: inner.map(fragment => fragment.text[..]).join(""), stands_for: blank }]
+  })
 
-// A marked blank keeps its text for now, since the case of the letters around it depends on that.
-fn runs_of(draft: Draft, pieces: [Piece]) -> List<Run> {
-  var runs = List<Run>()
-  for piece in pieces {
-    if not draft.shows(piece) { continue }
-    match piece.content {
-      :opening | :closing => {}
-      :char(char) => runs.push(Run { text: "{char}" })
-      :blank(id, _) if draft.blanks[id].prompt.is_required and not is_filled(draft, id) =>
-        runs.push(Run { text: draft.text_of([piece]), mark: "‹{draft.blanks[id].prompt.name}…›" })
-      :blank(id, letter_case) => {
-        inner = runs_of(draft, draft.blanks[id].pieces)
-        texts = letter_case.apply_each(inner.map(run => copy run.text))
-        for at, run in inner { runs.push(Run { ..run, text: texts[at] }) }
-      }
+  var text = ""
+  for fragment in fragments {
+    match fragment.stands_for {
+      some(blank) => text.add("‹{draft.blanks[blank.id].prompt.name}…›")
+      none => text.add(fragment.text)
     }
   }
 
-  runs
+  text
 }
