@@ -34,8 +34,20 @@ pub data Page { columns: Size, rows: Size }
 // An edit that undo or redo can make, with the selections that go with it.
 type Step { splice: Splice, before: Selection, after: Selection }
 
-// What the last key did. After a move up or down, it has the column to stay in.
-type LastAction = typed | erased | changed_row(Size) | other
+// What the last key did. A word is fresh if it has just been typed or corrected, and `fresh_gaps`
+// counts the gaps, back from the cursor's own, at which such a word would end.
+type LastAction =
+  | typed(fresh_gaps: Size)
+  | erased(fresh_gaps: Size)
+  | changed_row(column: Size)  // The cursor tries to stay in this column.
+  | other
+
+fn LastAction.fresh_gaps(self) -> Size {
+  match self {
+    :typed(count) | :erased(count) => count
+    :changed_row(_) | :other => 0
+  }
+}
 
 // `template` has no links to the message. If it was cut, `cut_step` is that edit's position among
 // the steps of undo, where the pieces themselves are, and `cut_path` leads to the copy they left.
@@ -54,10 +66,6 @@ pub type Editor {
   undo_steps: List<Step> = [],
   redo_steps: List<Step> = [],
   last_action: LastAction = :other,
-
-  // A word is fresh if it has just been typed or corrected. This counts the gaps, back from the
-  // cursor's own, at which such a word would end. Only typing and erasing keep it above 0.
-  fresh_gaps: Size = 0,
   clipboard: Clipboard = Clipboard { template: Template.new() },
 
   // All that the draft held before each step of undo, and before each undo.
@@ -132,8 +140,7 @@ fn Editor.pieces_for(self, text: Str) -> List<Piece> { pieces_of(text, @home_of(
 pub fn Editor.selected_text(self) -> Text { @draft.text_of(@selected_pieces()) }
 
 pub fn Editor.select(edit self, take selection: Selection) {
-  @selection = selection
-  (@last_action, @fresh_gaps) = (:other, 0)
+  (@selection, @last_action) = (selection, :other)
 }
 
 pub fn Editor.select_all(edit self) { @select(Span.of_blank(@draft, body, []).selected()) }
@@ -161,12 +168,10 @@ pub fn Editor.move(edit self, motion: Motion, is_selecting: Bool, page: Page) {
     :bottom => [@draft.blanks[body].pieces.size]
   }
 
-  @select(Selection {
-    anchor: if is_selecting { @selection.anchor } else { target },
-    cursor: target,
-  })
-
-  if motion is :up | :down | :page_up | :page_down { @last_action = :changed_row(column) }
+  if not is_selecting { @selection.anchor = target }
+  @selection.cursor = target
+  changes_row = motion is :up | :down | :page_up | :page_down
+  @last_action = if changes_row { :changed_row(column) } else { :other }
 }
 
 // Puts the text in place of the selection, as one step for undo.
@@ -255,7 +260,7 @@ fn leaving_passages(pieces: [Piece]) -> List<Piece> {
 
 pub fn Editor.type_char(edit self, char: Char) {
   claim @past == old @past + [contents(old @draft)]
-    or (@past == old @past and (old @last_action) is :typed)
+    or (@past == old @past and (old @last_action) is :typed(_))
 
   @type_chars([char])
 }
@@ -264,7 +269,7 @@ pub fn Editor.type_char(edit self, char: Char) {
 // the message, and returns how many. It stops short of any that might do more than add itself.
 pub fn Editor.type_ahead(edit self, chars: [Char], library: Library) -> Size {
   // In a section, any key might hide the copy that the cursor is in.
-  if @last_action is not :typed or @draft.is_in_section(@span().path) { return 0 }
+  if @last_action is not :typed(_) or @draft.is_in_section(@span().path) { return 0 }
 
   var count = 0, word_start: Size? = if is_word_break(@char_before()) { 0 } else { none }
   for char in chars {
@@ -285,22 +290,28 @@ pub fn Editor.type_ahead(edit self, chars: [Char], library: Library) -> Size {
 fn Editor.type_chars(edit self, chars: [Char]) {
   claim if chars.size == 1 {
     @past == old @past + [contents(old @draft)]
-      or (@past == old @past and (old @last_action) is :typed)
+      or (@past == old @past and (old @last_action) is :typed(_))
   }
 
-  span = @span()
-  var previous = @char_before(), fresh_gaps = @fresh_gaps
-  continues_word = @last_action is :typed and previous is not none and not is_word_break(previous)
-  @replace(span, @pieces_for(text_from(chars)))
+  (span, before) = (@span(), @char_before())
+  continues_word = @last_action is :typed(_) and before is not none and not is_word_break(before)
+  fresh_gaps = @fresh_gaps_after_typing(chars)
+  @replace(span, @pieces_for(text_from(chars)), action: :typed(fresh_gaps))
   if continues_word { @join_last_steps() }
+  for at in 1..chars.size {
+    if chars[at - 1].is_space() { @split_last_step(span.path, span.start + at) }
+  }
+}
 
-  for at, char in chars {
-    if at > 0 and is_word_break(previous) { @split_last_step(span.path, span.start + at) }
-    fresh_gaps = if is_word_break(previous) and not char.is_space() { 1 } else { fresh_gaps + 1 }
+// Beginning a word leaves only that one fresh.
+fn Editor.fresh_gaps_after_typing(self, chars: [Char]) -> Size {
+  var count = @last_action.fresh_gaps(), previous = @char_before()
+  for char in chars {
+    count = if is_word_break(previous) and not char.is_space() { 1 } else { count + 1 }
     previous = char
   }
 
-  (@last_action, @fresh_gaps) = (:typed, fresh_gaps)
+  count
 }
 
 // Returns the character before the selection, unless an edge is there.
@@ -350,7 +361,7 @@ fn Editor.join_last_steps(edit self) {
 pub fn Editor.triggered(self, library: Library) -> read Snippet? {
   from library
 
-  if @fresh_gaps == 0 { return none }
+  if @last_action.fresh_gaps() == 0 { return none }
   trigger.snippet_at(library, @draft, @selection.cursor)
 }
 
@@ -358,7 +369,7 @@ pub fn Editor.triggered(self, library: Library) -> read Snippet? {
 // two steps, so that an undo leaves the plain word and lets the user type on.
 pub fn Editor.end_word(edit self, char: Char, library: Library) {
   claim if @past.size == old @past.size {
-    (old @last_action) is :typed and (old self).triggered(library) is none
+    (old @last_action) is :typed(_) and (old self).triggered(library) is none
   }
 
   snippet = @triggered(library) else return @type_char(char)
@@ -445,22 +456,26 @@ pub fn Editor.erase(edit self, is_forward: Bool, page: Page) {
     if not span.has_end_at(neighbor) { return @select(span.selected()) }
   }
 
-  fresh_gaps = @fresh_gaps_after_erasing(span, is_forward)
-  @replace(span, [])
-  (@last_action, @fresh_gaps) = (:erased, fresh_gaps)
+  @replace(span, [], action: :erased(@fresh_gaps_after_erasing(span, is_forward)))
 }
 
 // Erasing corrects the word before it only if it begins with a letter or a digit. A Delete that
 // follows other erasing doesn't, since its letter may have been beyond a space that's now gone.
 fn Editor.fresh_gaps_after_erasing(self, span: Span, is_forward: Bool) -> Size {
-  if is_forward and @last_action is :typed | :erased { return @fresh_gaps }
+  if is_forward and @last_action is :typed(count) | :erased(count) { return count }
   erased = @draft.chars_of(@current_blank().pieces[span.start..span.end])
   is_correction = erased.first() is some(first) and is_word_char(first)
-  max(@fresh_gaps - (span.end - span.start), if is_correction { 1 } else { 0 })
+  max(@last_action.fresh_gaps() - (span.end - span.start), if is_correction { 1 } else { 0 })
 }
 
 // Makes an edit that can be undone. By default the cursor ends up after the new pieces.
-fn Editor.replace(edit self, span: Span, take pieces: List<Piece>, selected: Span? = none) {
+fn Editor.replace(
+  edit self,
+  span: Span,
+  take pieces: List<Piece>,
+  selected: Span? = none,
+  action: LastAction = :other,
+) {
   claim @past == old @past + [contents(old @draft)] and @future.is_empty()
   claim blank_along(old @draft, body, span.path) is some(id)
     and is_spliced(
@@ -483,7 +498,7 @@ fn Editor.replace(edit self, span: Span, take pieces: List<Piece>, selected: Spa
   after = (selected else Span { path: span.path, start: end, end }).in_sight(@draft).selected()
   @undo_steps.push(Step { splice: undo, before: after, after: @selection })
   @redo_steps.clear()
-  @finish_edit(after)
+  @finish_edit(after, action)
 }
 
 pub fn Editor.undo(edit self) {
@@ -539,7 +554,7 @@ fn perform(edit draft: Draft, take step: Step) -> Step {
   Step { splice: draft.apply(splice), before: after, after: before }
 }
 
-fn Editor.finish_edit(edit self, take selection: Selection) {
-  @select(selection)
+fn Editor.finish_edit(edit self, take selection: Selection, action: LastAction = :other) {
+  (@selection, @last_action) = (selection, action)
   @edit_count += 1
 }
