@@ -1,10 +1,10 @@
 // Typing, deleting, moving, cutting, pasting and undoing.
-part proofs/editor
+part clipboard, proofs/editor
 
 import ./characters { is_word_char, text_from }
 import ./draft {
-  Blank, Draft, Home, Piece, Place, Splice, Wording, blank_along, body, copy_at, is_spliced,
-  message, pieces_of, shown,
+  Blank, BlankId, Draft, Home, Piece, Place, Splice, Wording, blank_along, body, copy_at,
+  is_spliced, message, pieces_of, shown,
 }
 import ./excerpt
 import ./layout { Layout }
@@ -31,8 +31,10 @@ pub type Motion =
 // The size of the area that shows the message.
 pub data Page { columns: Size, rows: Size }
 
-// An edit that undo or redo can make, with the selections that go with it.
-type Step { splice: Splice, before: Selection, after: Selection }
+// An edit, with the selections from before and after it. `splice` takes it back while it's among
+// the steps of undo, and makes it again while it's among those of redo. Its number is the count of
+// the edits that came before it.
+type Step { edit_number: Int, splice: Splice, before: Selection, after: Selection }
 
 // What the last key did. A word is fresh if it has just been typed or corrected, and `fresh_gaps`
 // counts the gaps, back from the cursor's own, at which such a word would end.
@@ -49,16 +51,6 @@ fn LastAction.fresh_gaps(self) -> Size {
   }
 }
 
-// `template` has no links to the message. If it was cut, `cut_step` is that edit's position among
-// the steps of undo, where the pieces themselves are, and `cut_path` leads to the copy they left.
-// If they left a blank, `cut_as_shown` has them in that copy's case, for a move out of it.
-type Clipboard {
-  template: Template,
-  cut_step: Size? = none,
-  cut_path: List<Size> = [],
-  cut_as_shown: Frozen<List<Piece>> = Frozen.of([]),
-}
-
 pub type Editor {
   pub readonly draft: Draft,
   pub readonly selection: Selection = Selection.at([0]),
@@ -66,7 +58,7 @@ pub type Editor {
   undo_steps: List<Step> = [],
   redo_steps: List<Step> = [],
   last_action: LastAction = :other,
-  clipboard: Clipboard = Clipboard { template: Template.new() },
+  clipboard: Clipboard = Clipboard {},
 
   // All that the draft held before each step of undo, and before each undo.
   past: ProofOnly<List<Contents>> = proof_only([]),
@@ -180,84 +172,6 @@ pub fn Editor.insert(edit self, text: Str) {
   @replace(@span(), @pieces_for(text))
 }
 
-pub fn Editor.copy_selection(edit self) {
-  @clipboard = Clipboard { template: excerpt.template_of(@draft, @span()) }
-}
-
-pub fn Editor.cut(edit self) {
-  claim @is_just_cut_from(old @draft)
-
-  spec before = @draft
-  span = @span()
-  @copy_selection()
-  if not span.path.is_empty() {
-    @clipboard.cut_as_shown = Frozen.of(excerpt.shown_pieces(@draft, span))
-  }
-
-  @replace(span, [])
-  proof same_path(before, @draft, body, span.path)
-  (@clipboard.cut_step, @clipboard.cut_path) = (@undo_steps.size - 1, span.path)
-}
-
-pub fn Editor.paste(edit self) {
-  // Pasting a cut straight back leaves every blank and section as it was, with its text and links.
-  claim every before: Draft {
-    if (old self).is_just_cut_from(before) {
-      @draft.blanks == before.blanks
-        and @draft.wordings == before.wordings
-        and message(@draft) == message(before)
-    }
-  } by {
-    if is_back(contents(before), contents(@draft)) { same_message(before, @draft) }
-  }
-
-  span = @hidden_cut() else @span()
-  home = @home_of(span)
-  if @cut_that_moves_to(home) is some(cut) {
-    is_straight_back = @clipboard.cut_step == @undo_steps.size - 1
-      and (home.blank, span.start, span.end) == (cut.blank, cut.start, cut.end)
-    if is_straight_back { return @replace(span, cut.pieces) }
-    pieces = if home.blank == cut.blank {
-      leaving_passages(cut.pieces)
-    } else {
-      leaving_passages(@clipboard.cut_as_shown)
-    }
-
-    moved = @draft.add_moved(pieces, home)
-    return @replace(span, moved)
-  }
-
-  if @clipboard.template.parts.is_empty() { return }
-  pieces = @draft.add_passage(@clipboard.template, home)
-  @replace(span, pieces)
-}
-
-// Returns the gap that the last edit left, if it was a cut which hid every copy of its own blank,
-// and the cursor is still where that sent it. A paste has to be able to put that cut straight back.
-fn Editor.hidden_cut(self) -> Span? {
-  cut = try @undo_steps.last()
-  if @clipboard.cut_step != @undo_steps.size - 1 or @selection != cut.before { return none }
-  if @draft.blank_around(@selection.cursor) == cut.splice.blank { return none }
-  Span { path: @clipboard.cut_path, start: cut.splice.start, end: cut.splice.end }
-}
-
-// Returns the splice that undoes the cut, unless that's been done or its pieces can't move there.
-fn Editor.cut_that_moves_to(self, home: Home) -> Splice? {
-  cut = (try @undo_steps.get(try @clipboard.cut_step)).splice
-  if home.blank == body or home.blank == cut.blank { cut } else { none }
-}
-
-// Text leaves its passage unless one of that passage's blanks goes with it. Otherwise moving a word
-// would take along the passage's end, where Tab stops.
-fn leaving_passages(pieces: [Piece]) -> List<Piece> {
-  kept = Set.of(pieces.filter(piece => piece.content is :blank(_, _)).map(piece => piece.passage))
-  pieces.map(piece => if kept.has(piece.passage) {
-    piece
-  } else {
-    Piece { ..piece, passage: none }
-  })
-}
-
 pub fn Editor.type_char(edit self, char: Char) {
   claim @past == old @past + [contents(old @draft)]
     or (@past == old @past and (old @last_action) is :typed(_))
@@ -333,8 +247,13 @@ fn Editor.split_last_step(edit self, path: [Size], gap: Size) {
   @past = proof_only(@past + [without(contents(@draft), splice)])
   @undo_steps[last].splice.end = gap
   between = Selection.at(path + [gap])
-  before = replace(edit @undo_steps[last].before, between)
-  @undo_steps.push(Step { splice, before, after: between })
+  after = replace(edit @undo_steps[last].after, between)
+  @undo_steps.push(Step {
+    edit_number: @undo_steps[last].edit_number,
+    splice,
+    before: between,
+    after,
+  })
 }
 
 // Makes the last edit part of the one before, if all that it did was add to that one's end.
@@ -352,7 +271,7 @@ fn Editor.join_last_steps(edit self) {
   end = letter.end
   @undo_steps.truncate(count - 1)
   @undo_steps[count - 2].splice.end = end
-  @undo_steps[count - 2].before = @selection
+  @undo_steps[count - 2].after = @selection
   @past = proof_only(@past[..count - 1])
 }
 
@@ -488,17 +407,24 @@ fn Editor.replace(
   blank = @draft.blank_around(span.first_place())
   splice = Splice { blank, start: span.start, end: span.end, pieces }
 
-  // A cut that has been undone can't be redone after this, and another step will take its position.
-  if @clipboard.cut_step is some(at) and at >= @undo_steps.size { @clipboard.cut_step = none }
-
   (@past, @future) = (proof_only(@past + [contents(@draft)]), proof_only([]))
 
   // allow(slow-guard): the check only loops over the pieces that are being inserted.
   undo = @draft.apply(splice)
   after = (selected else Span { path: span.path, start: end, end }).in_sight(@draft).selected()
-  @undo_steps.push(Step { splice: undo, before: after, after: @selection })
+  @undo_steps.push(Step { edit_number: @edit_count, splice: undo, before: @selection, after })
   @redo_steps.clear()
   @finish_edit(after, action)
+}
+
+// Whether undo would take back this edit next.
+fn Editor.is_last_step(self, edit_number: Int) -> Bool {
+  @undo_steps.last()?.edit_number == edit_number
+}
+
+// Whether an edit is in effect, since it hasn't been undone or has been redone.
+fn Editor.has_step(self, edit_number: Int) -> Bool {
+  @undo_steps.any(step => step.edit_number == edit_number)
 }
 
 pub fn Editor.undo(edit self) {
@@ -517,10 +443,10 @@ pub fn Editor.undo(edit self) {
   }
 
   step = @undo_steps.pop() else return
-  after = step.after
+  before = step.before
   (@past, @future) = (proof_only(@past[..@past.size - 1]), proof_only(@future + [contents(@draft)]))
   @redo_steps.push(perform(edit @draft, step))
-  @finish_edit(after)
+  @finish_edit(before)
 }
 
 pub fn Editor.redo(edit self) {
@@ -548,10 +474,10 @@ pub fn Editor.redo(edit self) {
 
 // Returns the step that reverses this one.
 fn perform(edit draft: Draft, take step: Step) -> Step {
-  Step { splice, before, after } = take step
+  Step { edit_number, splice, before, after } = take step
 
   // allow(slow-guard): the check only loops over the pieces that are being inserted.
-  Step { splice: draft.apply(splice), before: after, after: before }
+  Step { edit_number, splice: draft.apply(splice), before, after }
 }
 
 fn Editor.finish_edit(edit self, take selection: Selection, action: LastAction = :other) {

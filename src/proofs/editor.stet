@@ -66,18 +66,19 @@ proof fn same_wording(earlier: Draft, draft: Draft, id: Int) {
 // The last edit cut the clipboard's pieces out of that draft. The cursor is where they were, or
 // else where the cut sent it, outside their blank.
 spec fn Editor.is_just_cut_from(self, before: Draft) -> Bool {
-  step = @undo_steps.last() else return false
-  (cut, cursor) = (step.splice, @selection.cursor)
-  @clipboard.cut_step == @undo_steps.size - 1
-    and is_spliced(@draft.blanks, cut, before.blanks)
+  cut = @clipboard.cut else return false
+  (gap, cursor) = (cut.gap, @selection.cursor)
+  put_back = Splice { blank: cut.blank, start: gap.start, end: gap.end, pieces: cut.pieces }
+  @is_last_step(cut.edit_number)
+    and is_spliced(@draft.blanks, put_back, before.blanks)
     and @draft.wordings == before.wordings
     and @selection.anchor == cursor
     and cursor.size > 0
-    and cut.end == cut.start
+    and gap.end == gap.start
     and if blank_along(@draft, body, cursor[..cursor.size - 1]) == cut.blank {
-      cursor[cursor.size - 1] == cut.start
+      cursor[cursor.size - 1] == gap.start
     } else {
-      @selection == step.before and blank_along(@draft, body, @clipboard.cut_path) == cut.blank
+      @selection == cut.selection and blank_along(@draft, body, gap.path) == cut.blank
     }
 }
 
