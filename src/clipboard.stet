@@ -48,7 +48,7 @@ pub fn Editor.paste(edit self) {
 
   span = @span()
   home = @home_of(span)
-  if @clipboard.cut is some(cut) and @has_step(cut.edit_number) {
+  if @clipboard.cut is some(cut) and @history.has(cut.edit_number) {
     if @way_back(cut) is some(gap) { return @replace(gap, cut.pieces) }
     if cut.pieces_to_move(home) is some(pieces) {
       moved = @draft.add_moved(pieces, home)
@@ -64,7 +64,7 @@ pub fn Editor.paste(edit self) {
 // Returns the gap that the cut left, if a paste would go straight back there. If the cut hid every
 // copy of its blank, the cursor can't be in that gap, so it's enough to be where the cut sent it.
 fn Editor.way_back(self, cut: Cut) -> Span? {
-  if not @is_last_step(cut.edit_number) { return none }
+  if not @history.ends_with(cut.edit_number) { return none }
   span = @span()
   if @home_of(span).blank == cut.blank {
     if (span.start, span.end) == (cut.gap.start, cut.gap.end) { span } else { none }

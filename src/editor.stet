@@ -1,12 +1,13 @@
 // Typing, deleting, moving, cutting, pasting and undoing.
-part clipboard, proofs/editor
+part clipboard, proofs/clipboard
 
 import ./characters { is_word_char, text_from }
 import ./draft {
-  Blank, BlankId, Draft, Home, Piece, Place, Splice, Wording, blank_along, body, copy_at,
-  is_spliced, message, pieces_of, shown,
+  Blank, BlankId, Draft, Home, Piece, Place, Splice, blank_along, body, copy_at, is_spliced,
+  message, pieces_of,
 }
 import ./excerpt
+import ./history { History, Step, contents, is_back, same_message }
 import ./layout { Layout }
 import ./library { Library, Snippet }
 import ./selection { Selection, Span }
@@ -31,11 +32,6 @@ pub type Motion =
 // The size of the area that shows the message.
 pub data Page { columns: Size, rows: Size }
 
-// An edit, with the selections from before and after it. `splice` takes it back while it's among
-// the steps of undo, and makes it again while it's among those of redo. Its number is the count of
-// the edits that came before it.
-type Step { edit_number: Int, splice: Splice, before: Selection, after: Selection }
-
 // What the last key did. A word is fresh if it has just been typed or corrected, and `fresh_gaps`
 // counts the gaps, back from the cursor's own, at which such a word would end.
 type LastAction =
@@ -55,35 +51,20 @@ pub type Editor {
   pub readonly draft: Draft,
   pub readonly selection: Selection = Selection.at([0]),
   pub readonly edit_count: Int = 0,
-  undo_steps: List<Step> = [],
-  redo_steps: List<Step> = [],
+  history: History = History.new(),
   last_action: LastAction = :other,
   clipboard: Clipboard = Clipboard {},
-
-  // All that the draft held before each step of undo, and before each undo.
-  past: ProofOnly<List<Contents>> = proof_only([]),
-  future: ProofOnly<List<Contents>> = proof_only([]),
 }
-  claim leads_back(contents(@draft), @undo_steps, @past)
-    and leads_back(contents(@draft), @redo_steps, @future)
+  claim @history.belongs_to(@draft)
 
   // No edit loses an earlier draft.
-  claim every method except [undo, redo, join_last_steps] { (old @past).is_prefix_of(@past) }
+  claim every method except [undo, redo] { (old @history.past).is_prefix_of(@history.past) }
 
   // Any change can be undone by itself, to the draft as it was. But typing may join the step
   // before.
-  claim every method except [
-    undo,
-    redo,
-    join_last_steps,
-    split_last_step,
-    type_char,
-    type_chars,
-    type_ahead,
-    end_word,
-  ] {
-    if @past.size > old @past.size {
-      is_back(contents(old @draft), @past[old @past.size])
+  claim every method except [undo, redo, type_char, type_chars, type_ahead, end_word] {
+    if @history.past.size > old @history.past.size {
+      is_back(contents(old @draft), @history.past[old @history.past.size])
     } else {
       @draft == old @draft
     }
@@ -93,18 +74,6 @@ pub type Editor {
   claim every method {
     @edit_count > old @edit_count or (@edit_count == old @edit_count and @draft == old @draft)
   }
-
-// All that a draft holds. Which of its wordings show follows from this.
-spec data Contents { blanks: List<Blank>, wordings: List<Wording> }
-
-spec fn contents(draft: Draft) -> Contents {
-  Contents { blanks: draft.blanks, wordings: draft.wordings }
-}
-
-// A draft that has come back may have more blanks and wordings, which aren't in the message.
-spec fn is_back(earlier: Contents, later: Contents) -> Bool {
-  earlier.blanks.is_prefix_of(later.blanks) and earlier.wordings.is_prefix_of(later.wordings)
-}
 
 pub fn Editor.new(text: Str) -> Editor { Editor { draft: Draft.new(text) } }
 
@@ -173,8 +142,8 @@ pub fn Editor.insert(edit self, text: Str) {
 }
 
 pub fn Editor.type_char(edit self, char: Char) {
-  claim @past == old @past + [contents(old @draft)]
-    or (@past == old @past and (old @last_action) is :typed(_))
+  claim @history.past == old @history.past + [contents(old @draft)]
+    or (@history.past == old @history.past and (old @last_action) is :typed(_))
 
   @type_chars([char])
 }
@@ -203,17 +172,17 @@ pub fn Editor.type_ahead(edit self, chars: [Char], library: Library) -> Size {
 // Undo takes back a word at a time, with the space that follows it.
 fn Editor.type_chars(edit self, chars: [Char]) {
   claim if chars.size == 1 {
-    @past == old @past + [contents(old @draft)]
-      or (@past == old @past and (old @last_action) is :typed(_))
+    @history.past == old @history.past + [contents(old @draft)]
+      or (@history.past == old @history.past and (old @last_action) is :typed(_))
   }
 
   (span, before) = (@span(), @char_before())
   continues_word = @last_action is :typed(_) and before is not none and not is_word_break(before)
   fresh_gaps = @fresh_gaps_after_typing(chars)
   @replace(span, @pieces_for(text_from(chars)), action: :typed(fresh_gaps))
-  if continues_word { @join_last_steps() }
+  if continues_word { @history.join_last_steps(@draft) }
   for at in 1..chars.size {
-    if chars[at - 1].is_space() { @split_last_step(span.path, span.start + at) }
+    if chars[at - 1].is_space() { @history.split_last_step(span.path, span.start + at, @draft) }
   }
 }
 
@@ -236,45 +205,6 @@ fn Editor.char_before(self) -> Char? {
 
 fn is_word_break(char: Char?) -> Bool { char is some(known) and known.is_space() }
 
-// Makes what the last edit added after a gap into a step of its own. `path` leads to its copy.
-fn Editor.split_last_step(edit self, path: [Size], gap: Size) {
-  claim @draft == old @draft
-
-  last = @undo_steps.size - 1
-  whole = @undo_steps[last].splice
-  if not whole.start <= gap <= whole.end { panic("the last edit added nothing there") }
-  splice = Splice { blank: whole.blank, start: gap, end: whole.end, pieces: [] }
-  @past = proof_only(@past + [without(contents(@draft), splice)])
-  @undo_steps[last].splice.end = gap
-  between = Selection.at(path + [gap])
-  after = replace(edit @undo_steps[last].after, between)
-  @undo_steps.push(Step {
-    edit_number: @undo_steps[last].edit_number,
-    splice,
-    before: between,
-    after,
-  })
-}
-
-// Makes the last edit part of the one before, if all that it did was add to that one's end.
-fn Editor.join_last_steps(edit self) {
-  claim @draft == old @draft
-  claim @past == old @past or (old @past.size >= 2 and @past == (old @past)[..old @past.size - 1])
-
-  count = @undo_steps.size
-  if count < 2 { return }
-  (word, letter) = (@undo_steps[count - 2].splice, @undo_steps[count - 1].splice)
-  if letter.blank != word.blank or letter.start != word.end or not letter.pieces.is_empty() {
-    return
-  }
-
-  end = letter.end
-  @undo_steps.truncate(count - 1)
-  @undo_steps[count - 2].splice.end = end
-  @undo_steps[count - 2].after = @selection
-  @past = proof_only(@past[..count - 1])
-}
-
 // Returns the snippet whose trigger has just been typed or corrected. A trigger that was pasted,
 // was a blank's default or came back by undo is an ordinary word.
 pub fn Editor.triggered(self, library: Library) -> read Snippet? {
@@ -287,7 +217,7 @@ pub fn Editor.triggered(self, library: Library) -> read Snippet? {
 // Types a space or a line break, and expands the trigger that it ends, if there is one. Those are
 // two steps, so that an undo leaves the plain word and lets the user type on.
 pub fn Editor.end_word(edit self, char: Char, library: Library) {
-  claim if @past.size == old @past.size {
+  claim if @history.past.size == old @history.past.size {
     (old @last_action) is :typed(_) and (old self).triggered(library) is none
   }
 
@@ -395,7 +325,7 @@ fn Editor.replace(
   selected: Span? = none,
   action: LastAction = :other,
 ) {
-  claim @past == old @past + [contents(old @draft)] and @future.is_empty()
+  claim @history.past == old @history.past + [contents(old @draft)] and @history.future.is_empty()
   claim blank_along(old @draft, body, span.path) is some(id)
     and is_spliced(
       (old @draft).blanks,
@@ -407,77 +337,54 @@ fn Editor.replace(
   blank = @draft.blank_around(span.first_place())
   splice = Splice { blank, start: span.start, end: span.end, pieces }
 
-  (@past, @future) = (proof_only(@past + [contents(@draft)]), proof_only([]))
+  spec earlier = contents(@draft)
 
   // allow(slow-guard): the check only loops over the pieces that are being inserted.
   undo = @draft.apply(splice)
   after = (selected else Span { path: span.path, start: end, end }).in_sight(@draft).selected()
-  @undo_steps.push(Step { edit_number: @edit_count, splice: undo, before: @selection, after })
-  @redo_steps.clear()
+  step = Step { edit_number: @edit_count, splice: undo, before: @selection, after }
+  @history.record(step, proof_only(earlier))
   @finish_edit(after, action)
 }
 
-// Whether undo would take back this edit next.
-fn Editor.is_last_step(self, edit_number: Int) -> Bool {
-  @undo_steps.last()?.edit_number == edit_number
-}
-
-// Whether an edit is in effect, since it hasn't been undone or has been redone.
-fn Editor.has_step(self, edit_number: Int) -> Bool {
-  @undo_steps.any(step => step.edit_number == edit_number)
-}
-
 pub fn Editor.undo(edit self) {
-  claim if (old @past).last() is some(earlier) {
+  claim if (old @history.past).last() is some(earlier) {
     is_back(earlier, contents(@draft))
-      and @past + [earlier] == old @past
-      and @future == old @future + [contents(old @draft)]
+      and @history.past + [earlier] == old @history.past
+      and @history.future == old @history.future + [contents(old @draft)]
   } else {
-    @draft == old @draft and @past == old @past and @future == old @future
+    @draft == old @draft
+      and @history.past == old @history.past
+      and @history.future == old @history.future
   }
 
   claim every was: Draft {
-    if (old @past).last() == contents(was) { message(@draft) == message(was) }
+    if (old @history.past).last() == contents(was) { message(@draft) == message(was) }
   } by {
     if is_back(contents(was), contents(@draft)) { same_message(was, @draft) }
   }
 
-  step = @undo_steps.pop() else return
-  before = step.before
-  (@past, @future) = (proof_only(@past[..@past.size - 1]), proof_only(@future + [contents(@draft)]))
-  @redo_steps.push(perform(edit @draft, step))
-  @finish_edit(before)
+  if @history.undo(edit @draft) is some(selection) { @finish_edit(selection) }
 }
 
 pub fn Editor.redo(edit self) {
-  claim if (old @future).last() is some(later) {
+  claim if (old @history.future).last() is some(later) {
     is_back(later, contents(@draft))
-      and @future + [later] == old @future
-      and @past == old @past + [contents(old @draft)]
+      and @history.future + [later] == old @history.future
+      and @history.past == old @history.past + [contents(old @draft)]
   } else {
-    @draft == old @draft and @past == old @past and @future == old @future
+    @draft == old @draft
+      and @history.past == old @history.past
+      and @history.future == old @history.future
   }
 
   claim every was: Draft {
-    if (old @future).last() == contents(was) { message(@draft) == message(was) }
+    if (old @history.future).last() == contents(was) { message(@draft) == message(was) }
   } by {
     if is_back(contents(was), contents(@draft)) { same_message(was, @draft) }
   }
 
-  step = @redo_steps.pop() else return
-  after = step.after
-  (@past, @future) =
-    (proof_only(@past + [contents(@draft)]), proof_only(@future[..@future.size - 1]))
-  @undo_steps.push(perform(edit @draft, step))
-  @finish_edit(after)
-}
-
-// Returns the step that reverses this one.
-fn perform(edit draft: Draft, take step: Step) -> Step {
-  Step { edit_number, splice, before, after } = take step
-
-  // allow(slow-guard): the check only loops over the pieces that are being inserted.
-  Step { edit_number, splice: draft.apply(splice), before, after }
+  if @history.redo(edit @draft) is some(selection) { @finish_edit(selection) }
 }
 
 fn Editor.finish_edit(edit self, take selection: Selection, action: LastAction = :other) {

@@ -1,5 +1,5 @@
 // Why the steps of undo and redo lead back through the drafts that were there.
-part of editor
+part of history
 
 // Taking the steps from the last to the first gives each of the drafts in turn.
 spec fn leads_back(draft: Contents, steps: [Step], drafts: [Contents]) -> Bool {
@@ -27,7 +27,7 @@ spec fn without(whole: Contents, splice: Splice) -> Contents {
   }
 }
 
-proof fn same_message(earlier: Draft, draft: Draft) {
+pub proof fn same_message(earlier: Draft, draft: Draft) {
   require is_back(contents(earlier), contents(draft))
   claim message(draft) == message(earlier)
 
@@ -61,39 +61,4 @@ proof fn same_wording(earlier: Draft, draft: Draft, id: Int) {
   spec wording = earlier.wordings[id]
   same_shown(earlier, draft, wording.subject, earlier.blanks[wording.subject].pieces.size)
   if wording.home.wording is some(outer) { same_wording(earlier, draft, outer) }
-}
-
-// The last edit cut the clipboard's pieces out of that draft. The cursor is where they were, or
-// else where the cut sent it, outside their blank.
-spec fn Editor.is_just_cut_from(self, before: Draft) -> Bool {
-  cut = @clipboard.cut else return false
-  (gap, cursor) = (cut.gap, @selection.cursor)
-  put_back = Splice { blank: cut.blank, start: gap.start, end: gap.end, pieces: cut.pieces }
-  @is_last_step(cut.edit_number)
-    and is_spliced(@draft.blanks, put_back, before.blanks)
-    and @draft.wordings == before.wordings
-    and @selection.anchor == cursor
-    and cursor.size > 0
-    and gap.end == gap.start
-    and if blank_along(@draft, body, cursor[..cursor.size - 1]) == cut.blank {
-      cursor[cursor.size - 1] == gap.start
-    } else {
-      @selection == cut.selection and blank_along(@draft, body, gap.path) == cut.blank
-    }
-}
-
-// An edit of the blank that a path leads to leaves the way there as it was.
-proof fn same_path(before: Draft, after: Draft, outer: Int, path: [Int]) {
-  require blank_along(before, outer, path) is not none, after.blanks.size == before.blanks.size
-  require every id, blank in before.blanks {
-    blank_along(before, outer, path) == id or after.blanks[id].pieces == blank.pieces
-  }
-
-  decreases path.size
-  claim blank_along(after, outer, path) == blank_along(before, outer, path)
-  claim blank_along(before, outer, path) is some(id) and id >= outer
-
-  if path.size > 0 and copy_at(before, outer, path[0]) is some(id) {
-    same_path(before, after, id, path[1..])
-  }
 }
