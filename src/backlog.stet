@@ -1,9 +1,9 @@
-// Stands between the terminal and term_ui, so that neither waiting keys nor a terminal that's
-// taking no output can keep the program from hearing that it has been stopped.
+// Stands between the terminal and term_ui, so that waiting keys can't keep the program from hearing
+// that it has been stopped. By itself, term_ui reads thousands of keys and handles them all before
+// it looks for a signal.
 //
-// By itself, term_ui reads thousands of keys and handles them all before it looks for a signal. It
-// also waits for its last output to be taken before it returns. And it copies the program's state
-// and draws the view for each key, so a long text that comes as keys is taken from here instead.
+// It also copies the program's state and draws the view for each key, so it's given only the first
+// key of a long text. The view takes the rest from here.
 import screen_io { ScreenIo }
 import tasks
 import extra/tui
@@ -15,35 +15,26 @@ const keys_per_turn = 32
 // The parser here only finds where keys end, so it needn't hold a long paste in one piece.
 const max_sequence_bytes = 4096
 
-pub shared port Backlog = Queues {
-  has_input,
-  add_input,
-  next_keys,
-  take_text,
-  end_sequence,
-  add_output,
-  take_output,
-}
+pub shared port Backlog = WaitingInput { has_input, add_input, next_keys, take_text, end_sequence }
 
-default Backlog = Queues {}
+default Backlog = WaitingInput {}
 
-type Queues {
+type WaitingInput {
   input: List<u8> = [],
   position: Size = 0,        // How much of the input has been handed on.
   is_in_text: Bool = false,  // Whether all that was last handed on is one key of a long text.
   parser: tui.InputParser = tui.InputParser.new(max_sequence_bytes),
-  output: List<u8> = [],
 }
 
-fn Queues.has_input(self) -> Bool { @position < @input.size }
+fn WaitingInput.has_input(self) -> Bool { @position < @input.size }
 
-fn Queues.add_input(edit self, bytes: [u8]) {
+fn WaitingInput.add_input(edit self, bytes: [u8]) {
   (@input, @position) = (@input[@position..] + bytes, 0)
 }
 
 // Returns the bytes of the next few keys and pastes, or as much of them as has come. The first key
 // of a long text goes by itself, so that whoever handles it knows that the rest comes next.
-fn Queues.next_keys(edit self) -> List<u8> {
+fn WaitingInput.next_keys(edit self) -> List<u8> {
   start = @position
   @is_in_text = @is_at_long_text()
   var count = 0
@@ -58,14 +49,14 @@ fn Queues.next_keys(edit self) -> List<u8> {
   @input[start..@position]
 }
 
-fn Queues.is_at_long_text(self) -> Bool {
+fn WaitingInput.is_at_long_text(self) -> Bool {
   @parser.bytes_to_end_paste() is none
     and @parser.next_timeout() is none
     and leading_text(@input[@position..].first_items(2 * keys_per_turn)).size > keys_per_turn
 }
 
 // Returns the text that's waiting straight after the key that's being handled, if there's a lot.
-fn Queues.take_text(edit self) -> Text {
+fn WaitingInput.take_text(edit self) -> Text {
   if not @is_in_text { return "" }
   text = leading_text(@input[@position..])
   @position += text.size
@@ -84,17 +75,10 @@ fn leading_text(bytes: [u8]) -> Text {
 }
 
 // Nothing more has come, so an Esc was a key by itself.
-fn Queues.end_sequence(edit self) {
+fn WaitingInput.end_sequence(edit self) {
   @parser.flush()
   while @parser.next() is not none {}
 }
-
-fn Queues.add_output(edit self, bytes: [u8]) { @output.extend(bytes) }
-
-fn Queues.take_output(edit self) -> List<u8> { replace(edit @output, []) }
-
-// Blocks the whole program until the terminal has taken the output that's held.
-pub fn finish_output() { Stdout.write(Backlog.take_output()) }
 
 // Gives a few keys at a time, and none after a stop.
 pub data PacedInput {}
@@ -118,26 +102,5 @@ pub PacedInput is ScreenIo {
     }
 
     :bytes(Backlog.next_keys())
-  }
-}
-
-// Waits for the terminal only until a stop, and holds on to what that hasn't taken. So follow it
-// with `finish_output`.
-pub data HeldOutput {}
-
-pub HeldOutput is Stdout {
-  fn write(self, data: [u8]) { Backlog.add_output(data) }
-
-  fn flush(self) -> Stdout.flush { :done }
-
-  fn write_unbuffered(self, data: [u8], _more_ms: Int) -> Stdout.write_unbuffered {
-    output = Backlog.take_output() + data
-    match Stdout.write_unbuffered(output, 0) {
-      :done | :failed(_) => {}
-      :torn(count) => Backlog.add_output(output[count..])
-      :canceled | :timed_out | :malformed => Backlog.add_output(output)
-    }
-
-    :done
   }
 }

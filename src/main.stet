@@ -11,7 +11,8 @@ import terminal
 import unix { SignalKind }
 import extra/term_ui as ui
 import ./app { App, Files }
-import ./backlog { HeldOutput, PacedInput }
+import ./backlog { PacedInput }
+import ./held_output { HeldOutput }
 import ./library { BadLine, Library, add_to_file }
 import ./message_file
 import ./unsaved
@@ -53,7 +54,7 @@ fn run_on_screen(edit app: App, files: Files) -> ui.Ending {
     // The program exits by the signal once main has returned, or else when its time runs out. Only
     // now is it safe to wait for the terminal, which may never take output again.
     if caught is some(signal) { Signals.exit_with_signal(signal) }
-    backlog.finish_output()
+    held_output.finish()
     ended
   })
 
