@@ -7,6 +7,7 @@
 import screen_io { ScreenIo }
 import tasks
 import extra/tui
+import ./text_keys { TextKey, leading_keys, leading_size }
 
 // Keys that are handed on together are drawn as one frame. After a stop, each of them still costs a
 // copy of the program's state.
@@ -52,26 +53,15 @@ fn WaitingInput.next_keys(edit self) -> List<u8> {
 fn WaitingInput.is_at_long_text(self) -> Bool {
   @parser.bytes_to_end_paste() is none
     and @parser.next_timeout() is none
-    and leading_text(@input[@position..].first_items(2 * keys_per_turn)).size > keys_per_turn
+    and leading_size(@input[@position..].first_items(2 * keys_per_turn)) > keys_per_turn
 }
 
 // Returns the text that's waiting straight after the key that's being handled, if there's a lot.
-fn WaitingInput.take_text(edit self) -> Text {
-  if not @is_in_text { return "" }
-  text = leading_text(@input[@position..])
-  @position += text.size
-  text
-}
-
-// Text is characters, line breaks and tabs. None of those opens a dialog or quits.
-fn leading_text(bytes: [u8]) -> Text {
-  var text = ""
-  while bytes.decode_char(text.size) is some((char, _)) {
-    if char is not '\t' | '\n' | '\r' | ' '..='~' | '\u{a0}'..='\u{10ffff}' { break }
-    text.push_char(char)
-  }
-
-  text
+fn WaitingInput.take_text(edit self) -> List<TextKey> {
+  if not @is_in_text { return [] }
+  start = @position
+  @position += leading_size(@input[start..])
+  leading_keys(@input[start..@position])
 }
 
 // Nothing more has come, so an Esc was a key by itself.

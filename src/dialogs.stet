@@ -33,15 +33,15 @@ fn dialog(edit app: App, title: Str, children: fn(edit App)) {
 fn question(edit app: App, title: Str, first_button: Str, children: fn(edit App)) {
   dialog(edit app, title, (edit current) => {
     ui.intercept_keys(event => {
-      if is_text(event) { ui.focus(first_button) }
-      is_text(event)
+      if is_typed_or_pasted(event) { ui.focus(first_button) }
+      is_typed_or_pasted(event)
     })
 
     children(edit current)
   })
 }
 
-fn is_text(event: Event) -> Bool {
+fn is_typed_or_pasted(event: Event) -> Bool {
   match event {
     :key(:char(' '), _) | :paste(_) => true
     :key(:char(_), mods) => not mods.has_ctrl

@@ -14,6 +14,7 @@ import ./library { Library, Snippet }
 import ./selection { Selection, Span }
 import ./stops
 import ./template { Template }
+import ./text_keys { TextKey }
 import ./trigger
 
 // The size of the area that shows the message.

@@ -4,6 +4,7 @@ import extra/tui { Event, Key }
 import ./app { App, Files, Picker }
 import ./editor { Motion, Page }
 import ./selection { Selection }
+import ./text_keys { TextKey }
 
 table motion_for(key: Key, has_ctrl: Bool) -> Motion? {
   :left      | false => :left
@@ -58,20 +59,12 @@ pub fn handle(edit app: App, event: Event, files: Files, page: Page) -> Bool {
   true
 }
 
-table event_for(char: Char) -> Event {
-  '\r' => :key(:enter, :plain)
-  '\n' => :key(:char('j'), :ctrl)
-  '\t' => :key(:tab, :plain)
-  else => :key(:char(char), :plain)
-}
-
 // Does just what `handle` would for each of these keys in turn, unless the program is stopped.
-pub fn handle_text(edit app: App, text: Str, files: Files, page: Page) {
-  (pressed, chars) = (text.char_list(), text.replace("\r", "\n").char_list())
+pub fn handle_text(edit app: App, text: [TextKey], files: Files, page: Page) {
   var at = 0
-  while at < chars.size and tasks.yield_now() {
-    _ = handle(edit app, event_for(pressed[at]), files, page)
+  while at < text.size and tasks.yield_now() {
+    _ = handle(edit app, text[at].event, files, page)
     at += 1
-    at += app.editor.type_ahead(chars[at..], app.library)
+    at += app.editor.type_ahead(text[at..], app.library)
   }
 }

@@ -17,6 +17,7 @@ import ./library { Library }
 import ./model { Model, Sheet, Token, has_unfilled, snippets, stays_blank, text_of }
 import ./required { empty_blanks }
 import ./selection { Selection }
+import ./text_keys { leading_keys }
 import ./unsaved { marked_text }
 
 with Fs, Disk, FileInfo, FileControl = FakeDisk.new()
@@ -202,7 +203,7 @@ test "text that's handled at once does what its keys do in the model, and is und
     for event in events_in(scrap.text) { run.press_in_model(event) }
   }
 
-  keys.handle_text(edit run.app, text, files(), small_page)
+  keys.handle_text(edit run.app, leading_keys(text), files(), small_page)
   run.compare()
   run.press(last.bytes)
   while run.model.can_undo() { run.press(undo) }

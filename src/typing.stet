@@ -17,25 +17,26 @@ pub fn Editor.type_char(edit self, char: Char) {
   @type_chars([char])
 }
 
-// Types the first of these characters in one edit, since each edit takes time with the length of
+// Types the first of these keys in one edit, since each edit takes time with the length of
 // the message, and returns how many. It stops short of any that might do more than add itself.
-pub fn Editor.type_ahead(edit self, chars: [Char], library: Library) -> Size {
+pub fn Editor.type_ahead(edit self, keys: [TextKey], library: Library) -> Size {
   // In a section, any key might hide the copy that the cursor is in.
   if @last_action is not :typed(_) or @draft.is_in_section(@span().path) { return 0 }
 
-  var count = 0, word_start: Size? = if is_word_break(@char_before()) { 0 } else { none }
-  for char in chars {
+  var chars = List<Char>(), word_start: Size? = if is_word_break(@char_before()) { 0 } else { none }
+  for key in keys {
+    char = key.typed else break
     if char.is_space() {
       start = word_start else break
-      if char == '\t' or trigger.may_expand(library, chars[start..count]) { break }
-      word_start = count + 1
+      if trigger.may_expand(library, chars[start..]) { break }
+      word_start = chars.size + 1
     }
 
-    count += 1
+    chars.push(char)
   }
 
-  if count > 0 { @type_chars(chars[..count]) }
-  count
+  if not chars.is_empty() { @type_chars(chars) }
+  chars.size
 }
 
 // Undo takes back a word at a time, with the space that follows it.

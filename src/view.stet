@@ -26,6 +26,9 @@ pub fn show(edit app: App, files: Files) {
       ui.intercept_keys(event => {
         page = Page { columns, rows }
         is_taken = keys.handle(edit app, event, files, page)
+
+        // If this key began a long text, the backlog has kept the rest from term_ui, which would
+        // have copied the app and drawn the view for each of them.
         keys.handle_text(edit app, Backlog.take_text(), files, page)
         is_taken
       })
