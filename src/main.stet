@@ -35,31 +35,52 @@ claim never uses files except [files.read, message_file.save, add_to_file, unsav
 // the text has been kept, since one key in a huge message can take longer.
 const time_to_stop = 5s
 
-// Whether it's a signal to stop that `run_on_screen` catches. It leaves SIGINT and SIGQUIT to
+// Whether it's a signal to stop that the program catches. It leaves SIGINT and SIGQUIT to
 // `full_screen`, so those can still end a program that's stuck.
 fn is_caught(signal: SignalKind) -> Bool {
   signal.can_be_received and signal is not :int | :quit | :winch | :chld | :cont | :tstp
 }
 
+// Takes over the terminal, and puts it back afterwards.
 fn run_on_screen(edit app: App, files: Files) -> ui.Ending {
-  (ending, received) = terminal.full_screen(time_to_stop, screen => {
-    (ended, caught) = sockets.ignore_signals([:term, :hup], () => {
-      sockets.receive_signals(SignalKind.all.filter(is_caught), signals => {
-        (outcome, first) = tasks.race(() => run_view(edit app, files, screen), () => signals.next())
-        keep_unsaved(app, files)
-        (outcome, first else signals.next(wait: 0s))
-      })
-    })
-
-    // The program exits by the signal once main has returned, or else when its time runs out. Only
-    // now is it safe to wait for the terminal, which may never take output again.
-    if caught is some(signal) { Signals.exit_with_signal(signal) }
-    held_output.finish()
-    ended
-  })
-
-  if received is some(signal) { Signals.exit_with_signal(signal) }
+  (ending, signal) =
+    terminal.full_screen(time_to_stop, screen => run_catching_signals(edit app, files, screen))
+  arrange_exit(signal)
   ending
+}
+
+fn run_catching_signals(edit app: App, files: Files, screen: terminal.Screen) -> ui.Ending {
+  // `full_screen` mustn't see these two, or the time to stop would start before the text is kept.
+  (ending, signal) = sockets.ignore_signals(
+    [:term, :hup],
+    () => sockets.receive_signals(
+      SignalKind.all.filter(is_caught),
+      signals => run_and_keep_text(edit app, files, screen, signals),
+    ),
+  )
+
+  // Only with that time running is it safe to wait for the terminal, which may never take output
+  // again.
+  arrange_exit(signal)
+  held_output.finish()
+  ending
+}
+
+// Runs the view until it ends or a signal comes. Returns any that came before the text was kept.
+fn run_and_keep_text(
+  edit app: App,
+  files: Files,
+  screen: terminal.Screen,
+  signals: sockets.SignalQueue,
+) -> (ui.Ending, SignalKind?) {
+  (ending, signal) = tasks.race(() => run_view(edit app, files, screen), () => signals.next())
+  keep_unsaved(app, files)
+  (ending, signal else signals.next(wait: 0s))
+}
+
+// The program exits by the signal once main has returned, or else when its time runs out.
+fn arrange_exit(signal: SignalKind?) {
+  if signal is some(kind) { Signals.exit_with_signal(kind) }
 }
 
 // Nobody can be asked whether to save, so the message's file is left alone.
@@ -76,9 +97,9 @@ fn run_view(edit app: App, files: Files, screen: terminal.Screen) -> ui.Ending {
   with Stdout = HeldOutput {} {
     with ScreenIo = screen.io() {
       with ScreenIo = PacedInput {} {
-        ui.run(edit app, options, (edit draft, edit provider) => with ui.View = edit provider {
+        ui.run(edit app, options, (edit current, edit provider) => with ui.View = edit provider {
           // A signal is only noticed at a wait. After one, the keys that are left do nothing.
-          if tasks.yield_now() { view.show(edit draft, files) }
+          if tasks.yield_now() { view.show(edit current, files) }
         })
       }
     }
