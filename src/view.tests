@@ -1,8 +1,8 @@
 import io
 import system { FakeDisk }
 import ./driver {
-  Driver, ctrl_home, page_down, page_up, quit, sample_snippets, save, saved_after, saved_message,
-  shift_left, up,
+  Driver, ctrl_home, down, page_down, page_up, quit, sample_snippets, save, saved_after,
+  saved_message, shift_left, up,
 }
 
 with Fs, Disk, FileInfo, FileControl = FakeDisk.new()
@@ -13,6 +13,20 @@ test "what's typed is shown and saved" {
   expect driver.shows("│ there") and driver.shows("reply.txt (not saved)")
   driver.press(save)
   expect saved_message() == "Hello\nthere" and not driver.shows("not saved")
+}
+
+test "the example in README.md gives the text that it shows" {
+  typed = "thx\tann lee\t{down}\tord\t4471\t3 May\tWe'll call you on Monday."
+  expect saved_after(typed, sample_snippets()) == """
+    Dear Ann Lee,
+
+    Thank you for your letter about order 4471 of 3 May. We'll call you on Monday.
+
+    If you write again, Ann Lee, please quote "ORDER 4471 OF 3 MAY".
+
+    Kind regards,
+    The front office
+    """
 }
 
 test "the selection is highlighted" {
