@@ -26,6 +26,12 @@ pub fn leading_size(bytes: [u8]) -> Size {
 
 // Returns the keys that those bytes stand for.
 pub fn leading_keys(bytes: [u8]) -> List<TextKey> {
-  text = bytes[..leading_size(bytes)].utf8() else panic("its characters were decoded")
-  text.char_list().filter_map(key_for)
+  var keys = List<TextKey>(), at = 0
+  keys.reserve(bytes.size)
+  while bytes.decode_char(at) is some((char, char_size)) {
+    keys.push(key_for(char) else break)
+    at += char_size
+  }
+
+  keys
 }

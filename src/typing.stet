@@ -48,7 +48,7 @@ fn Editor.type_chars(edit self, chars: [Char]) {
 
   (span, before) = (@span(), @char_before())
   continues_word = @last_action is :typed(_) and before is not none and not is_word_break(before)
-  fresh_gaps = @fresh_gaps_after_typing(chars)
+  fresh_gaps = @last_action.fresh_gaps_after_typing(before, chars)
   @replace(span, @pieces_for(text_from(chars)), action: :typed(fresh_gaps))
   if continues_word { @history.join_last_steps(@draft) }
   for at in 1..chars.size {
@@ -56,9 +56,9 @@ fn Editor.type_chars(edit self, chars: [Char]) {
   }
 }
 
-// Beginning a word leaves only that one fresh.
-fn Editor.fresh_gaps_after_typing(self, chars: [Char]) -> Size {
-  var count = @last_action.fresh_gaps(), previous = @char_before()
+// `before` is the character in front of these. Beginning a word leaves only that one fresh.
+fn LastAction.fresh_gaps_after_typing(self, before: Char?, chars: [Char]) -> Size {
+  var count = @fresh_gaps(), previous = before
   for char in chars {
     count = if is_word_break(previous) and not char.is_space() { 1 } else { count + 1 }
     previous = char
